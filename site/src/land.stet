@@ -1,0 +1,48 @@
+// What the ground is made of, and how much of a sound gets across it.
+import json { Json }
+import ./grid { Lean, Spot, between, columns, rows }
+
+// No voice is louder than this where it starts.
+pub const loudest = 7
+
+pub type Loudness = Int where 0 <= it <= loudest
+
+// A sound is weaker by `loss` for each step of this ground that it crosses.
+pub table Terrain | label: Str | loss: Loudness {
+  snow            | "Snow"     | 1
+  ice             | "Ice"      | 0
+  woods           | "Woods"    | 3
+  ridge           | "Ridge"    | loudest
+}
+
+pub Terrain is Json
+
+pub type Land { tiles: List<Terrain> } where tiles.size == columns * rows
+
+pub fn Land.new() -> Land { Land { tiles: List.filled(columns * rows, Terrain.snow) } }
+
+pub fn Land.at(self, spot: Spot) -> Terrain { @tiles[spot.index()] }
+
+pub fn Land.set(edit self, spot: Spot, terrain: Terrain) { @tiles[spot.index()] = terrain }
+
+// How loud a sound still is when it arrives. It goes in a straight line, takes the easier side
+// where that runs between two spots, and loses 1 on its last step. Nobody is set off by their own
+// voice.
+pub fn Land.carry(self, loudness: Loudness, from: Spot, to: Spot) -> Int {
+  claim 0 <= result < loudest and result <= loudness
+  claim if from == to { result == 0 }
+  claim if every lean: Lean {
+    any step in between(from, to, lean) { @ground(step) == :ridge }
+  } {
+    result == 0
+  }
+
+  if from == to { return 0 }
+  loss = min(@loss_along(between(from, to, :one_way)), @loss_along(between(from, to, :other_way)))
+  max(0, loudness - loss - 1)
+}
+
+fn Land.loss_along(self, line: [Spot?]) -> Int { line.sum(step => Int(@ground(step).loss)) }
+
+// The valley is walled in by mountains.
+fn Land.ground(self, step: Spot?) -> Terrain { @at(step else return :ridge) }
