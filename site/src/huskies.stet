@@ -39,9 +39,9 @@ pub table Husky | label: Str | voice: Voice | note: Note | octave: Int | thresho
   nova    | "Nova"    | :bright | :c | 5 | 1  | 10
   yuki    | "Yuki"    | :bright | :d | 5 | 3  | 10
   pip     | "Pip"     | :yip    | :f | 5 | 1  | 15
-  biscuit | "Biscuit" | :yip    | :g | 5 | 2  | 15
+  cricket | "Cricket" | :yip    | :g | 5 | 2  | 15
   willow  | "Willow"  | :mellow | :g | 4 | 7  | 12
-  mouse   | "Mouse"   | :bright | :f | 4 | 8  | 12
+  hazel   | "Hazel"   | :bright | :f | 4 | 8  | 12
   ghost   | "Ghost"   | :deep   | :c | 4 | 13 | 16
 }
 
@@ -58,7 +58,7 @@ pub fn Husky.frequency(self) -> F64 {
   440.0 * (2.0).pow(F64(semitones_above_a4) / 12.0)
 }
 
-expect Husky.all.filter(husky => husky.is_shy()) == [:willow, :mouse, :ghost]
+expect Husky.all.filter(husky => husky.is_shy()) == [:willow, :hazel, :ghost]
 expect Husky.freya.pitch_name() == "A4" and Husky.freya.frequency() == 440.0
 expect Husky.maple.frequency().to_fixed(1) == "261.6"
 expect Husky.bruno.frequency().to_fixed(1) == "146.8"

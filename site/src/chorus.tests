@@ -1,0 +1,85 @@
+import ./grid { Spot, at, distance }
+import ./land { Land, Terrain }
+
+// An open valley whose siren is at the left end of row 4.
+pub fn snowfield(dogs: [(Husky, Spot)]) -> Valley {
+  kennels = dogs.map(((husky, spot)) => Kennel { husky, spot })
+  Valley { land: Land(), siren: at(0, 4), kennels }
+}
+
+fn starts(valley: Valley) -> List<(Husky, Int)> {
+  Chorus(valley).howls.map(howl => (howl.kennel.husky, Int(howl.start)))
+}
+
+expect starts(snowfield([])) == []
+
+test "a dog starts when the sound just meets its threshold, and not a step further off" {
+  expect starts(snowfield([(:otto, at(4, 4))])) == [(:otto, 4)]
+  expect starts(snowfield([(:otto, at(5, 4))])) == []
+}
+
+test "a howl passes down a line, a beat for each step, and is traced back" {
+  valley = snowfield([(:pip, at(13, 4)), (:otto, at(4, 4)), (:freya, at(9, 4))])
+  expect starts(valley) == [(:otto, 4), (:freya, 9), (:pip, 13)]
+  expect Chorus(valley).trace(2) == [2, 1, 0]
+}
+
+test "a shy dog joins two neighbors, but not one, even with the siren next door" {
+  expect starts(snowfield([(:willow, at(1, 4)), (:tundra, at(2, 4))])) == [(:tundra, 2)]
+  expect starts(snowfield([(:willow, at(1, 4)), (:tundra, at(2, 4)), (:maple, at(4, 4))]))
+    == [(:tundra, 2), (:maple, 4), (:willow, 7)]
+}
+
+test "two neighbors who are loud enough, but not at once, leave a shy dog silent" {
+  // Pip reaches Willow on beats 2 to 4, and Tundra from beat 5, or from beat 7.
+  expect starts(snowfield([(:pip, at(1, 4)), (:willow, at(2, 4)), (:tundra, at(3, 4))])).size == 3
+  expect starts(snowfield([(:pip, at(1, 4)), (:willow, at(2, 4)), (:tundra, at(4, 4))])).size == 2
+}
+
+test "across a long lake, two dogs answer each other as soon as they've rested, until dinner" {
+  var valley = snowfield([(:nova, at(1, 4)), (:freya, at(8, 4))])
+  for column in 2..8 { valley.land.set(at(column, 4), :ice) }
+  valley.land.set(at(0, 3), :ridge)
+
+  // Nova has rested by beat 17, when Freya's answer has been reaching her since beat 15.
+  expect starts(valley)[..4] == [(:nova, 1), (:freya, 8), (:nova, 17), (:freya, 25)]
+  expect Chorus(valley).howls.any(howl => howl.rested() > dinner_time)
+}
+
+// This keeps a countdown for each dog, and posts each sound ahead to the beats when it will arrive.
+fn starts_by_post(valley: Valley) -> List<(Husky, Int)> {
+  var post = Map<(Husky, Int), Int>(), countdown = Map<Husky, Int>()
+  var started = List<(Husky, Int)>()
+  for kennel in valley.kennels.filter(kennel => kennel.husky.threshold < 7) {
+    for beat in 0..6 {
+      arrival = (kennel.husky, beat + distance(valley.siren, kennel.spot))
+      post[arrival] = valley.land.carry(7, valley.siren, kennel.spot)
+    }
+  }
+
+  for beat in 0..96 {
+    for singer in valley.kennels {
+      husky = singer.husky
+      countdown.get_or_insert(husky, 0) -= 1
+      if countdown[husky] > 0 or (post.get((husky, beat)) else 0) < husky.threshold { continue }
+      countdown[husky] = husky.voice.length + husky.rest
+      started.push((husky, beat))
+      for other in valley.kennels {
+        sound = valley.land.carry(husky.voice.loudness, singer.spot, other.spot)
+        first = beat + distance(singer.spot, other.spot)
+        for due in first..first + husky.voice.length {
+          post.get_or_insert((other.husky, due), 0) += sound
+        }
+      }
+    }
+  }
+
+  started
+}
+
+test "a chorus matches a plain model" (siren: Spot, homes: [Spot; 16], ground: [(Spot, Terrain)]) {
+  var valley = snowfield(List.filled_by(16, i => (Husky.all[i], homes[i])))
+  valley.siren = siren
+  for (spot, terrain) in ground { valley.land.set(spot, terrain) }
+  expect starts(valley) == starts_by_post(valley)
+}
