@@ -1,0 +1,52 @@
+// What a chorus came to: who joined, when the prize was won, and why a dog stayed silent.
+import ./chorus { Chorus, dinner_time }
+import ./huskies { Husky }
+import ./valley { Beat, Kennel, siren_length }
+
+// How many howls the dog has begun, up to and including this beat.
+pub fn times_sung(chorus: Chorus, husky: Husky, beat: Beat) -> Size {
+  chorus.howls.count(howl => howl.kennel.husky == husky and howl.start <= beat)
+}
+
+// How many of the dogs have sung at least `times` times by this beat.
+pub fn joined(chorus: Chorus, times: Size, beat: Beat) -> Size {
+  chorus.valley.kennels.count(kennel => times_sung(chorus, kennel.husky, beat) >= times)
+}
+
+// A dog who has been left without a cabin hasn't joined, and an empty valley wins nothing.
+pub fn is_won(chorus: Chorus, newcomers: [Husky], times: Size, beat: Beat) -> Bool {
+  require times > 0
+  claim result
+    == (chorus.valley.kennels.size > 0
+      and (every kennel in chorus.valley.kennels {
+        times_sung(chorus, kennel.husky, beat) >= times
+      })
+      and (every husky in newcomers { times_sung(chorus, husky, beat) >= times }))
+
+  kennels = chorus.valley.kennels
+  kennels.size > 0
+    and joined(chorus, times, beat) == kennels.size
+    and newcomers.all(husky => times_sung(chorus, husky, beat) >= times)
+}
+
+// The first beat on which the siren and all the dogs have finished.
+pub fn last_beat(chorus: Chorus) -> Beat {
+  claim every howl in chorus.howls { howl.end() <= result }
+
+  max(siren_length, chorus.howls.map(howl => howl.end()).max() else 0)
+}
+
+// The position in the chorus of the howl that this dog is singing, or resting from.
+pub fn current_howl(chorus: Chorus, husky: Husky, beat: Beat) -> Size? {
+  chorus.howls.find_where(howl => howl.kennel.husky == husky and howl.start <= beat < howl.rested())
+}
+
+// The most that ever reached a dog at once, before dinner.
+pub fn most_heard(chorus: Chorus, listener: Kennel) -> Int {
+  var most = 0
+  for beat in 0..dinner_time {
+    most = max(most, chorus.valley.heard(chorus.howls, listener, beat))
+  }
+
+  most
+}
