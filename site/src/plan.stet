@@ -89,9 +89,11 @@ pub fn Plan.clear(edit self, spot: Spot) {
 }
 
 // The valley with everything built.
-pub fn Plan.valley(self) -> Valley {
-  var built = @site.fixed
-  for placement in @placed {
+pub fn Plan.valley(self) -> Valley { build(@site.fixed, @placed) }
+
+pub fn build(ground: Valley, placements: [Placement]) -> Valley {
+  var built = ground
+  for placement in placements {
     match placement.piece {
       :cabin(husky) => built.kennels.push(Kennel { husky, spot: placement.spot })
       :ground(terrain) => built.land.set(placement.spot, terrain)

@@ -1,0 +1,69 @@
+// A level, and how its map is read.
+import ./grid { Spot, all_spots, columns, rows }
+import ./huskies { Husky }
+import ./land { Land, Terrain }
+import ./plan { Piece, Placement, Site }
+import ./valley { Valley }
+
+// A supply that can't run out.
+pub const plenty = columns * rows
+
+pub data Level {
+  // Saved plans are kept under this name.
+  id: Text,
+  title: Text,
+  story: Text,
+  hint: Text = "",
+  // This has a mark for each spot: . is snow, ~ ice, * woods, ^ a ridge, ! the siren, and a letter
+  // is the cabin of the husky whose name begins with it.
+  map: Text,
+  newcomers: List<Husky> = [],
+  supplies: List<(Terrain, Size)> = [],
+  // How often each dog has to sing, for the prize.
+  times: Size = 1,
+  // In an open valley, the pieces on the map are the player's own, and can be moved.
+  is_open: Bool = false,
+}
+
+pub fn Level.site(self) -> Site {
+  empty = Valley { land: Land(), siren: @siren(), kennels: [] }
+  fixed = if @is_open { empty } else { plan.build(empty, @drawn()) }
+  Site { fixed, newcomers: @newcomers, supplies: @supplies }
+}
+
+// What the player starts with.
+pub fn Level.first_placements(self) -> List<Placement> {
+  if @is_open { @drawn() } else { [] }
+}
+
+fn Level.marks(self) -> List<Str> {
+  marks = @map.words().list()
+  if marks.size != all_spots.size { panic("a map needs one mark for each spot") }
+  marks
+}
+
+fn Level.siren(self) -> Spot {
+  all_spots[@marks().find("!") else panic("a map needs a siren")]
+}
+
+fn Level.drawn(self) -> List<Placement> {
+  var placements = List<Placement>()
+  for i, mark in @marks() {
+    if piece_for(mark) is some(piece) { placements.push(Placement { piece, spot: all_spots[i] }) }
+  }
+
+  placements
+}
+
+fn piece_for(mark: Str) -> Piece? {
+  match mark {
+    "." | "!" => none
+    "~" => :ground(:ice)
+    "*" => :ground(:woods)
+    "^" => :ground(:ridge)
+    else => :cabin(
+      Husky.all.first_where(husky => husky.label.starts_with(mark))
+        else panic("a map has an unknown mark")
+    )
+  }
+}

@@ -1,0 +1,55 @@
+import ./chorus { Chorus, dinner_time }
+import ./grid { Spot, at }
+import ./outcome
+import ./plan { Piece, Placement, Plan }
+
+// Each of these follows its level's hint.
+pub fn solution(id: Str) -> List<(Piece, Spot)> {
+  match id {
+    "first-light" => [(:cabin(:freya), at(7, 2))]
+    "deep-woods" => [(:cabin(:tundra), at(6, 2)), (:cabin(:nova), at(12, 4))]
+    "long-lake" => [(:cabin(:pip), at(3, 9)), (:cabin(:nova), at(12, 6))]
+    "shy-ones" => [(:cabin(:aspen), at(7, 1)), (:cabin(:otto), at(8, 8))]
+    "three-passes" => [
+      (:cabin(:nova), at(4, 2)), (:cabin(:bruno), at(8, 1)), (:cabin(:freya), at(13, 6)),
+    ]
+    "too-soon" => [(:ground(:woods), at(3, 6)), (:ground(:woods), at(4, 6))]
+    "ghost" => [(:cabin(:nova), at(6, 1)), (:cabin(:otto), at(7, 1)), (:cabin(:tundra), at(10, 9))]
+    "howls-back" => [(:ground(:woods), at(11, 4))]
+    else => panic("a puzzle needs a solution")
+  }
+}
+
+fn wins(level: Level, placements: [Placement]) -> Bool {
+  plan = Plan(level.site(), placements)
+  expect plan.placed == placements
+  outcome.is_won(Chorus(plan.valley()), level.newcomers, level.times, dinner_time)
+}
+
+test "each puzzle can be won, and isn't won already" {
+  level = puzzles[each(0..puzzles.size)]
+  expect wins(level, solution(level.id).map(((piece, spot)) => Placement { piece, spot }))
+  expect not wins(level, [])
+}
+
+test "no dog lives in a puzzle twice" {
+  site = puzzles[each(0..puzzles.size)].site()
+  dogs = site.fixed.kennels.map(kennel => kennel.husky) + site.newcomers
+  expect Set.of(dogs).size == dogs.size
+}
+
+test "the open valley starts with all sixteen dogs in a round" {
+  expect open_valley.site().fixed.kennels.is_empty()
+  expect wins(Level { ..open_valley, times: 2 }, open_valley.first_placements())
+}
+
+test "a map is read a row at a time" {
+  first = puzzles[0].site().fixed
+  expect first.siren == at(1, 6)
+  expect first.kennels[0].husky == :nova and first.kennels[0].spot == at(4, 2)
+  expect [at(0, 0), at(2, 0), at(4, 0), at(7, 9)].map(spot => first.land.at(spot))
+    == [:ridge, :woods, :snow, :ice]
+}
+
+expect Set.of((puzzles + [open_valley]).map(level => level.id)).size == 9
+expect Set.of(Husky.all.map(husky => husky.label[0])).size == Husky.all.size
