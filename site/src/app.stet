@@ -1,10 +1,19 @@
 import ./board { Board }
-import ./levels
-import ./plan { Plan }
+import ./controls { Controls }
+import ./game
 
 view Page() {
-  <main>
-    <h1>"The Valley Howls Back"</h1>
-    <Board valley={Plan(levels.puzzles[0].site(), []).valley()}/>
-  </main>
+  <div class="page dark">
+    <header><h1>"The Valley Howls Back"</h1></header>
+    <main>
+      <section class="story">
+        <h2>{game.level.title}</h2>
+        <p>{game.level.story}</p>
+      </section>
+      <div class="field">
+        <div class="stage"><Board/></div>
+      </div>
+      <aside><Controls/></aside>
+    </main>
+  </div>
 }

@@ -1,40 +1,45 @@
 // The picture of the valley.
-import ./figures { Cabin, Dog, Siren }
-import ./grid { Spot, all_spots }
+import ./figures { Siren }
+import ./game
+import ./grid { all_spots }
+import ./home { Home, Tag }
+import ./land { Land }
+import ./noon
 import ./picture { moved_to }
 import ./scenery { Backdrop, Lakes, Ridge, Woods }
-import ./valley { Kennel, Valley }
+import ./valley { siren_length }
+import ./waves { Waves }
 
-pub view Board(valley: Valley) {
+pub view Board() {
+  live place = game.layout.valley()
+
+  // They're drawn from back to front, so that they overlap properly.
+  live kennels = @place.kennels.sorted_by(kennel => kennel.spot.index())
+
   <svg
-    class="board"
+    id="board"
     viewBox="0 0 {picture.width} {picture.height}"
     role="img"
     aria-label="The valley"
+    style.--beat="{noon.beat_time.ms()}ms"
   >
     <Backdrop/>
-    <Lakes land={valley.land}/>
-    for spot in all_spots key spot.index() { <Standing valley={valley} spot={spot}/> }
+    <Lakes land={@place.land}/>
+    <Heights land={@place.land}/>
+    if noon.performance is some(sung) and not noon.is_over {
+      <Waves chorus={sung} beat={noon.beat} is_moving={noon.is_playing}/>
+    }
+    <g transform={moved_to(@place.siren)}>
+      <Siren is_sounding={noon.is_playing and noon.beat < siren_length}/>
+    </g>
+    for kennel in @kennels key kennel.husky { <Home kennel={kennel}/> }
+    for kennel in @kennels key kennel.husky { <Tag kennel={kennel}/> }
   </svg>
 }
 
-// Whatever stands on a spot. These are drawn from back to front, so that they overlap properly.
-view Standing(valley: Valley, spot: Spot) {
-  if valley.land.at(spot) == :woods { <Woods spot={spot}/> }
-  if valley.land.at(spot) == :ridge { <Ridge spot={spot}/> }
-  if valley.siren == spot {
-    <g transform={moved_to(spot)}><Siren is_sounding={false}/></g>
+view Heights(land: Land) {
+  for spot in all_spots key spot.index() {
+    if land.at(spot) == :woods { <Woods spot={spot}/> }
+    if land.at(spot) == :ridge { <Ridge spot={spot}/> }
   }
-  if valley.kennels.first_where(kennel => kennel.spot == spot) is some(kennel) {
-    <Home kennel={kennel}/>
-  }
-}
-
-view Home(kennel: Kennel) {
-  <g class="home" data-dog={kennel.husky.label} transform={moved_to(kennel.spot)}>
-    <g transform="translate(-9 8)"><Cabin husky={kennel.husky} is_lit={false}/></g>
-    <g transform="translate(15 14)">
-      <Dog husky={kennel.husky} pose={:waiting}/>
-    </g>
-  </g>
 }

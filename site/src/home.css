@@ -1,0 +1,9 @@
+.glow { opacity: 0; transition: opacity 0.5s }
+[data-pose=howling] .glow { opacity: 0.25 }
+
+text { font-size: 13px; font-weight: 600; text-anchor: middle; fill: #272c52 }
+.figure { fill: white }
+.plate { fill: white; opacity: 0.88 }
+.need { fill: #3b4374 }
+.shy .need { fill: #8a2f86 }
+.short .need { fill: #b4470f }

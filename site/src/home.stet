@@ -1,0 +1,74 @@
+// A dog at its cabin, as it is on the beat that's showing.
+import ./figures { Cabin, Dog, Pose, color_of }
+import ./huskies { Husky }
+import ./noon
+import ./outcome
+import ./picture { moved_to }
+import ./valley { Kennel }
+
+fn pose_of(husky: Husky) -> Pose {
+  sung = noon.performance else return :waiting
+  current = outcome.current_howl(sung, husky, noon.beat) else return :waiting
+  if noon.beat < sung.howls[current].end() { :howling } else { :resting }
+}
+
+fn has_joined(husky: Husky) -> Bool {
+  outcome.times_sung(noon.performance else return false, husky, noon.beat) > 0
+}
+
+// What a waiting dog hears on this beat. Once it's all over, it's the most that a silent one heard.
+fn hearing(kennel: Kennel) -> Int? {
+  sung = try noon.performance
+  if noon.is_over {
+    return if has_joined(kennel.husky) { none } else { outcome.most_heard(sung, kennel) }
+  }
+
+  heard = sung.valley.heard(sung.howls, kennel, noon.beat)
+  if heard == 0 or pose_of(kennel.husky) != :waiting { return none }
+  heard
+}
+
+pub view Home(kennel: Kennel) {
+  live pose = pose_of(kennel.husky)
+
+  <g
+    class="home"
+    data-dog={kennel.husky.label}
+    data-pose={@pose.name}
+    transform={moved_to(kennel.spot)}
+  >
+    <ellipse class="glow" cy="4" rx="44" ry="32" fill={color_of(kennel.husky.note)}/>
+    <g transform="translate(-10 8)">
+      <Cabin husky={kennel.husky} is_lit={has_joined(kennel.husky)}/>
+    </g>
+    <g transform="translate(15 13)"><Dog husky={kennel.husky} pose={@pose}/></g>
+  </g>
+}
+
+// The dog's name and its threshold, with how much of that it's hearing.
+pub view Tag(kennel: Kennel) {
+  live heard = hearing(kennel)
+  live need = if @heard is some(heard) {
+    "{heard}/{kennel.husky.threshold}"
+  } else {
+    "{kennel.husky.threshold}"
+  }
+
+  live name_width = F64(kennel.husky.label.size) * 7.4 + 12.0
+  live need_width = F64(@need.size) * 7.0 + 11.0
+
+  <g
+    class="tag"
+    class.shy={kennel.husky.is_shy()}
+    class.short={@heard is not none}
+    data-tag={kennel.husky.label}
+    transform={moved_to(kennel.spot)}
+  >
+    <g transform="translate({(@name_width - @need_width) / 2.0} 17)">
+      <rect class="plate" x={-@name_width} width={@name_width + @need_width} height="18" rx="9"/>
+      <rect class="need" width={@need_width} height="18" rx="9"/>
+      <text x={1.0 - @name_width / 2.0} y="13.5">{kennel.husky.label}</text>
+      <text class="figure" x={@need_width / 2.0} y="13.5">{@need}</text>
+    </g>
+  </g>
+}
