@@ -2,6 +2,7 @@
 
 header { display: flex; align-items: center; flex-wrap: wrap; gap: 0.4rem 1.5rem; padding-block: 0.7rem }
 h1 { font-size: 1.45rem; font-style: italic; letter-spacing: 0 }
+.extras { display: flex; gap: 0.25rem; margin-inline-start: auto }
 h2 { font-size: 1.5rem }
 
 /* The picture is as wide as it can be while it and the tray still fit the window's height. */

@@ -7,6 +7,7 @@ import ./land { Land }
 import ./noon
 import ./picture { moved_to }
 import ./scenery { Backdrop, Lakes, Ridge, Woods }
+import ./song
 import ./valley { siren_length }
 import ./waves { Waves }
 
@@ -21,7 +22,7 @@ pub view Board() {
     viewBox="0 0 {picture.width} {picture.height}"
     role="img"
     aria-label="The valley"
-    style.--beat="{noon.beat_time.ms()}ms"
+    style.--beat="{song.beat_time.ms()}ms"
   >
     <Backdrop/>
     <Lakes land={@place.land}/>

@@ -1,7 +1,8 @@
 import test_tabs { css, open_tab, wait }
 import ./helpers { play_through, play_until, pose, tag, tally }
+import ./speaker { DeafSpeaker, Speaker }
 
-with test_tabs
+with test_tabs, Speaker = DeafSpeaker {}
 
 // In the first valley, Juniper is 2 steps from the siren, and Nova is 3 steps from her.
 test "dogs start, howl and rest on their beats" {
