@@ -3,19 +3,19 @@
 header { display: flex; align-items: center; flex-wrap: wrap; gap: 0.4rem 1.5rem; padding-block: 0.7rem }
 h1 { font-size: 1.45rem; font-style: italic; letter-spacing: 0 }
 .extras { display: flex; gap: 0.25rem; margin-inline-start: auto }
-h2 { font-size: 1.5rem }
+h2 { font-family: var(--font-heading); font-size: 1.6rem }
+h1, h2 { margin: 0 }
 
 /* The picture is as wide as it can be while it and the tray still fit the window's height. */
 main {
   display: grid;
-  grid-template: "field story" auto "field aside" 1fr / minmax(0, max(34rem, (100dvh - 10.5rem) * 1000 / 680)) minmax(21rem, 26rem);
+  grid-template: "field story" auto "field aside" 1fr / minmax(0, max(34rem, (100dvh - 10.5rem) * 1000 / 680)) clamp(20rem, 27vw, 27rem);
   justify-content: center;
   gap: 0.9rem 1.5rem;
 }
 
 .field { grid-area: field; display: grid; align-content: start; grid-template-columns: minmax(0, 1fr); gap: 0.7rem }
 .stage { position: relative; overflow: hidden; border-radius: 16px; user-select: none }
-.stage :global(#board) { display: block; width: 100% }
 
 .story { grid-area: story; display: grid; gap: 0.35rem }
 .story p { color: var(--muted-foreground) }

@@ -5,6 +5,7 @@ import ./controls { Controls }
 import ./game
 import ./noon
 import ./speaker { Speaker, WebSpeaker }
+import ./tray { Tray }
 
 with Speaker = WebSpeaker {}
 
@@ -31,6 +32,7 @@ view Page() {
       </section>
       <div class="field">
         <div class="stage"><Board/></div>
+        <Tray/>
       </div>
       <aside><Controls/></aside>
     </main>

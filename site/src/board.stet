@@ -1,6 +1,6 @@
 // The picture of the valley.
 import ./figures { Siren }
-import ./game
+import ./hand
 import ./grid { all_spots }
 import ./home { Home, Tag }
 import ./land { Land }
@@ -12,7 +12,7 @@ import ./valley { siren_length }
 import ./waves { Waves }
 
 pub view Board() {
-  live place = game.layout.valley()
+  live place = hand.draft.valley()
 
   // They're drawn from back to front, so that they overlap properly.
   live kennels = @place.kennels.sorted_by(kennel => kennel.spot.index())
@@ -23,9 +23,17 @@ pub view Board() {
     role="img"
     aria-label="The valley"
     style.--beat="{song.beat_time.ms()}ms"
+    on.pointerdown={hand.press(event)}
+    on.pointermove={hand.move(event)}
+    on.pointerup={hand.release(event)}
+    on.pointercancel={hand.cancel(event)}
+    on.pointerleave={hand.leave()}
   >
     <Backdrop/>
     <Lakes land={@place.land}/>
+    if hand.cursor is some(spot) {
+      <path class="cursor" transform={moved_to(spot)} d={picture.hexagon}/>
+    }
     <Heights land={@place.land}/>
     if noon.performance is some(sung) and not noon.is_over {
       <Waves chorus={sung} beat={noon.beat} is_moving={noon.is_playing}/>

@@ -149,3 +149,10 @@ pub view Siren(is_sounding: Bool) {
     </g>
   </g>
 }
+
+pub view Portrait(husky: Husky) {
+  <svg viewBox="-22 -24 44 44" aria-hidden="true">
+    <circle cy="-2" r="20.5" fill="#dfe4f7" stroke={color_of(husky.note)} stroke-width="3"/>
+    <Face husky={husky}/>
+  </svg>
+}

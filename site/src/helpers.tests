@@ -1,5 +1,7 @@
 // Steps and questions that the page tests share.
 import test_tabs { BrowserTab, css, wait }
+import ./grid { all_spots }
+import ./picture
 
 // Waits until the middle of a beat, so that a timer that's a little late makes no difference.
 pub fn play_until(tab: BrowserTab, beat: Int) {
@@ -19,3 +21,24 @@ pub fn pose(tab: BrowserTab, dog: Str) -> Text {
 }
 
 pub fn tag(tab: BrowserTab, dog: Str) -> Text { tab.texts(css("[data-tag={dog}] .figure"))[0] }
+
+// Moves the pointer to the middle of a spot.
+pub fn point(tab: BrowserTab, column: Int, row: Int) {
+  x = 50 + 62 * column + 31 * (row % 2)
+  tab.point_at(css("#board"), F64(x), F64(150 + 48 * row))
+}
+
+pub fn click_spot(tab: BrowserTab, column: Int, row: Int) {
+  point(tab, column, row)
+  tab.pointer_down()
+  tab.pointer_up()
+}
+
+// The column and row at which a dog's cabin is drawn.
+pub fn home_of(tab: BrowserTab, dog: Str) -> (Int, Int)? {
+  target = css("[data-dog={dog}]")
+  if tab.count(target) == 0 { return none }
+  drawn = tab.attribute(target, "transform")
+  spot = try all_spots.first_where(spot => drawn == picture.moved_to(spot))
+  (spot.column, spot.row)
+}

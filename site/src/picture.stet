@@ -8,6 +8,9 @@ const column_step = 62.0
 const row_step = 48.0
 const first_center = Point { x: 50.0, y: 150.0 }
 
+// The outline of one spot, around its center.
+pub const hexagon = "M0 -32 31 -16V16L0 32 -31 16V-16Z"
+
 pub data Point { x: F64, y: F64 }
 
 pub fn Point.distance_to(self, other: Point) -> F64 { (other.x - @x).hypot(other.y - @y) }

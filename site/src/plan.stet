@@ -61,6 +61,10 @@ pub fn Plan.piece_at(self, spot: Spot) -> Piece? {
   (try @placed.first_where(placement => placement.spot == spot)).piece
 }
 
+pub fn Plan.spot_of(self, piece: Piece) -> Spot? {
+  (try @placed.first_where(placement => placement.piece == piece)).spot
+}
+
 pub fn Plan.is_free(self, spot: Spot) -> Bool {
   @site.is_bare(spot) and not @placed.any(placement => placement.spot == spot)
 }

@@ -1,6 +1,6 @@
 // The sky, the snow, and the three kinds of ground.
 import ./grid { Spot, all_spots, distance }
-import ./land { Land }
+import ./land { Land, Terrain }
 import ./picture { center, moved_to, wobble }
 
 // It's noon in the far north, so the sun only just shows.
@@ -121,4 +121,20 @@ pub view Ridge(spot: Spot) {
       <path fill="#fff3f1" d="M-2 -58 14 -33 21 -36 28 -23 20 -27 15 -21 11 -30 6 -28Z"/>
     </g>
   </g>
+}
+
+// A small picture of one kind of ground.
+pub view Sample(terrain: Terrain) {
+  live spot = all_spots[0]
+
+  <svg viewBox="{center(@spot).x - 44.0} {center(@spot).y - 52.0} 88 88" aria-hidden="true">
+    <g transform={moved_to(@spot)}>
+      <circle cy="-8" r="43" fill={if terrain == :ice { "#a5dcee" } else { "#dfe4f7" }}/>
+      if terrain == :ice {
+        <path class="glint" transform="scale(2)" d="M-12 1 0 -9M-2 3 11 -8"/>
+      }
+    </g>
+    if terrain == :woods { <Woods spot={@spot}/> }
+    if terrain == :ridge { <Ridge spot={@spot}/> }
+  </svg>
 }

@@ -1,0 +1,32 @@
+import ./grid { at }
+import ./plan { small_plan }
+
+const nova = Piece.cabin(:nova)
+const ridge = Piece.ground(:ridge)
+
+fn drag(layout: Plan, tool: Tool?, first: Spot, rest: [Spot?]) -> Plan {
+  var gesture = Gesture.press(layout, tool, first) else return layout
+  for target in rest { gesture.move_to(target) }
+  gesture.draft
+}
+
+test "a cabin that's dragged over a neighbor stays on the last free spot" {
+  built = drag(small_plan(), :piece(nova), at(2, 4), [at(3, 4), at(4, 4)])
+  expect built.placed.size == 1 and built.spot_of(nova) == at(3, 4)
+}
+
+test "a cabin that's dragged out of the valley goes back to the tray" {
+  built = drag(small_plan(), :piece(nova), at(2, 4), [])
+  expect drag(built, none, at(2, 4), [none]).homeless() == [:nova]
+  expect drag(built, none, at(2, 4), [none, at(1, 1)]).spot_of(nova) == at(1, 1)
+}
+
+test "a quick stroke lays ground on the spots that it skips, until the supply runs out" {
+  built = drag(small_plan(), :piece(ridge), at(3, 4), [at(9, 4)])
+  expect built.placed.map(placement => placement.spot) == [at(3, 4), at(6, 4)]
+  expect drag(built, :shovel, at(9, 4), [at(0, 4)]).placed == []
+}
+
+test "a press on a neighbor does nothing" {
+  expect Gesture.press(small_plan(), :piece(nova), at(4, 4)) is none
+}

@@ -1,0 +1,112 @@
+// What the player is holding, and what their pointer is doing to the valley.
+import page
+import ./game
+import ./gesture { Gesture, Tool }
+import ./grid { Spot }
+import ./noon
+import ./picture { Point }
+import ./plan { Piece }
+
+var chosen: Tool? = none
+var gesture: Gesture? = none
+
+// Only the pointer that began a gesture can go on with it.
+var pointer_id = 0
+
+// A drag from the tray ends with a click on the button where it began, which has to be ignored.
+var has_dragged = false
+
+// The spot under the pointer.
+pub var cursor: Spot? = none
+
+// With nothing chosen, the next piece is ready to place. An open valley's ground never runs out,
+// so that has to be chosen.
+pub live tool: Tool? = @chosen else next_piece()
+
+// The plan as it would be if the pointer were let go now.
+pub live draft = @gesture?.draft else game.layout
+
+fn next_piece() -> Tool? {
+  pieces = game.layout.site.pieces().filter(piece => game.layout.left(piece) > 0)
+  :piece(try pieces.first_where(piece => piece is :cabin(_) or not game.level.is_open))
+}
+
+pub fn choose(wanted: Tool) {
+  @chosen = if @chosen == wanted { none } else { wanted }
+}
+
+pub fn click_in_tray(event: PointerEvent, piece: Piece) {
+  is_by_keyboard = event.click_count == 0
+  if is_by_keyboard or not @has_dragged { choose(:piece(piece)) }
+}
+
+pub fn abandon() { @gesture = none }
+
+pub fn let_go() {
+  @chosen = none
+  abandon()
+}
+
+fn spot_under(event: PointerEvent) -> Spot? {
+  box = try page.rect("#board")
+  scale = picture.width / box.width
+  picture.spot_near(Point {
+    x: (event.client_x - box.x) * scale,
+    y: (event.client_y - box.y) * scale,
+  })
+}
+
+pub fn press(event: PointerEvent) {
+  if event.button != 0 or @gesture is not none { return }
+  @cursor = spot_under(event)
+  @pointer_id = event.id
+  @gesture = Gesture.press(game.layout, @tool, @cursor else return)
+  end_stale_chorus()
+}
+
+pub fn press_in_tray(event: PointerEvent, piece: Piece) {
+  if event.button != 0 or @gesture is not none { return }
+  @pointer_id = event.id
+  @has_dragged = false
+  @cursor = none
+  @gesture = Gesture.from_tray(game.layout, piece)
+}
+
+pub fn move(event: PointerEvent) {
+  if @gesture is not none and event.id != @pointer_id { return }
+  target = spot_under(event)
+  if target == @cursor { return }
+  @cursor = target
+  @has_dragged = true
+  if edit @gesture is some(active) { active.move_to(target) }
+  end_stale_chorus()
+}
+
+pub fn release(event: PointerEvent) {
+  if event.id != @pointer_id { return }
+  if event.touch { @cursor = none }
+  finish(@gesture.take() else return)
+}
+
+pub fn cancel(event: PointerEvent) {
+  if event.id != @pointer_id { return }
+  @gesture = none
+  @cursor = none
+}
+
+pub fn leave() {
+  if @gesture is none { @cursor = none }
+}
+
+fn finish(done: Gesture) {
+  if done.draft.valley() == game.layout.valley() { return }
+  game.build(done.draft.placed)
+  if @chosen is some(:piece(piece)) and (piece is :cabin(_) or game.layout.left(piece) == 0) {
+    @chosen = none
+  }
+}
+
+// A chorus belongs to the valley that it was sung in.
+fn end_stale_chorus() {
+  if noon.performance is some(sung) and sung.valley != @draft.valley() { noon.clear() }
+}

@@ -1,0 +1,94 @@
+import test_tabs { css, open_blank_tab, open_tab, wait }
+import ./helpers { click_spot, home_of, play_through, play_until, point, pose, tally }
+import ./speaker { DeafSpeaker, Speaker }
+
+with test_tabs, Speaker = DeafSpeaker {}
+
+test "a click on the snow builds Freya's cabin, and the chorus goes all the way round" {
+  tab = open_tab("/")
+  click_spot(tab, 7, 2)
+  expect home_of(tab, "Freya") == (7, 2)
+  play_through(tab)
+  expect tally(tab) == "8 of 8 joined in"
+}
+
+test "a cabin can't be built on a ridge or a neighbor, and a neighbor can't be dragged" {
+  tab = open_tab("/")
+  click_spot(tab, 7, 4)
+  point(tab, 4, 2)
+  tab.pointer_down()
+  point(tab, 5, 1)
+  tab.pointer_up()
+  expect home_of(tab, "Freya") is none and home_of(tab, "Nova") == (4, 2)
+  expect tab.is_disabled("Undo")
+}
+
+test "a drag from the tray, a drag across the snow and the shovel are one step each" {
+  tab = open_tab("/")
+  tab.hover("Freya")
+  tab.pointer_down()
+  point(tab, 5, 1)
+  point(tab, 6, 1)
+  tab.pointer_up()
+  expect tab.attribute("Freya", "aria-pressed") == "false"
+  tab.pointer_down()
+  point(tab, 7, 1)
+  point(tab, 8, 1)
+  tab.pointer_up()
+  tab.click("Shovel")
+  click_spot(tab, 8, 1)
+  expect home_of(tab, "Freya") is none
+  for spot in [some((8, 1)), some((6, 1)), none] {
+    tab.click("Undo")
+    expect home_of(tab, "Freya") == spot
+  }
+
+  tab.click("Redo")
+  expect home_of(tab, "Freya") == (6, 1)
+}
+
+test "a dog who's chosen in the tray moves house" {
+  tab = open_tab("/")
+  click_spot(tab, 7, 2)
+  tab.click("Freya")
+  click_spot(tab, 8, 0)
+  click_spot(tab, 9, 0)
+  expect home_of(tab, "Freya") == (8, 0)
+}
+
+test "moving a cabin ends the chorus, but a click on it doesn't" {
+  tab = open_tab("/")
+  click_spot(tab, 7, 2)
+  play_until(tab, 3)
+  click_spot(tab, 7, 2)
+  expect pose(tab, "Juniper") == "howling"
+  tab.pointer_down()
+  point(tab, 7, 1)
+  tab.pointer_up()
+  wait(5s)
+  expect (pose(tab, "Juniper"), tally(tab)) == ("waiting", "0 of 8 joined in")
+}
+
+test "a second finger can't take a drag over, and a touch that's canceled builds nothing" {
+  tab = open_blank_tab()
+  tab.add_touch_screen()
+  tab.visit("/")
+  tab.finger_down(css("#board"), 484.0, 246.0)
+  tab.finger_down(css("#board"), 484.0, 150.0, finger: 2)
+  tab.finger_up(finger: 2)
+  expect home_of(tab, "Freya") == (7, 2)
+  tab.cancel_touch()
+  expect home_of(tab, "Freya") is none and tab.is_disabled("Undo")
+}
+
+test "a pinch is left to the browser to zoom, and builds nothing" {
+  tab = open_blank_tab()
+  tab.add_touch_screen()
+  tab.visit("/")
+  tab.finger_down(css("#board"), 484.0, 246.0)
+  tab.finger_down(css("#board"), 484.0, 150.0, finger: 2)
+  tab.finger_move(css("#board"), 546.0, 150.0, finger: 2)
+  tab.finger_up(finger: 2)
+  tab.finger_up()
+  expect home_of(tab, "Freya") is none and tab.is_disabled("Undo")
+}

@@ -1,0 +1,77 @@
+// The pieces that the player can place, and the buttons that take moves back.
+import icons { Icon }
+import ./figures { Portrait }
+import ./game
+import ./hand
+import ./plan { Piece }
+import ./scenery { Sample }
+
+pub view Tray() {
+  <div class="tray">
+    <div class="pieces" role="group" aria-label="Pieces">
+      for piece in game.layout.site.pieces() key piece { <PieceButton piece={piece}/> }
+    </div>
+    <div class="tools">
+      <button
+        class="ghost icon"
+        aria-label="Shovel"
+        data-tip="Shovel: clear your pieces away"
+        aria-pressed={hand.tool == :shovel}
+        on.click={hand.choose(:shovel)}
+      >
+        <Icon name={icons.shovel}/>
+      </button>
+      <button
+        class="ghost icon"
+        aria-label="Undo"
+        data-tip="Undo"
+        disabled={not game.can_undo}
+        on.click={game.undo()}
+      >
+        <Icon name={icons.undo_2}/>
+      </button>
+      <button
+        class="ghost icon"
+        aria-label="Redo"
+        data-tip="Redo"
+        disabled={not game.can_redo}
+        on.click={game.redo()}
+      >
+        <Icon name={icons.redo_2}/>
+      </button>
+      <button
+        class="ghost icon"
+        aria-label="Clear all"
+        data-tip="Clear all your pieces"
+        disabled={game.layout.placed.is_empty()}
+        on.click={game.build([])}
+      >
+        <Icon name={icons.trash_2}/>
+      </button>
+    </div>
+  </div>
+}
+
+view PieceButton(piece: Piece) {
+  live left = hand.draft.left(piece)
+
+  <button
+    class="plain piece"
+    class.used={@left == 0}
+    aria-label={piece.label()}
+    aria-pressed={hand.tool == :piece(piece)}
+    disabled={piece is :ground(_) and game.layout.left(piece) == 0}
+    on.click={hand.click_in_tray(event, piece)}
+    on.pointerdown={hand.press_in_tray(event, piece)}
+    on.pointermove={hand.move(event)}
+    on.pointerup={hand.release(event)}
+    on.pointercancel={hand.cancel(event)}
+  >
+    match piece {
+      :cabin(husky) => <Portrait husky={husky}/>
+      :ground(terrain) => <Sample terrain={terrain}/>
+    }
+    <span>{piece.label()}</span>
+    if piece is :ground(_) and not game.level.is_open { <span class="left">"×{@left}"</span> }
+  </button>
+}
