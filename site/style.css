@@ -10,6 +10,7 @@
   --border: #343b6b;
   --foreground: #f1f0fb;
   --muted-foreground: #b0b6d9;
+  --aurora: #6ff0c0;
   --font-size: 15px;
   --radius: 12px;
   --font-heading: "Iowan Old Style", "Palatino Linotype", Palatino, Georgia, serif;

@@ -5,7 +5,10 @@ import ./controls { Controls }
 import ./game
 import ./noon
 import ./speaker { Speaker, WebSpeaker }
+import ./trail { Trail }
 import ./tray { Tray }
+import ./verdict { Verdict }
+import ./weather { Weather }
 
 with Speaker = WebSpeaker {}
 
@@ -13,6 +16,7 @@ view Page() {
   <div class="page dark">
     <header>
       <h1>"The Valley Howls Back"</h1>
+      <Trail/>
       <div class="extras">
         <button
           class="ghost icon"
@@ -29,12 +33,22 @@ view Page() {
       <section class="story">
         <h2>{game.level.title}</h2>
         <p>{game.level.story}</p>
+        if not game.level.hint.is_empty() {
+          <details key={game.level.id}><summary>"Hint"</summary><p>{game.level.hint}</p></details>
+        }
       </section>
       <div class="field">
-        <div class="stage"><Board/></div>
+        <div class="stage">
+          <Board/>
+          <Weather
+            glow={if game.is_won { 1.0 } else { 0.5 * F64(game.joined) / F64(game.dog_count) }}
+          />
+        </div>
         <Tray/>
       </div>
-      <aside><Controls/></aside>
+      <aside>
+        <div><Controls/><Verdict/></div>
+      </aside>
     </main>
     <tooltips.Tooltips/>
   </div>

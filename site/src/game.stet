@@ -1,16 +1,26 @@
 // The level that's being played, and how the player is doing in it.
+import storage
 import extra/undo { History }
 import ./hand
+import ./level { Level }
 import ./levels
 import ./noon
 import ./outcome
 import ./plan { Placement, Plan }
+import ./progress { Progress }
 
-var placements: List<Placement> = []
+live saved = storage.slot("progress", Progress {}, on.outside_change: forget_if_changed())
+
+pub var level = levels.find(@saved.value.last_level)
+live placements = @saved.value.plans.get(@level.id) else @level.first_placements()
 var history = History<List<Placement>>.new()
 
-pub live level = levels.puzzles[0]
+// The pieces as this tab last left them, by which it can tell that another tab has moved them.
+var last_seen = @placements
+
 pub live layout = Plan(@level.site(), @placements)
+pub live won = @saved.value.won
+pub live next_level = levels.after(@level.id)
 pub live can_undo = @history.can_undo()
 pub live can_redo = @history.can_redo()
 
@@ -21,6 +31,35 @@ pub live joined = if noon.performance is some(sung) {
   outcome.joined(sung, @level.times, noon.beat)
 } else {
   0
+}
+
+pub live is_won =
+  noon.performance is some(sung) and outcome.is_won(sung, @level.newcomers, @level.times, noon.beat)
+
+task record_win {
+  run while @is_won and not @level.is_open and not @won.has(@level.id)
+
+  id = @level.id
+  @saved.change(it => if not it.won.has(id) { it.won.push(copy id) })
+}
+
+pub fn visit(place: Level) {
+  if place.id == @level.id { return }
+  @level = place
+  @saved.change(it => it.last_level = copy place.id)
+  start_afresh()
+}
+
+// Undo would otherwise erase what another tab has built.
+fn forget_if_changed() {
+  if @placements != @last_seen { start_afresh() }
+}
+
+fn start_afresh() {
+  hand.let_go()
+  noon.clear()
+  @history.clear()
+  @last_seen = @placements
 }
 
 pub fn sound_siren() {
@@ -47,5 +86,7 @@ pub fn redo() {
 fn keep(placed: [Placement]) {
   hand.abandon()
   noon.clear()
-  @placements = placed
+  id = @level.id
+  @saved.change(it => it.plans[id] = copy placed)
+  @last_seen = placed
 }

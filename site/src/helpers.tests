@@ -42,3 +42,5 @@ pub fn home_of(tab: BrowserTab, dog: Str) -> (Int, Int)? {
   spot = try all_spots.first_where(spot => drawn == picture.moved_to(spot))
   (spot.column, spot.row)
 }
+
+pub fn verdict(tab: BrowserTab) -> Text { tab.texts(css(".verdict p")).join("") }

@@ -2,6 +2,17 @@
 import ./huskies { Husky }
 import ./level { Level, plenty }
 
+// An id that's unknown gives the first puzzle.
+pub fn find(id: Str) -> Level {
+  (puzzles + [open_valley]).first_where(level => level.id == id) else puzzles[0]
+}
+
+// The open valley follows the last puzzle.
+pub fn after(id: Str) -> Level? {
+  position = try puzzles.find_where(level => level.id == id)
+  puzzles.get(position + 1) else open_valley
+}
+
 pub const puzzles: List<Level> = [
   Level {
     id: "first-light",

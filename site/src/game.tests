@@ -1,0 +1,100 @@
+import test_tabs { css, open_tab, wait }
+import ./helpers { click_spot, home_of, play_through, play_until, tally, verdict }
+import ./speaker { DeafSpeaker, Speaker }
+
+with test_tabs, Speaker = DeafSpeaker {}
+
+test "every puzzle can be won on the page, and leads to the next" {
+  set_time_limit(120s)
+  tab = open_tab("/")
+  for puzzle in levels.puzzles {
+    expect tab.texts(css("h2")) == [puzzle.title]
+    for (piece, spot) in levels.solution(puzzle.id) {
+      if tab.attribute(piece.label(), "aria-pressed") != "true" { tab.click(piece.label()) }
+      click_spot(tab, spot.column, spot.row)
+    }
+
+    play_through(tab)
+    tab.click("Next valley")
+    expect tab.is_visible("{puzzle.title}, won")
+  }
+
+  expect tab.texts(css("h2")) == ["Your Own Valley"]
+}
+
+test "the prize comes on the beat when the last dog joins, and is kept" {
+  tab = open_tab("/")
+  click_spot(tab, 7, 2)
+  play_until(tab, 26)
+  expect (tally(tab), verdict(tab)) == ("7 of 8 joined in", "")
+  expect not tab.is_visible("First Light, won")
+  wait(400ms)
+  expect verdict(tab).contains("Every dog joined in.")
+  tab.reload()
+  expect tab.is_visible("First Light, won") and home_of(tab, "Freya") == (7, 2)
+}
+
+test "a chorus that falls short says who was left out" {
+  tab = open_tab("/")
+  play_through(tab)
+  expect verdict(tab) == "Freya had no cabin. Aspen, Maple and 3 others stayed silent."
+  tab.click("Too Soon")
+  expect verdict(tab) == ""
+  play_through(tab)
+  expect (tally(tab), verdict(tab)) == ("7 of 8 joined in", "Willow stayed silent.")
+  tab.click("The Valley Howls Back")
+  play_through(tab)
+  expect tally(tab) == "6 of 9 sang twice"
+  expect verdict(tab) == "Tundra, Bruno and Otto sang only once."
+}
+
+test "leaving a valley stops its chorus, keeps its pieces and wins nothing" {
+  tab = open_tab("/")
+  click_spot(tab, 7, 2)
+  play_until(tab, 3)
+  tab.click("Deep Woods")
+  wait(1m)
+  expect tally(tab) == "0 of 8 joined in" and tab.is_disabled("Undo")
+  expect tab.count(css("nav .won")) == 0
+  tab.reload()
+  expect tab.texts(css("h2")) == ["Deep Woods"]
+  tab.click("First Light")
+  expect home_of(tab, "Freya") == (7, 2)
+}
+
+test "an open valley that's cleared stays clear, and can be brought back by Undo" {
+  tab = open_tab("/")
+  tab.click("Your Own Valley")
+  tab.click("Clear all")
+  play_through(tab)
+  expect verdict(tab) == "Bruno, Tundra and 14 others had no cabin."
+  tab.click("Undo")
+  expect tab.count(css(".home")) == 16
+  tab.click("Redo")
+  tab.reload()
+  expect tab.count(css(".home")) == 0
+}
+
+test "another tab's move ends this tab's chorus and its Undo, but a move elsewhere doesn't" {
+  tab = open_tab("/")
+  click_spot(tab, 7, 2)
+  play_through(tab)
+  other = open_tab("/")
+  other.click("Deep Woods")
+  click_spot(other, 6, 2)
+  expect tally(tab) == "8 of 8 joined in" and tab.is_enabled("Undo")
+  other.click("First Light, won")
+  other.click("Clear all")
+  expect tally(tab) == "0 of 8 joined in" and tab.is_disabled("Undo")
+  expect home_of(tab, "Freya") is none
+}
+
+test "the game can be played when its save is damaged, and there's no room for another" {
+  tab = open_tab("/")
+  tab.store(:local, "progress", "\{ not JSON")
+  tab.reload()
+  tab.set_storage_full(true)
+  click_spot(tab, 7, 2)
+  play_through(tab)
+  expect tally(tab) == "8 of 8 joined in"
+}
