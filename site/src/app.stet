@@ -1,10 +1,12 @@
 import icons { Icon }
 import widgets/tooltips
 import ./board { Board }
+import ./card { Card }
 import ./controls { Controls }
 import ./game
 import ./noon
 import ./speaker { Speaker, WebSpeaker }
+import ./spotlight
 import ./trail { Trail }
 import ./tray { Tray }
 import ./verdict { Verdict }
@@ -48,6 +50,7 @@ view Page() {
       </div>
       <aside>
         <div><Controls/><Verdict/></div>
+        if spotlight.dog is some(husky) { <Card husky={husky} kennel={spotlight.kennel}/> }
       </aside>
     </main>
     <tooltips.Tooltips/>

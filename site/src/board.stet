@@ -1,21 +1,21 @@
 // The picture of the valley.
-import ./figures { Siren }
+import ./figures { Siren, color_of }
 import ./hand
 import ./grid { all_spots }
-import ./home { Home, Tag }
+import ./home { Home, Proposal, Tag }
 import ./land { Land }
 import ./noon
 import ./picture { moved_to }
+import ./reach { Links, Reach }
 import ./scenery { Backdrop, Lakes, Ridge, Woods }
 import ./song
-import ./valley { siren_length }
+import ./spotlight
+import ./valley { siren_length, siren_loudness }
 import ./waves { Waves }
 
 pub view Board() {
-  live place = hand.draft.valley()
-
   // They're drawn from back to front, so that they overlap properly.
-  live kennels = @place.kennels.sorted_by(kennel => kennel.spot.index())
+  live kennels = hand.place.kennels.sorted_by(kennel => kennel.spot.index())
 
   <svg
     id="board"
@@ -30,20 +30,44 @@ pub view Board() {
     on.pointerleave={hand.leave()}
   >
     <Backdrop/>
-    <Lakes land={@place.land}/>
+    <Lakes land={hand.place.land}/>
+    if not noon.is_playing { <Range/> }
     if hand.cursor is some(spot) {
       <path class="cursor" transform={moved_to(spot)} d={picture.hexagon}/>
     }
-    <Heights land={@place.land}/>
+    <Heights land={hand.place.land}/>
     if noon.performance is some(sung) and not noon.is_over {
       <Waves chorus={sung} beat={noon.beat} is_moving={noon.is_playing}/>
     }
-    <g transform={moved_to(@place.siren)}>
+    <g transform={moved_to(hand.place.siren)}>
       <Siren is_sounding={noon.is_playing and noon.beat < siren_length}/>
     </g>
     for kennel in @kennels key kennel.husky { <Home kennel={kennel}/> }
+    if spotlight.proposal is some(kennel) { <Proposal kennel={kennel}/> }
+    if spotlight.kennel is some(kennel) and not noon.is_playing {
+      <Links place={hand.place} kennel={kennel}/>
+    }
     for kennel in @kennels key kennel.husky { <Tag kennel={kennel}/> }
   </svg>
+}
+
+// The reach of the siren if the pointer is on it, and otherwise of the dog in the spotlight.
+view Range() {
+  if hand.cursor == hand.place.siren {
+    <Reach
+      place={hand.place}
+      from={hand.place.siren}
+      loudness={siren_loudness}
+      color={color_of(none)}
+    />
+  } else if spotlight.kennel is some(kennel) {
+    <Reach
+      place={hand.place}
+      from={kennel.spot}
+      loudness={kennel.husky.voice.loudness}
+      color={color_of(kennel.husky.note)}
+    />
+  }
 }
 
 view Heights(land: Land) {

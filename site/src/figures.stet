@@ -3,13 +3,14 @@ import ./huskies { Husky, Note }
 
 pub type Pose = waiting | howling | resting
 
-// A dog's scarf, door and sound all have the color of its favorite note.
-pub table color_of(note: Note) -> Literal {
-  :c => "#12a594"
-  :d => "#8e5cf0"
-  :f => "#ec4f8c"
-  :g => "#e39a0b"
-  :a => "#2b8cf0"
+// A dog's scarf, door and sound all have the color of its favorite note. The siren has none.
+pub table color_of(note: Note?) -> Literal {
+  some(:c) => "#12a594"
+  some(:d) => "#8e5cf0"
+  some(:f) => "#ec4f8c"
+  some(:g) => "#e39a0b"
+  some(:a) => "#2b8cf0"
+  none     => "#e5484d"
 }
 
 table coat_of(husky: Husky) -> Literal {

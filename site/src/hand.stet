@@ -6,6 +6,7 @@ import ./grid { Spot }
 import ./noon
 import ./picture { Point }
 import ./plan { Piece }
+import ./spotlight
 
 var chosen: Tool? = none
 var gesture: Gesture? = none
@@ -25,6 +26,8 @@ pub live tool: Tool? = @chosen else next_piece()
 
 // The plan as it would be if the pointer were let go now.
 pub live draft = @gesture?.draft else game.layout
+pub live place = @draft.valley()
+pub live is_busy = @gesture is not none
 
 fn next_piece() -> Tool? {
   pieces = game.layout.site.pieces().filter(piece => game.layout.left(piece) > 0)
@@ -33,6 +36,7 @@ fn next_piece() -> Tool? {
 
 pub fn choose(wanted: Tool) {
   @chosen = if @chosen == wanted { none } else { wanted }
+  spotlight.pick(if @chosen is some(:piece(:cabin(husky))) { husky } else { none })
 }
 
 pub fn click_in_tray(event: PointerEvent, piece: Piece) {
@@ -44,6 +48,7 @@ pub fn abandon() { @gesture = none }
 
 pub fn let_go() {
   @chosen = none
+  spotlight.pick(none)
   abandon()
 }
 
@@ -62,6 +67,7 @@ pub fn press(event: PointerEvent) {
   @pointer_id = event.id
   @gesture = Gesture.press(game.layout, @tool, @cursor else return)
   end_stale_chorus()
+  spotlight.pick_under_cursor()
 }
 
 pub fn press_in_tray(event: PointerEvent, piece: Piece) {
@@ -100,6 +106,7 @@ pub fn leave() {
 
 fn finish(done: Gesture) {
   if done.draft.valley() == game.layout.valley() { return }
+  if done.carried() is some(:cabin(husky)) and spotlight.picked != husky { spotlight.pick(husky) }
   game.build(done.draft.placed)
   if @chosen is some(:piece(piece)) and (piece is :cabin(_) or game.layout.left(piece) == 0) {
     @chosen = none
@@ -108,5 +115,5 @@ fn finish(done: Gesture) {
 
 // A chorus belongs to the valley that it was sung in.
 fn end_stale_chorus() {
-  if noon.performance is some(sung) and sung.valley != @draft.valley() { noon.clear() }
+  if noon.performance is some(sung) and sung.valley != @place { noon.clear() }
 }

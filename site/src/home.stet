@@ -45,6 +45,14 @@ pub view Home(kennel: Kennel) {
   </g>
 }
 
+// A cabin that hasn't been built yet.
+pub view Proposal(kennel: Kennel) {
+  <g class="proposal" transform={moved_to(kennel.spot)} opacity="0.65">
+    <g transform="translate(-10 8)"><Cabin husky={kennel.husky} is_lit={false}/></g>
+    <g transform="translate(15 13)"><Dog husky={kennel.husky} pose={:waiting}/></g>
+  </g>
+}
+
 // The dog's name and its threshold, with how much of that it's hearing.
 pub view Tag(kennel: Kennel) {
   live heard = hearing(kennel)

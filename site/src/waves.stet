@@ -16,7 +16,7 @@ pub view Waves(chorus: Chorus, beat: Beat, is_moving: Bool) {
       <g transform={moved_to(ring.origin)}>
         <path
           d={arcs(ring)}
-          stroke={if ring.note is some(note) { color_of(note) } else { "#e5484d" }}
+          stroke={color_of(ring.note)}
           stroke-width={1.5 + F64(ring.loudness) * 0.9}
           opacity={0.25 + F64(ring.loudness) * 0.09}
           style.--from={F64(ring.steps - 1) / F64(ring.steps)}

@@ -1,0 +1,46 @@
+import test_tabs { BrowserTab, css, open_tab }
+import ./helpers { click_spot, home_of, point }
+import ./speaker { DeafSpeaker, Speaker, held_pitches }
+
+with test_tabs, Speaker = DeafSpeaker {}
+
+fn listed(tab: BrowserTab, label: Str) -> List<Text> { tab.texts(css("[aria-label={label}] li")) }
+
+fn reach_at(tab: BrowserTab, spot: Str) -> List<Text> {
+  tab.texts(css("[data-spot='{spot}'] text"))
+}
+
+test "the dog who's waiting for a home is introduced" {
+  tab = open_tab("/")
+  expect tab.texts(css(".dog-card p"))
+    == ["Has a warble, and loves to sing A4.", "Click on the snow to build Freya a cabin."]
+  expect tab.texts(css(".dog-card dd")) == ["1", "6", "6 beats", "11 beats"]
+}
+
+test "hovering shows what a cabin there would hear and reach, without building it" {
+  tab = open_tab("/")
+  point(tab, 5, 2)
+
+  // That's 1 step from Nova, 4 from Juniper and 5 from Aspen.
+  expect listed(tab, "Hears") == ["Nova 4/1", "Juniper 2/1", "Siren 1/1"]
+  expect listed(tab, "Reaches") == ["Nova 5/1", "Juniper 2/1", "Aspen 1/2"]
+  expect (tab.count(css(".links .arrow")), tab.count(css(".links .faint"))) == (6, 1)
+  expect (reach_at(tab, "6-2"), reach_at(tab, "10-2"), reach_at(tab, "11-2")) == (["5"], ["1"], [])
+  expect tab.count(css(".proposal")) == 1 and home_of(tab, "Freya") is none
+}
+
+test "the siren's reach stops at a ridge" {
+  tab = open_tab("/")
+  point(tab, 1, 6)
+  expect (reach_at(tab, "3-6"), reach_at(tab, "2-9")) == (["5"], [])
+}
+
+test "a dog who's clicked says hello, and stays on the card until the snow is clicked" {
+  tab = open_tab("/")
+  click_spot(tab, 7, 2)
+  click_spot(tab, 4, 2)
+  point(tab, 13, 3)
+  expect held_pitches() == ["440", "523"] and tab.texts(css(".dog-card h3")) == ["Nova"]
+  click_spot(tab, 13, 3)
+  expect tab.texts(css(".dog-card h3")) == []
+}
