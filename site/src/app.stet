@@ -5,6 +5,7 @@ import ./card { Card }
 import ./controls { Controls }
 import ./game
 import ./noon
+import ./score { Score }
 import ./speaker { Speaker, WebSpeaker }
 import ./spotlight
 import ./trail { Trail }
@@ -50,6 +51,7 @@ view Page() {
       </div>
       <aside>
         <div><Controls/><Verdict/></div>
+        if noon.performance is some(sung) { <Score chorus={sung}/> }
         if spotlight.dog is some(husky) { <Card husky={husky} kennel={spotlight.kennel}/> }
       </aside>
     </main>

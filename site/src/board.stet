@@ -4,6 +4,7 @@ import ./hand
 import ./grid { all_spots }
 import ./home { Home, Proposal, Tag }
 import ./land { Land }
+import ./lineage { Beginnings, TraceArrows }
 import ./noon
 import ./picture { moved_to }
 import ./reach { Links, Reach }
@@ -31,7 +32,7 @@ pub view Board() {
   >
     <Backdrop/>
     <Lakes land={hand.place.land}/>
-    if not noon.is_playing { <Range/> }
+    if not noon.is_playing and not spotlight.is_tracing { <Range/> }
     if hand.cursor is some(spot) {
       <path class="cursor" transform={moved_to(spot)} d={picture.hexagon}/>
     }
@@ -44,9 +45,7 @@ pub view Board() {
     </g>
     for kennel in @kennels key kennel.husky { <Home kennel={kennel}/> }
     if spotlight.proposal is some(kennel) { <Proposal kennel={kennel}/> }
-    if spotlight.kennel is some(kennel) and not noon.is_playing {
-      <Links place={hand.place} kennel={kennel}/>
-    }
+    <Arrows/>
     for kennel in @kennels key kennel.husky { <Tag kennel={kennel}/> }
   </svg>
 }
@@ -67,6 +66,17 @@ view Range() {
       loudness={kennel.husky.voice.loudness}
       color={color_of(kennel.husky.note)}
     />
+  }
+}
+
+// Only one set of arrows is drawn at a time, or the valley would be a tangle.
+view Arrows() {
+  if noon.performance is some(sung) and spotlight.is_tracing {
+    <TraceArrows chorus={sung} steps={spotlight.trail}/>
+  } else if spotlight.kennel is some(kennel) and not noon.is_playing {
+    <Links place={hand.place} kennel={kennel}/>
+  } else if noon.performance is some(sung) {
+    <Beginnings chorus={sung} beat={noon.beat}/>
   }
 }
 

@@ -3,6 +3,9 @@ import ./earshot { Link }
 import ./figures { Portrait }
 import ./hand
 import ./huskies { Husky }
+import ./lineage { TraceWords }
+import ./noon
+import ./spotlight
 import ./valley { Kennel }
 
 pub view Card(husky: Husky, kennel: Kennel?) {
@@ -23,7 +26,9 @@ pub view Card(husky: Husky, kennel: Kennel?) {
       <div><dt>"Howls for"</dt><dd>"{husky.voice.length}" <small>" beats"</small></dd></div>
       <div><dt>"Rests for"</dt><dd>"{husky.rest}" <small>" beats"</small></dd></div>
     </dl>
-    if kennel is some(home) {
+    if noon.performance is some(sung) and spotlight.is_tracing {
+      <TraceWords chorus={sung} steps={spotlight.trail}/>
+    } else if kennel is some(home) {
       <LinkList label="Hears" links={earshot.heard_by(hand.place, home)} names_singer={true}/>
       <LinkList label="Reaches" links={earshot.reached_by(hand.place, home)} names_singer={false}/>
     } else {

@@ -1,7 +1,7 @@
 // What a chorus came to: who joined, when the prize was won, and why a dog stayed silent.
 import ./chorus { Chorus, dinner_time }
 import ./huskies { Husky }
-import ./valley { Beat, Kennel, siren_length }
+import ./valley { Beat, Howl, Kennel, siren_length }
 
 // How many howls the dog has begun, up to and including this beat.
 pub fn times_sung(chorus: Chorus, husky: Husky, beat: Beat) -> Size {
@@ -49,4 +49,24 @@ pub fn most_heard(chorus: Chorus, listener: Kennel) -> Int {
   }
 
   most
+}
+
+// The kennel whose howl set this one off, or none if the siren did.
+pub fn instigator(chorus: Chorus, howl: Howl) -> Kennel? {
+  if howl.cause is :howl(earlier) { chorus.howls[earlier].kennel } else { none }
+}
+
+// Each sound that was reaching a dog as it started, with who made it. None is the siren.
+pub fn voices(chorus: Chorus, howl: Howl) -> List<(Husky?, Int)> {
+  claim result.sum(voice => voice.1) == chorus.valley.heard(chorus.howls, howl.kennel, howl.start)
+
+  var found = List<(Husky?, Int)>()
+  by_siren = chorus.valley.siren_heard(howl.kennel, howl.start)
+  if by_siren > 0 { found.push((none, by_siren)) }
+  for other in chorus.howls {
+    sound = chorus.valley.howl_sound(other, howl.kennel.spot, howl.start)
+    if sound > 0 { found.push((other.kennel.husky, sound)) }
+  }
+
+  found
 }

@@ -1,0 +1,73 @@
+import test_tabs { BrowserTab, css, open_tab, wait }
+import ./helpers { click_spot, play_through, play_until, pose, tally }
+import ./speaker { DeafSpeaker, Speaker }
+
+with test_tabs, Speaker = DeafSpeaker {}
+
+fn won_first_light() -> BrowserTab {
+  tab = open_tab("/")
+  click_spot(tab, 7, 2)
+  play_through(tab)
+  tab
+}
+
+test "the score lists the dogs from high to low, and draws each howl to scale" {
+  tab = open_tab("/")
+  play_through(tab)
+  expect tab.texts(css(".lane > span"))
+    == ["Pip F5", "Nova C5", "Aspen A4", "Sitka G4", "Juniper D4", "Maple C4", "Tundra F3"]
+
+  // The chorus lasts 11 beats, and Juniper sings from 2 until 10.
+  track = tab.bounding_box(css("[data-lane=Juniper] .track"))
+  bar = tab.bounding_box("Juniper's howl on beat 2")
+  expect (
+    ((bar.x - track.x) * 11.0 / track.width).round(),
+    (bar.width * 11.0 / track.width).round(),
+  ) == (2.0, 8.0)
+  expect tab.count(css(".track button")) == 2
+}
+
+test "a dog who's clicked is traced back to the siren" {
+  tab = won_first_light()
+  click_spot(tab, 10, 2)
+  expect tab.texts(css(".trace li")) == ["Siren", "Juniper 2", "Nova 5", "Freya 8", "Aspen 11"]
+  expect tab.texts(css(".trace p")) == ["Joined on beat 11, hearing 3 from Freya."]
+  expect tab.count(css(".trace-arrows .arrow")) == 4 and tab.count(css(".on-trail")) == 4
+  expect tab.attribute(css(".trace-arrows .arrow:last-of-type"), "transform")
+      ?.starts_with("translate(112 438)")
+    == true
+}
+
+test "a second howl is traced through the echo across the lake" {
+  tab = won_first_light()
+  tab.click("Sitka's howl on beat 34")
+  expect tab.texts(css(".trace li"))[6..] == ["Sitka 17", "Tundra 23", "Sitka 34"]
+}
+
+test "a shy dog's howl names every voice that it took" {
+  tab = open_tab("/")
+  tab.click("The Shy Ones")
+  click_spot(tab, 7, 1)
+  play_through(tab)
+  tab.click("Willow's howl on beat 10")
+  expect tab.texts(css(".trace p")) == ["Joined on beat 10, hearing 3 from Maple and 4 from Aspen."]
+}
+
+test "the slider stops the chorus, and shows the valley as it was" {
+  tab = open_tab("/")
+  click_spot(tab, 7, 2)
+  play_until(tab, 20)
+  tab.type("Beat", "9")
+  wait(5s)
+  expect tally(tab) == "3 of 8 joined in" and tab.texts(css(".beat")) == ["Beat 9"]
+  expect (pose(tab, "Freya"), pose(tab, "Aspen")) == ("howling", "waiting")
+  expect tab.count(css(".track button")) == 3 and tab.count(css(".beginnings .arrow")) == 3
+}
+
+test "a trace goes when its chorus does" {
+  tab = won_first_light()
+  tab.click("Sitka's howl on beat 34")
+  expect tab.count(css(".trace")) == 1
+  tab.click("Undo")
+  expect tab.count(css(".trace")) == 0 and tab.count(css(".score")) == 0
+}
