@@ -15,3 +15,5 @@
   --radius: 12px;
   --font-heading: "Iowan Old Style", "Palatino Linotype", Palatino, Georgia, serif;
 }
+
+p, details, label { margin: 0 }

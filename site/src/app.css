@@ -19,7 +19,7 @@ main {
 
 .story { grid-area: story; display: grid; gap: 0.35rem }
 .story p { color: var(--muted-foreground) }
-summary { width: fit-content; color: var(--primary); font-weight: 500 }
+summary { min-height: 0; padding: 0; width: fit-content; color: var(--primary); font-weight: 500 }
 details { padding: 0; border: 0 }
 
 aside { grid-area: aside; display: grid; align-content: start; grid-template-columns: minmax(0, 1fr); gap: 0.9rem }

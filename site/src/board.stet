@@ -36,10 +36,10 @@ pub view Board() {
     if hand.cursor is some(spot) {
       <path class="cursor" transform={moved_to(spot)} d={picture.hexagon}/>
     }
-    <Heights land={hand.place.land}/>
     if noon.performance is some(sung) and not noon.is_over {
       <Waves chorus={sung} beat={noon.beat} is_moving={noon.is_playing}/>
     }
+    <Heights land={hand.place.land}/>
     <g transform={moved_to(hand.place.siren)}>
       <Siren is_sounding={noon.is_playing and noon.beat < siren_length}/>
     </g>

@@ -20,21 +20,27 @@ pub view Card(husky: Husky, kennel: Kennel?) {
         </p>
       </div>
     </header>
-    <dl>
-      <div><dt>"Joins at"</dt><dd>"{husky.threshold}"</dd></div>
-      <div><dt>"Loudness"</dt><dd>"{husky.voice.loudness}"</dd></div>
-      <div><dt>"Howls for"</dt><dd>"{husky.voice.length}" <small>" beats"</small></dd></div>
-      <div><dt>"Rests for"</dt><dd>"{husky.rest}" <small>" beats"</small></dd></div>
-    </dl>
     if noon.performance is some(sung) and spotlight.is_tracing {
       <TraceWords chorus={sung} steps={spotlight.trail}/>
-    } else if kennel is some(home) {
-      <LinkList label="Hears" links={earshot.heard_by(hand.place, home)} names_singer={true}/>
-      <LinkList label="Reaches" links={earshot.reached_by(hand.place, home)} names_singer={false}/>
     } else {
-      <p class="advice">"Click on the snow to build {husky.label} a cabin."</p>
+      <Facts husky={husky} kennel={kennel}/>
     }
   </section>
+}
+
+view Facts(husky: Husky, kennel: Kennel?) {
+  <dl>
+    <div><dt>"Joins at"</dt><dd>"{husky.threshold}"</dd></div>
+    <div><dt>"Loudness"</dt><dd>"{husky.voice.loudness}"</dd></div>
+    <div><dt>"Howls for"</dt><dd>"{husky.voice.length}" <small>" beats"</small></dd></div>
+    <div><dt>"Rests for"</dt><dd>"{husky.rest}" <small>" beats"</small></dd></div>
+  </dl>
+  if kennel is some(home) {
+    <LinkList label="Hears" links={earshot.heard_by(hand.place, home)} names_singer={true}/>
+    <LinkList label="Reaches" links={earshot.reached_by(hand.place, home)} names_singer={false}/>
+  } else {
+    <p class="advice">"Click on the snow to build {husky.label} a cabin."</p>
+  }
 }
 
 view LinkList(label: Str, links: [Link], names_singer: Bool) {

@@ -18,7 +18,7 @@ table coat_of(husky: Husky) -> Literal {
   :tundra or :nova or :pip     => "#33364a"
   :maple or :freya or :cricket => "#b9683a"
   :aspen or :hazel             => "#b8925f"
-  :ghost or :yuki              => "#b3bad0"
+  :ghost or :yuki              => "#97a0bd"
   else                         => "#666f89"
 }
 

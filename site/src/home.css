@@ -7,3 +7,6 @@ text { font-size: 13px; font-weight: 600; text-anchor: middle; fill: #272c52 }
 .need { fill: #3b4374 }
 .shy .need { fill: #8a2f86 }
 .short .need { fill: #b4470f }
+
+/* The whole picture is small on a phone, so the tags take up more of it. */
+@media (max-width: 600px) { .sized { transform: translateY(-9px) scale(1.5) } }

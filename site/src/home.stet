@@ -72,11 +72,13 @@ pub view Tag(kennel: Kennel) {
     data-tag={kennel.husky.label}
     transform={moved_to(kennel.spot)}
   >
-    <g transform="translate({(@name_width - @need_width) / 2.0} 17)">
-      <rect class="plate" x={-@name_width} width={@name_width + @need_width} height="18" rx="9"/>
-      <rect class="need" width={@need_width} height="18" rx="9"/>
-      <text x={1.0 - @name_width / 2.0} y="13.5">{kennel.husky.label}</text>
-      <text class="figure" x={@need_width / 2.0} y="13.5">{@need}</text>
+    <g class="sized">
+      <g transform="translate({(@name_width - @need_width) / 2.0} 17)">
+        <rect class="plate" x={-@name_width} width={@name_width + @need_width} height="18" rx="9"/>
+        <rect class="need" width={@need_width} height="18" rx="9"/>
+        <text x={1.0 - @name_width / 2.0} y="13.5">{kennel.husky.label}</text>
+        <text class="figure" x={@need_width / 2.0} y="13.5">{@need}</text>
+      </g>
     </g>
   </g>
 }

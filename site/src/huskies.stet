@@ -6,12 +6,12 @@ pub type Beats = Int where 1 <= it <= 16
 pub type Threshold = Int where 1 <= it <= 16
 
 // `length` is how many beats a howl lasts.
-pub table Voice | label: Str     | loudness: Loudness | length: Beats {
-  yip           | "puppy's yip"  | 5                  | 3
-  bright        | "bright voice" | 5                  | 6
-  warble        | "warble"       | 6                  | 6
-  mellow        | "mellow voice" | 6                  | 8
-  deep          | "deep voice"   | 7                  | 9
+pub table Voice | label: Str       | loudness: Loudness | length: Beats {
+  yip           | "puppy's yip"    | 5                  | 3
+  bright        | "bright voice"   | 5                  | 6
+  warble        | "warbling voice" | 6                  | 6
+  mellow        | "mellow voice"   | 6                  | 8
+  deep          | "deep voice"     | 7                  | 9
 }
 
 // The notes are those of one pentatonic scale, so any of them sound well together.

@@ -4,8 +4,8 @@ import ./grid { Spot, all_spots }
 pub const width = 1000.0
 pub const height = 680.0
 
-const column_step = 62.0
-const row_step = 48.0
+pub const column_step = 62.0
+pub const row_step = 48.0
 const first_center = Point { x: 50.0, y: 150.0 }
 
 // The outline of one spot, around its center.

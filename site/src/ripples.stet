@@ -4,36 +4,36 @@ import ./grid { Spot, all_spots, distance }
 import ./huskies { Note }
 import ./valley { Beat }
 
-// The spots that are `steps` away from one source, and where it's equally loud. The siren has no
-// note.
-pub data Ring { origin: Spot, note: Note?, steps: Int, loudness: Int, spots: List<Spot> }
+// The siren has no note.
+pub data Source { spot: Spot, note: Note?, start: Beat }
+
+// The spots that are `steps` away from one source, and where it's equally loud.
+pub data Ring { source: Source, steps: Int, loudness: Int, spots: List<Spot> }
+
+// Every other ring is a crest, starting with the first that the source sent out.
+pub fn Ring.is_crest(self, beat: Beat) -> Bool { (beat - @source.start - @steps) % 2 == 0 }
 
 pub fn rings(chorus: Chorus, beat: Beat) -> List<Ring> {
   place = chorus.valley
   open = all_spots.filter(spot => place.land.at(spot) != :ridge)
-  var found = gather(place.siren, none, open, spot => place.siren_sound(spot, beat))
+  siren = Source { spot: place.siren, note: none, start: 0 }
+  var found = gather(siren, open, spot => place.siren_sound(spot, beat))
   for howl in chorus.howls {
     if howl.start > beat { break }
-    kennel = howl.kennel
-    found += gather(
-      kennel.spot,
-      kennel.husky.note,
-      open,
-      spot => place.howl_sound(howl, spot, beat),
-    )
+    dog = Source { spot: howl.kennel.spot, note: howl.kennel.husky.note, start: howl.start }
+    found += gather(dog, open, spot => place.howl_sound(howl, spot, beat))
   }
 
   found
 }
 
-fn gather(origin: Spot, note: Note?, spots: [Spot], sound_at: fn(Spot) -> Int) -> List<Ring> {
+fn gather(source: Source, spots: [Spot], sound_at: fn(Spot) -> Int) -> List<Ring> {
   var groups = Map<(Int, Int), List<Spot>>()
   for spot in spots {
     loudness = sound_at(spot)
-    if loudness > 0 {
-      groups.get_or_insert((distance(origin, spot), loudness), []).push(spot)
-    }
+    if loudness == 0 { continue }
+    groups.get_or_insert((distance(source.spot, spot), loudness), []).push(spot)
   }
 
-  groups.map(((steps, loudness), group) => Ring { origin, note, steps, loudness, spots: group })
+  groups.map(((steps, loudness), group) => Ring { source, steps, loudness, spots: group })
 }

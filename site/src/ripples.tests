@@ -18,3 +18,8 @@ test "a ridge leaves a gap in a ring" {
   reached = rings(Chorus(place), 2).flat_map(ring => ring.spots)
   expect reached.has(at(1, 2)) and not reached.has(at(1, 4)) and not reached.has(at(2, 4))
 }
+
+test "the front of a sound is a crest" {
+  crests = rings(Chorus(snowfield([])), 5).filter(ring => ring.is_crest(5))
+  expect crests.map(ring => ring.steps).sorted() == [1, 3, 5]
+}

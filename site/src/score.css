@@ -1,7 +1,7 @@
 .score { --lane: 1.05rem; display: grid; gap: 0.3rem; padding: 0.7rem 0.85rem; border-radius: 14px; background: var(--card) }
 .crowded { --lane: 0.85rem }
 
-.lane, label { display: grid; grid-template-columns: 4.6rem minmax(0, 1fr); align-items: center; gap: 0 }
+.lane, .slider { display: grid; grid-template-columns: 4.6rem minmax(0, 1fr); align-items: center; gap: 0 }
 .lane { height: var(--lane) }
 span { color: var(--foreground); font-size: 0.75rem; font-weight: 400; line-height: 1; white-space: nowrap }
 small, p { color: var(--muted-foreground); font-size: 0.65rem }

@@ -14,7 +14,7 @@ pub view Score(chorus: Chorus) {
     <div class="lanes">
       for husky in @singers { <Lane chorus={chorus} husky={husky}/> }
     </div>
-    <label>
+    <div class="slider">
       <span class="beat">"Beat {noon.beat}"</span>
       <input
         type="range"
@@ -24,7 +24,7 @@ pub view Score(chorus: Chorus) {
         value={Int(noon.beat)}
         on.input={noon.seek(value)}
       />
-    </label>
+    </div>
     if spotlight.picked is none and not noon.is_playing and not chorus.howls.is_empty() {
       <p>"Click a howl, or a dog, to trace it back to the siren."</p>
     }

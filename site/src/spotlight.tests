@@ -13,7 +13,7 @@ fn reach_at(tab: BrowserTab, spot: Str) -> List<Text> {
 test "the dog who's waiting for a home is introduced" {
   tab = open_tab("/")
   expect tab.texts(css(".dog-card p"))
-    == ["Has a warble, and loves to sing A4.", "Click on the snow to build Freya a cabin."]
+    == ["Has a warbling voice, and loves to sing A4.", "Click on the snow to build Freya a cabin."]
   expect tab.texts(css(".dog-card dd")) == ["1", "6", "6 beats", "11 beats"]
 }
 

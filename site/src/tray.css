@@ -2,7 +2,7 @@
 .tools { display: flex; margin-inline-start: auto }
 .tools [aria-pressed=true] { background: var(--primary); color: var(--primary-foreground) }
 
-.pieces { display: flex; gap: 0.35rem; min-width: 0; overflow-x: auto; padding: 2px; scrollbar-width: thin }
+.pieces { display: flex; gap: 0.35rem; min-width: 0; flex-wrap: wrap }
 
 .piece {
   position: relative;
@@ -17,7 +17,7 @@
   background: var(--card);
   font-size: 0.8rem;
   cursor: grab;
-  touch-action: pan-x;
+  touch-action: none;
   user-select: none;
 }
 
@@ -26,7 +26,15 @@
 .used:not([aria-pressed=true]) > * { opacity: 0.55 }
 .left { position: absolute; top: 0; right: 0; padding: 0 0.3rem; border-radius: 1rem; background: var(--muted); font-weight: 700 }
 
+/* An open valley has so many pieces that they're made smaller, and wrap. */
+.crowded .pieces { gap: 0.25rem }
+.crowded .piece { width: 3.2rem; padding: 0.15rem 0 0; gap: 0; font-size: 0.7rem }
+.crowded .piece :global(svg) { width: 1.7rem; height: 1.7rem }
+
 @media (max-width: 860px) {
+  .crowded { flex-wrap: wrap }
+  .crowded .piece { width: 2.95rem }
+  .crowded .tools { display: flex }
   .tray { gap: 0.25rem }
   .tools { display: grid; grid-template-columns: auto auto }
 }

@@ -7,20 +7,13 @@ import ./plan { Piece }
 import ./scenery { Sample }
 
 pub view Tray() {
-  <div class="tray">
+  live pieces = game.layout.site.pieces()
+
+  <div class="tray" class.crowded={@pieces.size > 8}>
     <div class="pieces" role="group" aria-label="Pieces">
-      for piece in game.layout.site.pieces() key piece { <PieceButton piece={piece}/> }
+      for piece in @pieces key piece { <PieceButton piece={piece}/> }
     </div>
     <div class="tools">
-      <button
-        class="ghost icon"
-        aria-label="Shovel"
-        data-tip="Shovel: clear your pieces away"
-        aria-pressed={hand.tool == :shovel}
-        on.click={hand.choose(:shovel)}
-      >
-        <Icon name={icons.shovel}/>
-      </button>
       <button
         class="ghost icon"
         aria-label="Undo"
@@ -38,6 +31,15 @@ pub view Tray() {
         on.click={game.redo()}
       >
         <Icon name={icons.redo_2}/>
+      </button>
+      <button
+        class="ghost icon"
+        aria-label="Shovel"
+        data-tip="Shovel: clear your pieces away"
+        aria-pressed={hand.tool == :shovel}
+        on.click={hand.choose(:shovel)}
+      >
+        <Icon name={icons.shovel}/>
       </button>
       <button
         class="ghost icon"

@@ -17,18 +17,10 @@
 .aurora i:nth-child(2) { --color: #63f2ff; inset: -35% -8% 15% 48%; animation-duration: 9s; animation-direction: alternate-reverse }
 .aurora i:nth-child(3) { --color: #ff7ad9; inset: -55% 20% 45% 22%; animation-duration: 11s }
 
-.snowfall {
-  top: -240px;
-  background:
-    radial-gradient(circle at 20% 30%, white 1.2px, transparent 2.2px) 0 0 / 170px 240px,
-    radial-gradient(circle at 70% 60%, white 0.8px, transparent 1.8px) 0 0 / 113px 120px,
-    radial-gradient(circle at 45% 85%, white 1.6px, transparent 2.8px) 0 0 / 263px 240px;
-  opacity: 0.7;
-  animation: fall 14s linear infinite;
-}
+.snowfall { top: auto; width: 100%; fill: white; opacity: 0.75; animation: fall 34s linear infinite }
 
 @keyframes sway { from { transform: translateX(-5%) skewY(-4deg) } to { transform: translateX(6%) skewY(3deg) } }
-@keyframes fall { to { transform: translateY(240px) } }
+@keyframes fall { to { transform: translateY(50%) } }
 
 @media (prefers-reduced-motion: reduce) {
   .aurora i { animation: none }
