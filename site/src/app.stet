@@ -4,6 +4,8 @@ import ./board { Board }
 import ./card { Card }
 import ./controls { Controls }
 import ./game
+import ./help { Help, Legend }
+import ./keys
 import ./noon
 import ./score { Score }
 import ./speaker { Speaker, WebSpeaker }
@@ -16,7 +18,7 @@ import ./weather { Weather }
 with Speaker = WebSpeaker {}
 
 view Page() {
-  <div class="page dark">
+  <div class="page dark" on.keydown={keys.press_anywhere(event)}>
     <header>
       <h1>"The Valley Howls Back"</h1>
       <Trail/>
@@ -29,6 +31,14 @@ view Page() {
           on.click={noon.toggle_sound()}
         >
           <Icon name={if noon.is_muted { icons.volume_x } else { icons.volume_2 }}/>
+        </button>
+        <button
+          class="ghost icon"
+          aria-label="How to play"
+          data-tip="How to play"
+          on.click={keys.show_help(true)}
+        >
+          <Icon name={icons.circle_question_mark}/>
         </button>
       </div>
     </header>
@@ -53,8 +63,10 @@ view Page() {
         <div><Controls/><Verdict/></div>
         if noon.performance is some(sung) { <Score chorus={sung}/> }
         if spotlight.dog is some(husky) { <Card husky={husky} kennel={spotlight.kennel}/> }
+        if noon.performance is none { <Legend/> }
       </aside>
     </main>
+    if keys.shows_help { <Help on.close={keys.show_help(false)}/> }
     <tooltips.Tooltips/>
   </div>
 }

@@ -3,6 +3,7 @@ import ./figures { Siren, color_of }
 import ./hand
 import ./grid { all_spots }
 import ./home { Home, Proposal, Tag }
+import ./keys
 import ./land { Land }
 import ./lineage { Beginnings, TraceArrows }
 import ./noon
@@ -21,7 +22,8 @@ pub view Board() {
   <svg
     id="board"
     viewBox="0 0 {picture.width} {picture.height}"
-    role="img"
+    role="application"
+    tabindex="0"
     aria-label="The valley"
     style.--beat="{song.beat_time.ms()}ms"
     on.pointerdown={hand.press(event)}
@@ -29,6 +31,8 @@ pub view Board() {
     on.pointerup={hand.release(event)}
     on.pointercancel={hand.cancel(event)}
     on.pointerleave={hand.leave()}
+    on.blur={hand.leave()}
+    on.keydown={keys.press_on_board(event)}
   >
     <Backdrop/>
     <Lakes land={hand.place.land}/>
@@ -48,6 +52,7 @@ pub view Board() {
     <Arrows/>
     for kennel in @kennels key kennel.husky { <Tag kennel={kennel}/> }
   </svg>
+  <p class="sr-only" aria-live="polite">{keys.describe_cursor()}</p>
 }
 
 // The reach of the siren if the pointer is on it, and otherwise of the dog in the spotlight.

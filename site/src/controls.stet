@@ -5,10 +5,7 @@ import ./noon
 
 pub view Controls() {
   <div class="controls">
-    <button
-      class="primary siren-button"
-      on.click={if noon.is_playing { noon.seek(noon.last_beat) } else { game.sound_siren() }}
-    >
+    <button class="primary siren-button" on.click={game.sound_or_skip()}>
       if noon.is_playing {
         <Icon name={icons.skip_forward}/>
         "Skip to the end"

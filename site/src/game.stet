@@ -62,7 +62,8 @@ fn start_afresh() {
   @last_seen = @placements
 }
 
-pub fn sound_siren() {
+pub fn sound_or_skip() {
+  if noon.is_playing { return noon.seek(noon.last_beat) }
   hand.let_go()
   noon.play(@layout.valley())
 }

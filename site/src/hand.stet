@@ -2,7 +2,7 @@
 import page
 import ./game
 import ./gesture { Gesture, Tool }
-import ./grid { Spot }
+import ./grid { Spot, spot_at }
 import ./noon
 import ./picture { Point }
 import ./plan { Piece }
@@ -17,7 +17,7 @@ var pointer_id = 0
 // A drag from the tray ends with a click on the button where it began, which has to be ignored.
 var has_dragged = false
 
-// The spot under the pointer.
+// The spot under the pointer, or the one that the arrow keys have moved to.
 pub var cursor: Spot? = none
 
 // With nothing chosen, the next piece is ready to place. An open valley's ground never runs out,
@@ -102,6 +102,29 @@ pub fn cancel(event: PointerEvent) {
 
 pub fn leave() {
   if @gesture is none { @cursor = none }
+}
+
+// The first press of an arrow key only brings the cursor out, at the siren.
+pub fn step_cursor(across: Int, down: Int) {
+  if @is_busy { return }
+  @cursor = if @cursor is some(spot) {
+    spot_at(spot.column + across, spot.row + down) else spot
+  } else {
+    @place.siren
+  }
+}
+
+// A press and a release in one, for the keyboard. That can't drag, so a tap on one of the player's
+// cabins chooses it, and the next tap moves it.
+pub fn tap(held: Tool?) {
+  spot = @cursor else return
+  if @is_busy { return }
+  if held != :shovel and game.layout.piece_at(spot) is some(:cabin(husky)) {
+    return choose(:piece(:cabin(husky)))
+  }
+
+  spotlight.pick_under_cursor()
+  if Gesture.press(game.layout, held, spot) is some(done) { finish(done) }
 }
 
 fn finish(done: Gesture) {

@@ -1,0 +1,51 @@
+// The rules, in short beside the valley and in full in a dialog.
+import widgets/dialog { Dialog }
+import widgets/shortcuts
+import ./chorus { dinner_time }
+import ./keys
+import ./land { Terrain }
+import ./scenery { Sample }
+
+pub view Legend() {
+  <div class="legend">
+    <p>"A dog joins in when the sound reaching it adds up to the number by its name."</p>
+    <ul>
+      for terrain in Terrain.all {
+        <li><Sample terrain={terrain}/><b>{terrain.label}</b> {effect_of(terrain)}</li>
+      }
+    </ul>
+  </div>
+}
+
+fn effect_of(terrain: Terrain) -> Text {
+  if terrain == :ridge { return "blocks it" }
+  if terrain.loss == 0 { "no loss" } else { "−{terrain.loss} a step" }
+}
+
+pub view Help(on.close) {
+  <Dialog aria-label="How to play" on.close={on.close()}>
+    <div class="help">
+      <header>
+        <h2>"How to play"</h2>
+        <button on.click={on.close()}>"Close"</button>
+      </header>
+      <p>"Settle the valley, sound the noon siren, and get every husky to join in."</p>
+      <Legend/>
+      <ul>
+        <li>"Sound goes in straight lines, one step each beat. Its last step always costs 1."</li>
+        <li>
+          "Voices add up only while they're arriving together. Shy dogs, whose numbers are purple, need several at once, and they ignore the siren."
+        </li>
+        <li>"After a howl, a dog rests for its full count, whatever it hears."</li>
+        <li>"No howl starts after beat {dinner_time - 1}, because then it's dinner time."</li>
+        <li>
+          "Point at a dog to see how loud it is on each spot. A solid arrow is a sound that's enough by itself, and a dotted one needs help."
+        </li>
+        <li>
+          "Click on the snow to place a piece, and drag it to move it. By keyboard, tab to the valley and use the arrows, Enter and Delete."
+        </li>
+      </ul>
+      <shortcuts.Sheet commands={keys.commands}/>
+    </div>
+  </Dialog>
+}
