@@ -1,4 +1,5 @@
 import icons { Icon }
+import widgets/toasts
 import widgets/tooltips
 import ./board { Board }
 import ./card { Card }
@@ -8,6 +9,7 @@ import ./help { Help, Legend }
 import ./keys
 import ./noon
 import ./score { Score }
+import ./share { ShareButton }
 import ./speaker { Speaker, WebSpeaker }
 import ./spotlight
 import ./trail { Trail }
@@ -23,6 +25,7 @@ view Page() {
       <h1>"The Valley Howls Back"</h1>
       <Trail/>
       <div class="extras">
+        <ShareButton/>
         <button
           class="ghost icon"
           aria-label="Mute"
@@ -54,7 +57,9 @@ view Page() {
         <div class="stage">
           <Board/>
           <Weather
-            glow={if game.is_won { 1.0 } else { 0.5 * F64(game.joined) / F64(game.dog_count) }}
+            glow={
+              if game.is_won { 1.0 } else { 0.5 * F64(game.joined) / F64(max(game.dog_count, 1)) }
+            }
           />
         </div>
         <Tray/>
@@ -67,6 +72,7 @@ view Page() {
       </aside>
     </main>
     if keys.shows_help { <Help on.close={keys.show_help(false)}/> }
+    <toasts.ToastList/>
     <tooltips.Tooltips/>
   </div>
 }

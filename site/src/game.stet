@@ -1,17 +1,23 @@
 // The level that's being played, and how the player is doing in it.
+import router
 import storage
 import extra/undo { History }
 import ./hand
+import ./huskies { Husky }
 import ./level { Level }
 import ./levels
 import ./noon
 import ./outcome
 import ./plan { Placement, Plan }
+import ./postcard
 import ./progress { Progress }
 
 live saved = storage.slot("progress", Progress {}, on.outside_change: forget_if_changed())
 
-pub var level = levels.find(@saved.value.last_level)
+// The valley in the link that the page was opened by.
+pub var received = postcard.read(router.query("valley") else "")
+
+pub var level = @received else levels.find(@saved.value.last_level)
 live placements = @saved.value.plans.get(@level.id) else @level.first_placements()
 var history = History<List<Placement>>.new()
 
@@ -24,8 +30,11 @@ pub live next_level = levels.after(@level.id)
 pub live can_undo = @history.can_undo()
 pub live can_redo = @history.can_redo()
 
-// This counts the newcomers, whether or not they have cabins yet.
-pub live dog_count = @layout.site.fixed.kennels.size + @level.newcomers.size
+// The dogs who have to be housed, and to sing. In an open valley, the player chooses who lives
+// there.
+pub live expected: List<Husky> = if @level.is_open { [] } else { @level.newcomers }
+pub live homeless = @layout.homeless().filter(husky => @expected.has(husky))
+pub live dog_count = @layout.valley().kennels.size + @homeless.size
 
 pub live joined = if noon.performance is some(sung) {
   outcome.joined(sung, @level.times, noon.beat)
@@ -34,7 +43,7 @@ pub live joined = if noon.performance is some(sung) {
 }
 
 pub live is_won =
-  noon.performance is some(sung) and outcome.is_won(sung, @level.newcomers, @level.times, noon.beat)
+  noon.performance is some(sung) and outcome.is_won(sung, @expected, @level.times, noon.beat)
 
 task record_win {
   run while @is_won and not @level.is_open and not @won.has(@level.id)
@@ -46,7 +55,10 @@ task record_win {
 pub fn visit(place: Level) {
   if place.id == @level.id { return }
   @level = place
-  @saved.change(it => it.last_level = copy place.id)
+  if place != @received { @saved.change(it => it.last_level = copy place.id) }
+
+  // Otherwise a reload would go back to the friend's valley.
+  if router.query("valley") is not none { router.replace("?") }
   start_afresh()
 }
 

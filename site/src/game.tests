@@ -67,7 +67,7 @@ test "an open valley that's cleared stays clear, and can be brought back by Undo
   tab.click("Your Own Valley")
   tab.click("Clear all")
   play_through(tab)
-  expect verdict(tab) == "Bruno, Tundra and 14 others had no cabin."
+  expect verdict(tab) == "Nobody lives here yet."
   tab.click("Undo")
   expect tab.count(css(".home")) == 16
   tab.click("Redo")

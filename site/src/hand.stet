@@ -20,8 +20,7 @@ var has_dragged = false
 // The spot under the pointer, or the one that the arrow keys have moved to.
 pub var cursor: Spot? = none
 
-// With nothing chosen, the next piece is ready to place. An open valley's ground never runs out,
-// so that has to be chosen.
+// With nothing chosen, a puzzle's next piece is ready to place.
 pub live tool: Tool? = @chosen else next_piece()
 
 // The plan as it would be if the pointer were let go now.
@@ -30,8 +29,8 @@ pub live place = @draft.valley()
 pub live is_busy = @gesture is not none
 
 fn next_piece() -> Tool? {
-  pieces = game.layout.site.pieces().filter(piece => game.layout.left(piece) > 0)
-  :piece(try pieces.first_where(piece => piece is :cabin(_) or not game.level.is_open))
+  if game.level.is_open { return none }
+  :piece(try game.layout.site.pieces().first_where(piece => game.layout.left(piece) > 0))
 }
 
 pub fn choose(wanted: Tool) {

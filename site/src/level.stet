@@ -67,3 +67,17 @@ fn piece_for(mark: Str) -> Piece? {
     )
   }
 }
+
+pub fn mark_at(place: Valley, spot: Spot) -> Text {
+  if spot == place.siren { return "!" }
+  if place.kennels.first_where(kennel => kennel.spot == spot) is some(kennel) {
+    return kennel.husky.label[..1]
+  }
+
+  match place.land.at(spot) {
+    :snow => "."
+    :ice => "~"
+    :woods => "*"
+    :ridge => "^"
+  }
+}

@@ -24,5 +24,6 @@ button:focus-visible { outline: 2px solid white }
 
 @media (max-width: 860px) {
   nav { order: 1; width: 100%; justify-content: space-between; gap: 0 }
+  button { min-width: 1.9rem; height: 1.9rem; padding-inline: 0.2rem }
   span { display: none }
 }

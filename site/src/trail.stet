@@ -8,6 +8,7 @@ pub view Trail() {
   <nav aria-label="Valleys">
     for i, puzzle in levels.puzzles key puzzle.id { <Stop place={puzzle}>"{i + 1}"</Stop> }
     <Stop place={levels.open_valley}><Icon name={icons.paw_print}/><span>"Your own"</span></Stop>
+    if game.received is some(gift) { <Stop place={gift}><Icon name={icons.gift}/></Stop> }
   </nav>
 }
 

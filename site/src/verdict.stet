@@ -23,14 +23,11 @@ pub view Verdict() {
 
 fn shortfall() -> Text {
   sung = noon.performance else return ""
+  if game.dog_count == 0 { return "Nobody lives here yet." }
   dogs = sung.valley.kennels.map(kennel => kennel.husky)
   silent = dogs.filter(husky => outcome.times_sung(sung, husky, noon.beat) == 0)
   once = dogs.filter(husky => 0 < outcome.times_sung(sung, husky, noon.beat) < game.level.times)
-  groups = [
-    (game.layout.homeless(), "had no cabin"),
-    (silent, "stayed silent"),
-    (once, "sang only once"),
-  ]
+  groups = [(game.homeless, "had no cabin"), (silent, "stayed silent"), (once, "sang only once")]
   groups
     .filter(group => not group.0.is_empty())
     .map(((group, what)) => "{names(group)} {what}.")

@@ -1,0 +1,31 @@
+import ./plan { Placement, Plan }
+
+fn opened(sent: Level) -> Valley { Plan(sent.site(), sent.first_placements()).valley() }
+
+test "any valley reads back as it was written" (placements: [Placement]) {
+  sent = Plan(levels.open_valley.site(), placements).valley()
+  received = opened(read(write(sent)) else panic("it should be readable"))
+  expect (received.land, received.siren) == (sent.land, sent.siren)
+  expect received.kennels == sent.kennels.sorted_by(kennel => kennel.spot.index())
+}
+
+test "a code is refused if it's cut short, has a strange letter, or hasn't just one siren" {
+  snow = "s".repeat(164)
+  expect read("x{snow}") is not none
+  for code in [
+    "",
+    snow,
+    "s{snow}",
+    "xs{snow}",
+    "xx{snow[1..]}",
+    "xZ{snow[1..]}",
+    "xé{snow[2..]}",
+    "x {snow[1..]}",
+  ] {
+    expect read(code) is none
+  }
+}
+
+test "a dog who's in a code twice gets one cabin" {
+  expect opened(read("xBB{"s".repeat(162)}") else panic("it should be readable")).kennels.size == 1
+}

@@ -1,0 +1,53 @@
+// Sends the valley to a friend, as a link.
+import browser
+import icons { Icon }
+import router
+import widgets/dialog { Dialog }
+import widgets/toasts
+import ./game
+import ./postcard
+
+task report_damaged_link {
+  if router.query("valley") is not none and game.received is none {
+    toasts.show("That link is damaged, so its valley couldn't be opened.", kind: :error)
+  }
+}
+
+pub view ShareButton() {
+  var link: Text? = none
+
+  <button
+    class="ghost icon"
+    aria-label="Share"
+    data-tip="Share this valley"
+    on.click={@link = make_link()}
+  >
+    <Icon name={icons.share_2}/>
+  </button>
+  if @link is some(link) {
+    <Dialog aria-label="Share" on.close={@link = none}>
+      <form on.submit={await copy_link(link)}>
+        <label>"A link to this valley, just as it is" <input readonly value={link}/></label>
+        <footer>
+          <button type="button" on.click={@link = none}>"Close"</button>
+          <button class="primary" autofocus>"Copy"</button>
+        </footer>
+      </form>
+    </Dialog>
+  }
+}
+
+fn make_link() -> Text {
+  "{window.location.origin}{window.location.pathname}?valley={postcard.write(game.layout.valley())}"
+}
+
+fn copy_link(link: Str) {
+  if await Clipboard.write(link) {
+    toasts.show("Copied.", kind: :success)
+  } else {
+    toasts.show(
+      "This browser wouldn't copy it, so select the link and copy it yourself.",
+      kind: :error,
+    )
+  }
+}

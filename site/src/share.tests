@@ -1,0 +1,30 @@
+import test_tabs { css, open_tab }
+import ./helpers { click_spot, home_of, play_through, tally }
+import ./speaker { DeafSpeaker, Speaker }
+
+with test_tabs, Speaker = DeafSpeaker {}
+
+test "a link opens the same valley for a friend, and leaves their own alone" {
+  tab = open_tab("/")
+  click_spot(tab, 7, 2)
+  tab.click("Share")
+  tab.click("Copy")
+  link = tab.copied() else panic("it should be copied")
+  expect link.starts_with("http")
+
+  friend = open_tab("/?{link.cut('?').1 else ""}", browser: "friend")
+  expect friend.texts(css("h2")) == ["A Friend's Valley"] and home_of(friend, "Freya") == (7, 2)
+  play_through(friend)
+  expect tally(friend) == "8 of 8 joined in"
+  friend.click("Clear all")
+  friend.click("Your Own Valley")
+  expect friend.count(css(".home")) == 16
+  friend.reload()
+  expect friend.texts(css("h2")) == ["Your Own Valley"]
+}
+
+test "a damaged link says so, and opens the first valley" {
+  tab = open_tab("/?valley=sssx")
+  expect tab.is_visible("That link is damaged, so its valley couldn't be opened.")
+  expect tab.texts(css("h2")) == ["First Light"]
+}
