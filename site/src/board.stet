@@ -16,9 +16,6 @@ import ./valley { siren_length, siren_loudness }
 import ./waves { Waves }
 
 pub view Board() {
-  // They're drawn from back to front, so that they overlap properly.
-  live kennels = hand.place.kennels.sorted_by(kennel => kennel.spot.index())
-
   <svg
     id="board"
     viewBox="0 0 {picture.width} {picture.height}"
@@ -47,10 +44,10 @@ pub view Board() {
     <g transform={moved_to(hand.place.siren)}>
       <Siren is_sounding={noon.is_playing and noon.beat < siren_length}/>
     </g>
-    for kennel in @kennels key kennel.husky { <Home kennel={kennel}/> }
+    for kennel in hand.place.kennels key kennel.husky { <Home kennel={kennel}/> }
     if spotlight.proposal is some(kennel) { <Proposal kennel={kennel}/> }
     <Arrows/>
-    for kennel in @kennels key kennel.husky { <Tag kennel={kennel}/> }
+    for kennel in hand.place.kennels key kennel.husky { <Tag kennel={kennel}/> }
   </svg>
   <p class="sr-only" aria-live="polite">{keys.describe_cursor()}</p>
 }

@@ -92,3 +92,15 @@ test "a pinch is left to the browser to zoom, and builds nothing" {
   tab.finger_up()
   expect home_of(tab, "Freya") is none and tab.is_disabled("Undo")
 }
+
+test "a click on the older of two cabins changes nothing" {
+  tab = open_tab("/")
+  tab.click("Deep Woods")
+  click_spot(tab, 6, 2)
+  click_spot(tab, 12, 4)
+  play_through(tab)
+  click_spot(tab, 6, 2)
+  expect tally(tab) == "8 of 8 joined in"
+  tab.click("Undo")
+  expect home_of(tab, "Nova") is none
+}

@@ -104,5 +104,7 @@ pub fn build(ground: Valley, placements: [Placement]) -> Valley {
     }
   }
 
+  // The order in which pieces were placed mustn't make two valleys differ.
+  built.kennels.sort_by(kennel => kennel.spot.index())
   built
 }

@@ -37,6 +37,6 @@ test "a saved plan loses just the pieces that break a rule, and the rest are bui
   ]
   built = Plan(small_plan().site, saved).valley()
   expect built.kennels.map(kennel => (kennel.husky, kennel.spot))
-    == [(:otto, at(4, 4)), (:nova, at(1, 0))]
+    == [(:nova, at(1, 0)), (:otto, at(4, 4))]
   expect List.filled_by(4, i => built.land.at(at(i + 2, 0))) == [:snow, :ridge, :ridge, :snow]
 }

@@ -4,9 +4,7 @@ fn opened(sent: Level) -> Valley { Plan(sent.site(), sent.first_placements()).va
 
 test "any valley reads back as it was written" (placements: [Placement]) {
   sent = Plan(levels.open_valley.site(), placements).valley()
-  received = opened(read(write(sent)) else panic("it should be readable"))
-  expect (received.land, received.siren) == (sent.land, sent.siren)
-  expect received.kennels == sent.kennels.sorted_by(kennel => kennel.spot.index())
+  expect opened(read(write(sent)) else panic("it should be readable")) == sent
 }
 
 test "a code is refused if it's cut short, has a strange letter, or hasn't just one siren" {
