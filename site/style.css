@@ -2,7 +2,8 @@
 
 @palette { color: #ffc46b; gray: cool }
 
-:root {
+/* The page is always dark, like a winter noon in the far north. */
+:root.dark {
   --background: #12162e;
   --card: #1c2143;
   --popover: #1c2143;

@@ -20,7 +20,7 @@ import ./weather { Weather }
 with Speaker = WebSpeaker {}
 
 view Page() {
-  <div class="page dark" on.keydown={keys.press_anywhere(event)}>
+  <div class="page" on.keydown={keys.press_anywhere(event)}>
     <header>
       <h1>"The Valley Howls Back"</h1>
       <Trail/>

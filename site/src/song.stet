@@ -87,7 +87,7 @@ fn siren(spot: Spot) -> List<Sound> {
       harmonics: [1.0, 0.5, 0.5, 0.25, 0.2, 0.1],
       vibrato_rate: 11.0,
       vibrato_depth: 4.0,
-      volume: 0.4,
+      volume: 0.65,
     },
     pan: pan_of(spot),
   })

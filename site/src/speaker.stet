@@ -88,8 +88,8 @@ fn new_rig() -> Rig {
   context = AudioContext()
 
   // This keeps sixteen dogs at once from clipping.
-  limiter = DynamicsCompressorNode(context, threshold: -14, ratio: 10)
-  limiter.connect(context.destination)
+  limiter = DynamicsCompressorNode(context, threshold: -18, ratio: 14)
+  limiter.connect(GainNode(context, gain: 0.75)).connect(context.destination)
 
   air = feeding(context, limiter)
   air.connect(ConvolverNode(context, buffer: echo(context))).connect(limiter)
