@@ -8,6 +8,8 @@
   --card: #1c2143;
   --popover: #1c2143;
   --muted: #262c55;
+  --secondary: #2e3566;
+  --accent: #2e3566;
   --border: #343b6b;
   --foreground: #f1f0fb;
   --muted-foreground: #b0b6d9;

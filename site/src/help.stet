@@ -6,6 +6,19 @@ import ./keys
 import ./land { Terrain }
 import ./scenery { Sample }
 
+const rules: List<Text> = [
+  "Sound goes in straight lines, one step each beat. Its last step always costs 1.",
+  "Voices add up only while they're arriving together. Shy dogs, whose numbers are purple, need "
+    + "several at once, and they ignore the siren.",
+  "After a howl, a dog rests for its full count, whatever it hears.",
+  "No howl starts after beat {dinner_time - 1}, because then it's dinner time.",
+  "Point at a dog to see how loud it is on each spot. A solid arrow is a sound that's enough by "
+    + "itself, and a dotted one needs help.",
+  "A dog marked 2/3 hears 2 and needs 3. When the chorus is over, that's the most that it heard.",
+  "Click on the snow to place a piece, and drag it to move it. By keyboard, tab to the valley and "
+    + "use the arrows, Enter and Delete.",
+]
+
 pub view Legend() {
   <div class="legend">
     <p>"A dog joins in when the sound reaching it adds up to the number by its name."</p>
@@ -23,7 +36,7 @@ fn effect_of(terrain: Terrain) -> Text {
 }
 
 pub view Help(on.close) {
-  <Dialog aria-label="How to play" on.close={on.close()}>
+  <Dialog class="roomy" aria-label="How to play" on.close={on.close()}>
     <div class="help">
       <header>
         <h2>"How to play"</h2>
@@ -32,18 +45,7 @@ pub view Help(on.close) {
       <p>"Settle the valley, sound the noon siren, and get every husky to join in."</p>
       <Legend/>
       <ul>
-        <li>"Sound goes in straight lines, one step each beat. Its last step always costs 1."</li>
-        <li>
-          "Voices add up only while they're arriving together. Shy dogs, whose numbers are purple, need several at once, and they ignore the siren."
-        </li>
-        <li>"After a howl, a dog rests for its full count, whatever it hears."</li>
-        <li>"No howl starts after beat {dinner_time - 1}, because then it's dinner time."</li>
-        <li>
-          "Point at a dog to see how loud it is on each spot. A solid arrow is a sound that's enough by itself, and a dotted one needs help."
-        </li>
-        <li>
-          "Click on the snow to place a piece, and drag it to move it. By keyboard, tab to the valley and use the arrows, Enter and Delete."
-        </li>
+        for rule in rules { <li>{rule}</li> }
       </ul>
       <shortcuts.Sheet commands={keys.commands}/>
     </div>

@@ -62,7 +62,7 @@ pub const puzzles: List<Level> = [
     id: "long-lake",
     title: "The Long Lake",
     story: "Sound loses nothing over ice, so even a puppy can be heard on the far shore. Bruno "
-      + "has already heard the siren from there.",
+      + "can hear the siren from there.",
     hint: "Kodiak and Yuki need their neighbors close by. Build each cabin next door to one of "
       + "them, with a view of the ice.",
     newcomers: [:pip, :nova],

@@ -1,5 +1,5 @@
 // Shows which howl set off which, on the valley and in words.
-import ./arrow { Arrow }
+import ./arrow { Arrow, Weight }
 import ./chorus { Chorus }
 import ./figures { color_of }
 import ./outcome
@@ -10,7 +10,7 @@ pub view Beginnings(chorus: Chorus, beat: Beat) {
   <g class="beginnings">
     for i, howl in chorus.howls key i {
       is_first = outcome.times_sung(chorus, howl.kennel.husky, howl.start) == 1
-      if is_first and howl.start <= beat { <Spark chorus={chorus} howl={howl} is_faint={true}/> }
+      if is_first and howl.start <= beat { <Spark chorus={chorus} howl={howl} weight={:thin}/> }
     }
   </g>
 }
@@ -19,19 +19,19 @@ pub view Beginnings(chorus: Chorus, beat: Beat) {
 pub view TraceArrows(chorus: Chorus, steps: [Size]) {
   <g class="trace-arrows">
     for step in steps {
-      <Spark chorus={chorus} howl={chorus.howls[step]} is_faint={false}/>
+      <Spark chorus={chorus} howl={chorus.howls[step]} weight={:bold}/>
     }
   </g>
 }
 
-view Spark(chorus: Chorus, howl: Howl, is_faint: Bool) {
+view Spark(chorus: Chorus, howl: Howl, weight: Weight) {
   live source = outcome.instigator(chorus, howl)
 
   <Arrow
     from={@source?.spot else chorus.valley.siren}
     to={howl.kennel.spot}
     color={color_of(@source?.husky.note)}
-    is_faint={is_faint}
+    weight={weight}
   />
 }
 

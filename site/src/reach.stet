@@ -29,7 +29,7 @@ pub view Links(place: Valley, kennel: Kennel) {
         from={link.from}
         to={link.listener.spot}
         color={color_of(link.singer?.note)}
-        is_faint={not link.is_enough()}
+        weight={if link.is_enough() { :bold } else { :dotted }}
       />
     }
   </g>

@@ -6,3 +6,4 @@
 .bank { stroke: #7fb0d8; stroke-width: 52 }
 .ice { stroke: #a5dcee; stroke-width: 48 }
 .glint { stroke: white; stroke-width: 1.5; opacity: 0.6 }
+.island { fill: #e2e4f6; stroke: #f7f7ff; stroke-width: 4 }

@@ -62,6 +62,12 @@ pub view Lakes(land: Land) {
     <path class="shore" d={@outline}/>
     <path class="bank" d={@outline}/>
     <path class="ice" d={@outline} transform="translate(0 2)"/>
+    for spot in all_spots key spot.index() {
+      is_island = land.at(spot) != :ice and @ice.count(other => distance(spot, other) == 1) >= 5
+      if is_island {
+        <ellipse class="island" transform={moved_to(spot)} cy="3" rx="39" ry="27"/>
+      }
+    }
     for spot in @ice key spot.index() {
       <g transform={moved_to(spot)}>
         <path

@@ -44,7 +44,7 @@ view Lane(chorus: Chorus, husky: Husky) {
         ></i>
         <button
           class="plain"
-          class.on-trail={spotlight.trail.has(i)}
+          class.on-trail={spotlight.trail.has(Size(i))}
           aria-label="{husky.label}'s howl on beat {howl.start}"
           style.left="{percent(howl.start)}%"
           style.width="{percent(howl.end()) - percent(howl.start)}%"

@@ -24,7 +24,7 @@ test "hovering shows what a cabin there would hear and reach, without building i
   // That's 1 step from Nova, 4 from Juniper and 5 from Aspen.
   expect listed(tab, "Hears") == ["Nova 4/1", "Juniper 2/1", "Siren 1/1"]
   expect listed(tab, "Reaches") == ["Nova 5/1", "Juniper 2/1", "Aspen 1/2"]
-  expect (tab.count(css(".links .arrow")), tab.count(css(".links .faint"))) == (6, 1)
+  expect (tab.count(css(".links .arrow")), tab.count(css(".links .dotted"))) == (6, 1)
   expect (reach_at(tab, "6-2"), reach_at(tab, "10-2"), reach_at(tab, "11-2")) == (["5"], ["1"], [])
   expect tab.count(css(".proposal")) == 1 and home_of(tab, "Freya") is none
 }
