@@ -68,12 +68,14 @@ pub fn Chorus.new(valley: Valley) -> Chorus {
 }
 
 spec fn has_answered(chorus: Chorus, kennel: Kennel, beat: Beat) -> Bool {
-  chorus.valley.heard(chorus.howls, kennel, beat) < kennel.husky.threshold
-    or chorus.is_busy(kennel.husky, beat)
+  husky = kennel.husky
+  chorus.valley.heard(chorus.howls, kennel, beat) < husky.threshold or any howl in chorus.howls {
+    howl.kennel.husky == husky and howl.start <= beat < howl.start + husky.voice.length + husky.rest
+  }
 }
 
 // Whether the dog is howling or resting.
-pub fn Chorus.is_busy(self, husky: Husky, beat: Beat) -> Bool {
+fn Chorus.is_busy(self, husky: Husky, beat: Beat) -> Bool {
   @howls.any(howl => howl.kennel.husky == husky and howl.start <= beat < howl.rested())
 }
 

@@ -24,11 +24,15 @@ pub fn Howl.end(self) -> Int { @start + @kennel.husky.voice.length }
 pub fn Howl.rested(self) -> Int { @end() + @kennel.husky.rest }
 
 // Sound takes one beat for each step, whatever the ground.
-pub fn is_arriving(from: Spot, to: Spot, start: Beat, length: Beats, beat: Beat) -> Bool {
+fn is_arriving(from: Spot, to: Spot, start: Beat, length: Beats, beat: Beat) -> Bool {
   distance(from, to) <= beat - start < distance(from, to) + length
 }
 
 pub fn Valley.siren_sound(self, spot: Spot, beat: Beat) -> Int {
+  spec delay = distance(@siren, spot)
+  spec is_due = delay <= beat < delay + siren_length
+  claim result == if is_due { @land.carry(siren_loudness, @siren, spot) } else { 0 }
+
   if not is_arriving(@siren, spot, 0, siren_length, beat) { return 0 }
   @land.carry(siren_loudness, @siren, spot)
 }
