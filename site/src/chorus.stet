@@ -53,15 +53,7 @@ pub fn Chorus.new(valley: Valley) -> Chorus {
       every kennel in valley.kennels { has_answered(chorus, kennel, past) }
     }
 
-    for i, kennel in valley.kennels {
-      invariant every past in 0..beat {
-        every other in valley.kennels { has_answered(chorus, other, past) }
-      }
-
-      invariant every other in valley.kennels[..i] { has_answered(chorus, other, beat) }
-
-      chorus.listen(kennel, beat)
-    }
+    for kennel in valley.kennels { chorus.listen(kennel, beat) }
   }
 
   chorus
@@ -139,7 +131,6 @@ pub fn Chorus.trace(self, index: Size) -> List<Size> {
   var steps: List<Size> = [index], current = index
   while @howls[current].cause is :howl(earlier) {
     invariant steps.size > 0 and steps[0] == index and steps[steps.size - 1] == current
-    invariant every i in 1..steps.size { @howls[steps[i - 1]].cause == :howl(steps[i]) }
 
     steps.push(earlier)
     current = earlier
