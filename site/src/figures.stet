@@ -24,7 +24,7 @@ table coat_of(husky: Husky) -> Literal {
 
 // The window is lit once the dog has joined in.
 pub view Cabin(husky: Husky, is_lit: Bool) {
-  <g>
+  <g class.lit={is_lit}>
     <ellipse
       cx="4"
       cy="1"

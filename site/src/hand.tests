@@ -104,3 +104,16 @@ test "a click on the older of two cabins changes nothing" {
   tab.click("Undo")
   expect home_of(tab, "Nova") is none
 }
+
+test "a stroke plants woods until they run out, and the tray counts them down" {
+  tab = open_tab("/")
+  tab.click("Too Soon")
+  before = tab.count(css("#board .woods"))
+  point(tab, 3, 6)
+  tab.pointer_down()
+  expect tab.texts(css(".left")) == ["×1"]
+  point(tab, 5, 6)
+  tab.pointer_up()
+  expect tab.count(css("#board .woods")) == before + 2
+  expect tab.texts(css(".left")) == ["×0"] and tab.is_disabled("Woods")
+}

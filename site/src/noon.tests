@@ -29,3 +29,28 @@ test "skipping shows the end, and the siren can be sounded again" {
   play_until(tab, 0)
   expect tally(tab) == "0 of 8 joined in"
 }
+
+// Pip's 3 reaches Willow on beats 6 to 8, Cricket's 3 on beats 9 to 11, and Otto's 4 from beat 12.
+// The most is from beat 15, when Sitka's 2 arrives beside Otto's.
+test "a waiting dog's tag shows what it hears now, and at the end the most that it heard" {
+  tab = open_tab("/")
+  tab.click("Too Soon")
+  play_until(tab, 5)
+  expect tag(tab, "Willow") == "7"
+  wait(400ms)
+  expect tag(tab, "Willow") == "3/7"
+  tab.click("Skip to the end")
+  expect tag(tab, "Willow") == "6/7"
+  expect tab.count(css(".home .lit")) == 7 and tab.count(css("[data-dog=Willow] .lit")) == 0
+}
+
+test "the rings on a paused beat are as far out as the sound has got" {
+  tab = open_tab("/")
+  play_through(tab)
+  tab.type("Beat", "1")
+
+  // Only the siren has been heard, one step out, which is a radius of 58.
+  expect tab.count(css(".waves path")) == 1
+  expect tab.attribute(css(".waves > g"), "transform")?.starts_with("translate(112 438)") == true
+  expect tab.attribute(css(".waves path"), "d")?.split_text("A58 58").list().size == 7
+}
