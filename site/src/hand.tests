@@ -117,3 +117,14 @@ test "a stroke plants woods until they run out, and the tray counts them down" {
   expect tab.count(css("#board .woods")) == before + 2
   expect tab.texts(css(".left")) == ["×0"] and tab.is_disabled("Woods")
 }
+
+test "a right click builds nothing" {
+  tab = open_tab("/")
+  tab.click("Your Own Valley")
+  tab.click("Clear all")
+  tab.click("Freya")
+  tab.right_click(css("#board"))
+  expect home_of(tab, "Freya") is none
+  tab.click(css("#board"))
+  expect home_of(tab, "Freya") is not none
+}

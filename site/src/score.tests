@@ -25,6 +25,10 @@ test "the score lists the dogs from high to low, and draws each howl to scale" {
     (bar.width * 11.0 / track.width).round(),
   ) == (2.0, 8.0)
   expect tab.count(css(".track button")) == 2
+
+  // Her rest fills the one beat that's left.
+  rest = tab.bounding_box(css("[data-lane=Juniper] i"))
+  expect (rest.width * 11.0 / track.width).round() == 1.0
 }
 
 test "a dog who's clicked is traced back to the siren" {

@@ -15,6 +15,8 @@ test "the dog who's waiting for a home is introduced" {
   expect tab.texts(css(".dog-card p"))
     == ["Has a warbling voice, and loves to sing A4.", "Click on the snow to build Freya a cabin."]
   expect tab.texts(css(".dog-card dd")) == ["1", "6", "6 beats", "11 beats"]
+  tab.click("Behind the Ridge")
+  expect tab.texts(css(".dog-card dd")) == ["3", "7", "9 beats", "14 beats"]
 }
 
 test "hovering shows what a cabin there would hear and reach, without building it" {
