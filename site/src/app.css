@@ -9,7 +9,7 @@ h1, h2 { margin: 0 }
 /* The picture is as wide as it can be while it and the tray still fit the window's height. */
 main {
   display: grid;
-  grid-template: "field story" auto "field aside" 1fr / minmax(0, max(34rem, (100dvh - 10.5rem) * 1000 / 680)) clamp(20rem, 27vw, 27rem);
+  grid-template: "field story" auto "field aside" 1fr / minmax(0, max(34rem, (100dvh - 11.5rem) * 1000 / 680)) clamp(20rem, 27vw, 27rem);
   justify-content: center;
   gap: 0.9rem 1.5rem;
 }
