@@ -3,7 +3,6 @@ import router
 import storage
 import extra/undo { History }
 import ./hand
-import ./huskies { Husky }
 import ./level { Level }
 import ./levels
 import ./noon
@@ -30,10 +29,7 @@ pub live next_level = levels.after(@level.id)
 pub live can_undo = @history.can_undo()
 pub live can_redo = @history.can_redo()
 
-// The dogs who have to be housed, and to sing. In an open valley, the player chooses who lives
-// there.
-pub live expected: List<Husky> = if @level.is_open { [] } else { @level.newcomers }
-pub live homeless = @layout.homeless().filter(husky => @expected.has(husky))
+pub live homeless = @layout.homeless().filter(husky => @level.expected().has(husky))
 pub live dog_count = @layout.valley().kennels.size + @homeless.size
 
 pub live joined = if noon.performance is some(sung) {
@@ -42,8 +38,16 @@ pub live joined = if noon.performance is some(sung) {
   0
 }
 
-pub live is_won =
-  noon.performance is some(sung) and outcome.is_won(sung, @expected, @level.times, noon.beat)
+pub live is_won = noon.performance is some(sung) and @level.is_won(sung, noon.beat)
+
+// A chorus is only ever judged, or shown, in the valley that it was sung in.
+tested claim if noon.performance is some(sung) {
+  sung.valley == @layout.valley() and sung.valley == hand.place
+}
+
+// The prize and the tally agree, and nobody is still in the tray.
+tested claim @is_won == (@dog_count > 0 and @joined == @dog_count)
+tested claim if @is_won and not @level.is_open { @layout.homeless().is_empty() }
 
 task record_win {
   run while @is_won and not @level.is_open and not @won.has(@level.id)

@@ -7,7 +7,7 @@ with test_tabs, Speaker = DeafSpeaker {}
 test "every puzzle can be won on the page, and leads to the next" {
   set_time_limit(120s)
   tab = open_tab("/")
-  for puzzle in levels.puzzles {
+  for i, puzzle in levels.puzzles {
     expect tab.texts(css("h2")) == [puzzle.title]
     for (piece, spot) in levels.solution(puzzle.id) {
       if tab.attribute(piece.label(), "aria-pressed") != "true" { tab.click(piece.label()) }
@@ -17,6 +17,7 @@ test "every puzzle can be won on the page, and leads to the next" {
     play_through(tab)
     tab.click("Next valley")
     expect tab.is_visible("{puzzle.title}, won")
+    expect tab.count(css("nav .won")) == i + 1
   }
 
   expect tab.texts(css("h2")) == ["Your Own Valley"]
@@ -46,6 +47,30 @@ test "a chorus that falls short says who was left out" {
   play_through(tab)
   expect tally(tab) == "6 of 9 sang twice"
   expect verdict(tab) == "Tundra, Bruno and Otto sang only once."
+}
+
+test "a puzzle isn't won while a newcomer is in the tray, though every housed dog sings" {
+  tab = open_tab("/")
+  tab.click("Ghost")
+  click_spot(tab, 6, 9)
+  tab.click("Nova")
+  click_spot(tab, 6, 1)
+  expect (home_of(tab, "Tundra"), home_of(tab, "Nova")) == (some((6, 9)), some((6, 1)))
+  play_through(tab)
+  expect (tally(tab), verdict(tab)) == ("9 of 10 joined in", "Otto had no cabin.")
+  expect tab.count(css("nav .won")) == 0 and not tab.is_visible("Next valley")
+}
+
+test "in an open valley just the dogs who live there count, and no prize is kept" {
+  tab = open_tab("/")
+  tab.click("Your Own Valley")
+  tab.click("Clear all")
+  tab.click("Pip")
+  click_spot(tab, 1, 5)
+  play_through(tab)
+  expect tally(tab) == "1 of 1 joined in"
+  expect verdict(tab) == "The valley howls back! Every dog joined in."
+  expect tab.count(css("nav .won")) == 0
 }
 
 test "leaving a valley stops its chorus, keeps its pieces and wins nothing" {

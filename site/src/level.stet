@@ -1,12 +1,17 @@
 // A level, and how its map is read.
+import ./chorus { Chorus }
 import ./grid { Spot, all_spots, columns, rows }
 import ./huskies { Husky }
 import ./land { Land, Terrain }
+import ./outcome
 import ./plan { Piece, Placement, Site }
-import ./valley { Valley }
+import ./valley { Beat, Valley }
 
 // A supply that can't run out.
 pub const plenty = columns * rows
+
+// The page has words for singing once and twice.
+pub type Times = Int where 1 <= it <= 2
 
 pub data Level {
   // Saved plans are kept under this name.
@@ -20,7 +25,7 @@ pub data Level {
   newcomers: List<Husky> = [],
   supplies: List<(Terrain, Size)> = [],
   // How often each dog has to sing, for the prize.
-  times: Size = 1,
+  times: Times = 1,
   // In an open valley, the pieces on the map are the player's own, and can be moved.
   is_open: Bool = false,
 }
@@ -34,6 +39,30 @@ pub fn Level.site(self) -> Site {
 // What the player starts with.
 pub fn Level.first_placements(self) -> List<Placement> {
   if @is_open { @drawn() } else { [] }
+}
+
+// The dogs who have to be housed, and to sing. In an open valley, the player chooses who lives
+// there.
+pub fn Level.expected(self) -> List<Husky> { if @is_open { [] } else { @newcomers } }
+
+// Whether the chorus has earned this level's prize by this beat.
+pub fn Level.is_won(self, chorus: Chorus, beat: Beat) -> Bool {
+  spec kennels = chorus.valley.kennels
+  claim result
+    == (kennels.size > 0
+      and (every kennel in kennels { has_sung(chorus, kennel.husky, @times, beat) })
+      and (@is_open or every husky in @newcomers { has_sung(chorus, husky, @times, beat) }))
+
+  // A puzzle is never won by leaving an awkward dog in the tray.
+  claim if result and not @is_open {
+    every husky in @newcomers { any kennel in kennels { kennel.husky == husky } }
+  }
+
+  outcome.is_won(chorus, @expected(), @times, beat)
+}
+
+spec fn has_sung(chorus: Chorus, husky: Husky, times: Int, beat: Beat) -> Bool {
+  chorus.howls.count(howl => howl.kennel.husky == husky and howl.start <= beat) >= times
 }
 
 fn Level.marks(self) -> List<Str> {

@@ -23,7 +23,10 @@ pub fn solution(id: Str) -> List<(Piece, Spot)> {
 fn wins(level: Level, placements: [Placement]) -> Bool {
   plan = Plan(level.site(), placements)
   expect plan.placed == placements
-  outcome.is_won(Chorus(plan.valley()), level.newcomers, level.times, dinner_time)
+  sung = Chorus(plan.valley())
+  is_won = outcome.is_won(sung, level.newcomers, level.times, dinner_time)
+  expect level.is_won(sung, dinner_time) == is_won
+  is_won
 }
 
 test "each puzzle can be won, and isn't won already" {
