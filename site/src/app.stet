@@ -19,6 +19,9 @@ import ./weather { Weather }
 
 with Speaker = WebSpeaker {}
 
+// No sound can go around the mute button.
+claim never uses Speaker.play except [noon.voice]
+
 view Page() {
   <div class="page" on.keydown={keys.press_anywhere(event)}>
     <header>

@@ -43,7 +43,9 @@ pub fn Level.first_placements(self) -> List<Placement> {
 
 // The dogs who have to be housed, and to sing. In an open valley, the player chooses who lives
 // there.
-pub fn Level.expected(self) -> List<Husky> { if @is_open { [] } else { @newcomers } }
+pub fn Level.expected(self) -> List<Husky> {
+  if @is_open { [] } else { @newcomers }
+}
 
 // Whether the chorus has earned this level's prize by this beat.
 pub fn Level.is_won(self, chorus: Chorus, beat: Beat) -> Bool {
@@ -55,7 +57,9 @@ pub fn Level.is_won(self, chorus: Chorus, beat: Beat) -> Bool {
 
   // A puzzle is never won by leaving an awkward dog in the tray.
   claim if result and not @is_open {
-    every husky in @newcomers { any kennel in kennels { kennel.husky == husky } }
+    every husky in @newcomers {
+      any kennel in kennels { kennel.husky == husky }
+    }
   }
 
   outcome.is_won(chorus, @expected(), @times, beat)

@@ -10,10 +10,10 @@ pub fn times_sung(chorus: Chorus, husky: Husky, beat: Beat) -> Size {
 
 // How many of the dogs have sung at least `times` times by this beat.
 pub fn joined(chorus: Chorus, times: Size, beat: Beat) -> Size {
-  claim result
-    == chorus.valley.kennels.count(kennel =>
-      chorus.howls.count(howl => howl.kennel.husky == kennel.husky and howl.start <= beat) >= times
-    )
+  claim result == chorus.valley.kennels.count(
+    kennel => chorus.howls.count(howl => howl.kennel.husky == kennel.husky and howl.start <= beat)
+      >= times
+  )
 
   chorus.valley.kennels.count(kennel => times_sung(chorus, kennel.husky, beat) >= times)
 }

@@ -2,7 +2,7 @@
 import ./chorus { Chorus }
 import ./grid { Spot, columns }
 import ./huskies { Husky, Voice }
-import ./valley { Beat, siren_length }
+import ./valley { Beat, Howl, siren_length }
 
 pub const beat_time = 400ms
 
@@ -39,6 +39,13 @@ fn timbre_of(voice: Voice) -> Timbre {
 
 // All that starts on one beat. A dog takes up the note that set it off, and slides to its own.
 pub fn sounds_on(chorus: Chorus, beat: Beat) -> List<Sound> {
+  // After the siren's two horns, each howl has one sound, in its dog's voice and just as long.
+  spec horns = if beat == 0 { 2 } else { 0 }
+  spec starting = chorus.howls.filter(howl => howl.start == beat)
+  claim result.size == horns + starting.size
+  claim every i in 0..horns { identical(result[i].seconds, seconds_in(siren_length)) }
+  claim every i, howl in starting { is_sound_of(result[horns + i], howl) }
+
   var sounds: List<Sound> = if beat == 0 { siren(chorus.valley.siren) } else { [] }
   for howl in chorus.howls.filter(howl => howl.start == beat) {
     heard = match howl.cause {
@@ -50,6 +57,13 @@ pub fn sounds_on(chorus: Chorus, beat: Beat) -> List<Sound> {
   }
 
   sounds
+}
+
+spec fn is_sound_of(sound: Sound, howl: Howl) -> Bool {
+  voice = howl.kennel.husky.voice
+  identical(sound.seconds, seconds_in(voice.length))
+    and identical(sound.timbre, timbre_of(voice))
+    and identical(sound.pan, pan_of(howl.kennel.spot))
 }
 
 // A dog's howl by itself, so that the player can hear its voice.

@@ -1,5 +1,8 @@
 import test_tabs { open_tab, wait }
+import ./chorus { Chorus }
 import ./helpers { play_until }
+import ./levels
+import ./plan { Plan }
 
 pub data DeafSpeaker {}
 
@@ -22,6 +25,25 @@ test "the siren and each dog are heard on their beats" with test_tabs, Speaker =
   expect held_pitches() == ["440", "524", "294"]
   wait(1m)
   expect held_pitches() == ["440", "524", "294", "523"]
+}
+
+test "every howl of sixteen dogs is played on its beat, for its length"
+    with test_tabs, Speaker = DeafSpeaker {} {
+  set_time_limit(120s)
+  level = levels.open_valley
+  howls = Chorus(Plan(level.site(), level.first_placements()).valley()).howls
+  expect howls.any(howl => howls.count(other => other.start == howl.start) > 1)
+
+  tab = open_tab("/")
+  tab.click(level.title)
+  play_until(tab, 0)
+  for beat in 0..=100 {
+    begun = howls.filter(howl => howl.start <= beat).map(howl => howl.kennel.husky)
+    expect held_pitches()[2..] == begun.map(husky => husky.frequency().to_fixed(0))
+    expect Speaker.play.calls[2..].map(call => (call.args.sound.seconds / 0.4).round())
+      == begun.map(husky => F64(husky.voice.length))
+    wait(400ms)
+  }
 }
 
 test "skipping hushes the chorus, and nobody else starts" with test_tabs, Speaker = DeafSpeaker {} {
