@@ -27,6 +27,9 @@ The brief leaves these open, so they were decided here.
   a step of snow, 3 for woods and nothing for ice, and a ridge stops it. Its last step always costs
   1. A line that runs exactly between spots takes the easier side.
 - Sounds that arrive on the same beat add up. A favorite pitch changes only what you hear.
+- A howl is traced to the loudest sound that was reaching the dog as it started. A tie goes to the
+  sound that began first, which is the siren if it's one of them. Of dogs who began on the same beat,
+  it goes to the cabin that's further back, and then further left.
 - A shy dog's threshold is more than any one voice can bring, and it ignores the siren.
 - A dog may sing again once it has rested, so a chorus can go round for ever. To end it, no howl
   starts after beat 95.

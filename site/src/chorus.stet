@@ -23,6 +23,10 @@ pub type Chorus { pub readonly valley: Valley, pub readonly howls: List<Howl> }
   }
   // Each howl names the siren or an earlier howl, whose sound was reaching the dog as it started.
   claim every i in 0..@howls.size { is_explained(@valley, @howls, i) }
+  // That was the loudest of the sounds, and of any that tie, the one that began first.
+  claim every howl in @howls {
+    is_loudest(@valley, @howls, howl.cause, howl.kennel, howl.start)
+  }
 
 spec fn has_rested(earlier: Howl, later: Howl) -> Bool {
   husky = earlier.kennel.husky
@@ -35,6 +39,28 @@ spec fn is_explained(valley: Valley, howls: [Howl], index: Int) -> Bool {
     :siren => valley.siren_heard(howl.kennel, howl.start) > 0
     :howl(cause) =>
       cause < index and valley.howl_sound(howls[cause], howl.kennel.spot, howl.start) > 0
+  }
+}
+
+// The siren begins before any howl, and the howls are in order of time.
+spec fn is_loudest(
+  valley: Valley,
+  howls: [Howl],
+  cause: Cause,
+  listener: Kennel,
+  beat: Beat,
+) -> Bool {
+  by_siren = valley.siren_heard(listener, beat)
+  match cause {
+    :siren => every howl in howls { valley.howl_sound(howl, listener.spot, beat) <= by_siren }
+    :howl(named) => {
+      if named >= howls.size { return false }
+      loudness = valley.howl_sound(howls[named], listener.spot, beat)
+      loudness > by_siren and every i, howl in howls {
+        sound = valley.howl_sound(howl, listener.spot, beat)
+        if i < named { sound < loudness } else { sound <= loudness }
+      }
+    }
   }
 }
 
@@ -101,13 +127,18 @@ fn Chorus.loudest_cause(self, listener: Kennel, beat: Beat) -> Cause {
     :howl(i) => i < @howls.size and @valley.howl_sound(@howls[i], listener.spot, beat) > 0
   }
 
+  claim is_loudest(@valley, @howls, result, listener, beat)
+
   var cause = Cause.siren, loudest = @valley.siren_heard(listener, beat)
   for i, howl in @howls {
     invariant match cause {
       :siren => loudest == @valley.siren_heard(listener, beat)
         and (loudest > 0 or @valley.heard(@howls[..i], listener, beat) == 0)
-      :howl(j) => j < i and loudest > 0 and @valley.howl_sound(@howls[j], listener.spot, beat) > 0
+      :howl(j) =>
+        j < i and loudest > 0 and @valley.howl_sound(@howls[j], listener.spot, beat) == loudest
     }
+
+    invariant is_loudest(@valley, @howls[..i], cause, listener, beat)
 
     sound = @valley.howl_sound(howl, listener.spot, beat)
     if sound > loudest {

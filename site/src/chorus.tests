@@ -46,6 +46,39 @@ test "across a long lake, two dogs answer each other as soon as they've rested, 
   expect Chorus(valley).howls.any(howl => howl.rested() > dinner_time)
 }
 
+// Who the last howl of a chorus names as its cause. None is the siren.
+fn last_cause(dogs: [(Husky, Spot)]) -> (Husky, Husky?) {
+  howls = Chorus(snowfield(dogs)).howls
+  last = howls[howls.size - 1]
+  (last.kennel.husky, if last.cause is :howl(i) { howls[i].kennel.husky } else { none })
+}
+
+test "a howl is traced to the loudest sound, whether that began first or last" {
+  // Willow hears Tundra's 6 and then Maple's 3.
+  expect last_cause([(:willow, at(1, 4)), (:tundra, at(2, 4)), (:maple, at(4, 4))])
+    == (:willow, some(:tundra))
+
+  // She hears Maple's 3 and then Tundra's 6.
+  expect last_cause([(:maple, at(1, 4)), (:willow, at(4, 4)), (:tundra, at(5, 4))])
+    == (:willow, some(:tundra))
+}
+
+test "of sounds that are equally loud, a howl is traced to the one that began first" {
+  // Kodiak hears 2 from the siren and 2 from Nova.
+  expect last_cause([(:nova, at(2, 4)), (:kodiak, at(5, 4))]) == (:kodiak, none)
+
+  // Willow hears 4 from Sitka, who starts on beat 5, and 4 from Maple, who starts on beat 1.
+  expect last_cause([(:sitka, at(5, 4)), (:willow, at(3, 4)), (:maple, at(1, 4))])
+    == (:willow, some(:maple))
+}
+
+test "of two dogs who began together and are equally loud, the first in the valley's list is named" {
+  expect last_cause([(:otto, at(1, 3)), (:willow, at(3, 4)), (:maple, at(1, 5))])
+    == (:willow, some(:otto))
+  expect last_cause([(:maple, at(1, 3)), (:willow, at(3, 4)), (:otto, at(1, 5))])
+    == (:willow, some(:maple))
+}
+
 // This keeps a countdown for each dog, and posts each sound ahead to the beats when it will arrive.
 fn starts_by_post(valley: Valley) -> List<(Husky, Int)> {
   var post = Map<(Husky, Int), Int>(), countdown = Map<Husky, Int>()
