@@ -33,6 +33,8 @@ The brief leaves these open, so they were decided here.
 - A shy dog's threshold is more than any one voice can bring, and it ignores the siren.
 - A dog may sing again once it has rested, so a chorus can go round for ever. To end it, no howl
   starts after beat 95.
+- When it's over, a silent dog's tag shows the most that reached it on one beat, up to beat 95. That
+  counts a sound that was still on its way when the last howl ended.
 - A puzzle is won when every dog has a cabin and has sung, or in the last one has sung twice. In an
   open valley, only the dogs who live there count.
 

@@ -1,7 +1,13 @@
 // Steps and questions that the page tests share.
-import test_tabs { BrowserTab, css, wait }
+import test_tabs { BrowserTab, css, open_tab, wait }
 import ./grid { all_spots }
 import ./picture
+
+// Opens a friend's valley that's all snow, but for this stretch of row 4. It has a link's letters:
+// x for the siren, s for snow, i for ice, and a capital for a dog.
+pub fn open_row(row: Str) -> BrowserTab {
+  open_tab("/?valley={"s".repeat(60)}{row.pad_end(105, fill: 's')}")
+}
 
 // Waits until the middle of a beat, so that a timer that's a little late makes no difference.
 pub fn play_until(tab: BrowserTab, beat: Int) {

@@ -1,5 +1,5 @@
 import test_tabs { css, open_tab, wait }
-import ./helpers { play_through, play_until, pose, tag, tally }
+import ./helpers { open_row, play_through, play_until, pose, tag, tally }
 import ./speaker { DeafSpeaker, Speaker }
 
 with test_tabs, Speaker = DeafSpeaker {}
@@ -42,6 +42,23 @@ test "a waiting dog's tag shows what it hears now, and at the end the most that 
   tab.click("Skip to the end")
   expect tag(tab, "Willow") == "6/7"
   expect tab.count(css(".home .lit")) == 7 and tab.count(css("[data-dog=Willow] .lit")) == 0
+}
+
+test "a silent dog's tag counts a sound that was still crossing the lake at the end" {
+  tab = open_row("xPiiiiiiW")
+  play_through(tab)
+  expect tab.texts(css(".beat")) == ["Beat 6"] and tag(tab, "Willow") == "4/7"
+}
+
+test "a shy dog's tag leaves the siren out, and a resting dog's shows nothing that it hears" {
+  tab = open_row("xWsPsT")
+  play_through(tab)
+  tab.type("Beat", "2")
+  expect tag(tab, "Willow") == "7"
+
+  // Pip rests from beat 6, and Tundra's howl reaches him from beat 7.
+  tab.type("Beat", "7")
+  expect (pose(tab, "Pip"), tag(tab, "Pip"), tag(tab, "Willow")) == ("resting", "1", "3/7")
 }
 
 test "the rings on a paused beat are as far out as the sound has got" {

@@ -1,7 +1,7 @@
 // What a chorus came to: who joined, when the prize was won, and why a dog stayed silent.
 import ./chorus { Chorus, dinner_time }
 import ./huskies { Husky }
-import ./valley { Beat, Howl, Kennel, siren_length }
+import ./valley { Beat, Howl, Kennel, Valley, siren_length }
 
 // How many howls the dog has begun, up to and including this beat.
 pub fn times_sung(chorus: Chorus, husky: Husky, beat: Beat) -> Size {
@@ -36,7 +36,10 @@ pub fn is_won(chorus: Chorus, newcomers: [Husky], times: Size, beat: Beat) -> Bo
 
 // The first beat on which the siren and all the dogs have finished.
 pub fn last_beat(chorus: Chorus) -> Beat {
-  claim every howl in chorus.howls { howl.end() <= result }
+  claim result >= siren_length
+  claim every howl in chorus.howls { howl.start + howl.kennel.husky.voice.length <= result }
+  claim result == siren_length
+    or any howl in chorus.howls { howl.start + howl.kennel.husky.voice.length == result }
 
   max(siren_length, chorus.howls.map(howl => howl.end()).max() else 0)
 }
@@ -48,12 +51,24 @@ pub fn current_howl(chorus: Chorus, husky: Husky, beat: Beat) -> Size? {
 
 // The most that ever reached a dog at once, before dinner.
 pub fn most_heard(chorus: Chorus, listener: Kennel) -> Int {
+  claim every beat in 0..dinner_time { chorus.valley.heard(chorus.howls, listener, beat) <= result }
+  claim any beat in 0..dinner_time { chorus.valley.heard(chorus.howls, listener, beat) == result }
+
   var most = 0
   for beat in 0..dinner_time {
     most = max(most, chorus.valley.heard(chorus.howls, listener, beat))
   }
 
   most
+}
+
+// The player is never told that a dog who stayed silent had heard enough.
+pub proof fn silent_dogs_heard_too_little(place: Valley, kennel: Kennel) {
+  require place.kennels.has(kennel)
+  claim if Chorus(place) returns chorus {
+    chorus.howls.any(howl => howl.kennel.husky == kennel.husky)
+      or most_heard(chorus, kennel) < kennel.husky.threshold
+  }
 }
 
 // The kennel whose howl set this one off, or none if the siren did.
@@ -64,6 +79,7 @@ pub fn instigator(chorus: Chorus, howl: Howl) -> Kennel? {
 // Each sound that was reaching a dog as it started, with who made it. None is the siren.
 pub fn voices(chorus: Chorus, howl: Howl) -> List<(Husky?, Int)> {
   claim result.sum(voice => voice.1) == chorus.valley.heard(chorus.howls, howl.kennel, howl.start)
+  claim every voice in result { voice.1 > 0 and is_voice(chorus, howl, voice.0, voice.1) }
 
   var found = List<(Husky?, Int)>()
   by_siren = chorus.valley.siren_heard(howl.kennel, howl.start)
@@ -74,4 +90,12 @@ pub fn voices(chorus: Chorus, howl: Howl) -> List<(Husky?, Int)> {
   }
 
   found
+}
+
+spec fn is_voice(chorus: Chorus, howl: Howl, singer: Husky?, sound: Int) -> Bool {
+  husky = singer else return sound == chorus.valley.siren_heard(howl.kennel, howl.start)
+  any other in chorus.howls {
+    other.kennel.husky == husky
+      and sound == chorus.valley.howl_sound(other, howl.kennel.spot, howl.start)
+  }
 }

@@ -16,6 +16,20 @@ test "a silent dog's best moment is reported" {
   expect most_heard(two_of_three(), Kennel { husky: :yuki, spot: at(13, 4) }) == 2
 }
 
+test "that counts a sound which arrives after the last howl has ended" {
+  willow = Kennel { husky: :willow, spot: at(8, 4) }
+  var place = snowfield([(:pip, at(1, 4)), (willow.husky, willow.spot)])
+  for column in 2..8 { place.land.set(at(column, 4), :ice) }
+
+  // Pip's 4 gets there on beat 8.
+  expect (last_beat(Chorus(place)), most_heard(Chorus(place), willow)) == (6, 4)
+}
+
+test "the siren is named among the voices that a dog heard" {
+  sung = Chorus(snowfield([(:nova, at(2, 4)), (:kodiak, at(5, 4))]))
+  expect voices(sung, sung.howls[1]) == [(none, 2), (some(:nova), 2)]
+}
+
 test "a dog is taken up with its howl until its rest is over" {
   expect [3, 4, 23, 24].map(beat => current_howl(two_of_three(), :otto, beat))
     == [none, some(0), some(0), none]
