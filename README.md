@@ -38,6 +38,28 @@ The brief leaves these open, so they were decided here.
 - A puzzle is won when every dog has a cabin and has sung, or in the last one has sung twice. In an
   open valley, only the dogs who live there count.
 
+The siren has a loudness of 7, and lasts for 6 beats. A beat is 0.4 seconds, and these times are in
+beats.
+
+| Dog | Pitch | Joins at | Loudness | Howls for | Rests for |
+|-|-|-|-|-|-|
+| Bruno | D3 | 3 | 7 | 9 | 14 |
+| Tundra | F3 | 2 | 7 | 9 | 16 |
+| Kodiak | A3 | 4 | 7 | 9 | 14 |
+| Maple | C4 | 2 | 6 | 8 | 12 |
+| Juniper | D4 | 1 | 6 | 8 | 12 |
+| Otto | F4 | 3 | 6 | 8 | 12 |
+| Sitka | G4 | 2 | 6 | 6 | 11 |
+| Freya | A4 | 1 | 6 | 6 | 11 |
+| Aspen | A4 | 2 | 5 | 6 | 10 |
+| Nova | C5 | 1 | 5 | 6 | 10 |
+| Yuki | D5 | 3 | 5 | 6 | 10 |
+| Pip | F5 | 1 | 5 | 3 | 15 |
+| Cricket | G5 | 2 | 5 | 3 | 15 |
+| Willow (shy) | G4 | 7 | 6 | 8 | 12 |
+| Hazel (shy) | F4 | 8 | 5 | 6 | 12 |
+| Ghost (shy) | C4 | 13 | 7 | 9 | 16 |
+
 ### Proved, for every valley
 
 - A dog starts only when the sound reaching it meets its threshold. Up to beat 95, a dog who hears

@@ -1,5 +1,6 @@
 import test_tabs { BrowserTab, css, open_tab }
 import ./helpers { click_spot, home_of, point }
+import ./huskies { facts_about }
 import ./speaker { DeafSpeaker, Speaker, held_pitches }
 
 with test_tabs, Speaker = DeafSpeaker {}
@@ -17,6 +18,19 @@ test "the dog who's waiting for a home is introduced" {
   expect tab.texts(css(".dog-card dd")) == ["1", "6", "6 beats", "11 beats"]
   tab.click("Behind the Ridge")
   expect tab.texts(css(".dog-card dd")) == ["3", "7", "9 beats", "14 beats"]
+}
+
+test "each dog's card has its own numbers" {
+  tab = open_tab("/?valley=x{"s".repeat(164)}")
+  for husky in Husky.all {
+    facts = facts_about(husky)
+    tab.click(css(".piece", text: facts.name))
+    expect tab.texts(css(".dog-card dd"))
+      == ["{facts.threshold}", "{facts.loudness}", "{facts.length} beats", "{facts.rest} beats"]
+    introduction = tab.texts(css(".dog-card p"))[0]
+    expect introduction.ends_with("loves to sing {facts.pitch}.")
+    expect introduction.starts_with("Shy") == (facts.threshold >= 7)
+  }
 }
 
 test "hovering shows what a cabin there would hear and reach, without building it" {
