@@ -57,7 +57,12 @@ pub fn Valley.howl_sound(self, howl: Howl, spot: Spot, beat: Beat) -> Int {
 
 // A shy dog hides from the siren, and answers only to other dogs.
 pub fn Valley.siren_heard(self, listener: Kennel, beat: Beat) -> Int {
-  claim result == if listener.husky is :willow | :hazel | :ghost { 0 } else { @siren_sound(listener.spot, beat) }
+  claim result
+    == if listener.husky is :willow | :hazel | :ghost {
+      0
+    } else {
+      @siren_sound(listener.spot, beat)
+    }
 
   if listener.husky.is_shy() { 0 } else { @siren_sound(listener.spot, beat) }
 }
