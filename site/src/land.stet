@@ -19,11 +19,21 @@ pub Terrain is Json
 
 pub type Land { tiles: List<Terrain> } where tiles.size == columns * rows
 
-pub fn Land.new() -> Land { Land { tiles: List.filled(columns * rows, Terrain.snow) } }
+pub fn Land.new() -> Land {
+  claim every spot: Spot { result.at(spot) == :snow }
+
+  Land { tiles: List.filled(columns * rows, Terrain.snow) }
+}
 
 pub fn Land.at(self, spot: Spot) -> Terrain { @tiles[spot.index()] }
 
-pub fn Land.set(edit self, spot: Spot, terrain: Terrain) { @tiles[spot.index()] = terrain }
+pub fn Land.set(edit self, spot: Spot, terrain: Terrain) {
+  claim every other: Spot {
+    @at(other) == if other == spot { terrain } else { (old self).at(other) }
+  }
+
+  @tiles[spot.index()] = terrain
+}
 
 // How loud a sound still is when it arrives. It goes in a straight line, takes the easier side
 // where that runs between two spots, and loses 1 on its last step. Nobody is set off by their own
@@ -31,6 +41,13 @@ pub fn Land.set(edit self, spot: Spot, terrain: Terrain) { @tiles[spot.index()] 
 pub fn Land.carry(self, loudness: Loudness, from: Spot, to: Spot) -> Int {
   claim 0 <= result < loudest and result <= loudness
   claim if from == to { result == 0 }
+  claim if from != to {
+    result == max(
+      left_after(self, loudness, between(from, to, :one_way)),
+      left_after(self, loudness, between(from, to, :other_way)),
+    )
+  }
+
   claim if every lean: Lean {
     any step in between(from, to, lean) { @ground(step) == :ridge }
   } {
@@ -42,7 +59,38 @@ pub fn Land.carry(self, loudness: Loudness, from: Spot, to: Spot) -> Int {
   max(0, loudness - loss - 1)
 }
 
-fn Land.loss_along(self, line: [Spot?]) -> Int { line.sum(step => Int(@ground(step).loss)) }
+// This is README.md's rule, written apart from Terrain's table so that a slip there is caught.
+spec fn left_after(land: Land, loudness: Int, line: [Spot?]) -> Int {
+  if line.any(step => step is none or is_made_of(land, step, :ridge)) { return 0 }
+  snow = line.count(step => is_made_of(land, step, :snow))
+  woods = line.count(step => is_made_of(land, step, :woods))
+  max(0, loudness - snow - 3 * woods - 1)
+}
+
+spec fn is_made_of(land: Land, step: Spot?, terrain: Terrain) -> Bool {
+  step is some(spot) and land.at(spot) == terrain
+}
+
+fn Land.loss_along(self, line: [Spot?]) -> Int {
+  claim result >= 0
+  claim every loudness: Loudness {
+    max(0, loudness - result - 1) == left_after(self, loudness, line)
+  }
+
+  prove every count in 0..=line.size {
+    part = line[..count]
+    loss = part.sum(step => Int(@ground(step).loss))
+    if part.any(step => step is none or is_made_of(self, step, :ridge)) {
+      loss >= loudest
+    } else {
+      loss
+        == part.count(step => is_made_of(self, step, :snow))
+          + 3 * part.count(step => is_made_of(self, step, :woods))
+    }
+  }
+
+  line.sum(step => Int(@ground(step).loss))
+}
 
 // The valley is walled in by mountains.
 fn Land.ground(self, step: Spot?) -> Terrain { @at(step else return :ridge) }
