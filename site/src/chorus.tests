@@ -1,5 +1,7 @@
-import ./grid { Spot, at, distance }
-import ./land { Land, Terrain }
+import random
+import ./grid { Spot, all_spots, at, steps_by_walking }
+import ./huskies { facts_about }
+import ./land { Land, Terrain, carry_by_hand }
 
 // An open valley whose siren is at the left end of row 4.
 pub fn snowfield(dogs: [(Husky, Spot)]) -> Valley {
@@ -79,40 +81,65 @@ test "of two dogs who began together and are equally loud, the first in the vall
     == (:willow, some(:maple))
 }
 
+expect dinner_time == 96
+
+// What has been posted to a dog for one beat.
+data Mail { total: Int = 0, loudest: Int = 0, cause: Cause = :siren }
+
 // This keeps a countdown for each dog, and posts each sound ahead to the beats when it will arrive.
-fn starts_by_post(valley: Valley) -> List<(Husky, Int)> {
-  var post = Map<(Husky, Int), Int>(), countdown = Map<Husky, Int>()
-  var started = List<(Husky, Int)>()
-  for kennel in valley.kennels.filter(kennel => kennel.husky.threshold < 7) {
-    for beat in 0..6 {
-      arrival = (kennel.husky, beat + distance(valley.siren, kennel.spot))
-      post[arrival] = valley.land.carry(7, valley.siren, kennel.spot)
+// It's written from README.md, and shares no function or number with the code that it checks.
+pub fn howls_by_post(valley: Valley) -> List<Howl> {
+  var post = Map<(Husky, Int), Mail>(), countdown = Map<Husky, Int>(), howls = List<Howl>()
+  from_siren = steps_by_walking(valley.siren)
+  for kennel in valley.kennels.filter(kennel => facts_about(kennel.husky).threshold < 7) {
+    steps = from_siren[kennel.spot]
+    sound = carry_by_hand(valley.land, 7, valley.siren, kennel.spot, steps)
+    for due in steps..steps + 6 {
+      post[(kennel.husky, due)] = Mail { total: sound, loudest: sound }
     }
   }
 
+  walks = valley.kennels.map(kennel => steps_by_walking(kennel.spot))
   for beat in 0..96 {
-    for singer in valley.kennels {
-      husky = singer.husky
-      countdown.get_or_insert(husky, 0) -= 1
-      if countdown[husky] > 0 or (post.get((husky, beat)) else 0) < husky.threshold { continue }
-      countdown[husky] = husky.voice.length + husky.rest
-      started.push((husky, beat))
+    for i, singer in valley.kennels {
+      countdown.get_or_insert(singer.husky, 0) -= 1
+      heard = post.get((singer.husky, beat)) else continue
+      dog = facts_about(singer.husky)
+      if countdown[singer.husky] > 0 or heard.total < dog.threshold { continue }
+      countdown[singer.husky] = dog.length + dog.rest
+      howls.push(Howl { kennel: singer, start: beat, cause: heard.cause })
       for other in valley.kennels {
-        sound = valley.land.carry(husky.voice.loudness, singer.spot, other.spot)
-        first = beat + distance(singer.spot, other.spot)
-        for due in first..first + husky.voice.length {
-          post.get_or_insert((other.husky, due), 0) += sound
+        steps = walks[i][other.spot]
+        sound = carry_by_hand(valley.land, dog.loudness, singer.spot, other.spot, steps)
+        for due in beat + steps..beat + steps + dog.length {
+          edit mail = post.get_or_insert((other.husky, due), Mail {})
+          mail.total += sound
+          if sound > mail.loudest {
+            mail = Mail { total: mail.total, loudest: sound, cause: :howl(howls.size - 1) }
+          }
         }
       }
     }
   }
 
-  started
+  howls
 }
 
 test "a chorus matches a plain model" (siren: Spot, homes: [Spot; 16], ground: [(Spot, Terrain)]) {
   var valley = snowfield(List.filled_by(16, i => (Husky.all[i], homes[i])))
   valley.siren = siren
   for (spot, terrain) in ground { valley.land.set(spot, terrain) }
-  expect starts(valley) == starts_by_post(valley)
+  expect Chorus(valley).howls == howls_by_post(valley)
+}
+
+// Generated lists leave most of the ground as snow, where sounds are short and choruses soon end.
+test "it does so too where lakes, woods and ridges cover the valley" {
+  var rng = random.new(each(0..24))
+  mix: List<Terrain> = [:ice, :ice, :ice, :ice, :ice, :snow, :snow, :snow, :woods, :ridge]
+  var spots = copy all_spots
+  rng.shuffle(edit spots)
+  var valley = snowfield(List.filled_by(16, i => (Husky.all[i], spots[i])))
+  valley.siren = spots[16]
+  for spot in spots[17..] { valley.land.set(spot, mix[rng.below(mix.size)]) }
+  expect Chorus(valley).howls == howls_by_post(valley)
 }

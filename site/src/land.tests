@@ -1,4 +1,4 @@
-import ./grid { at, distance }
+import ./grid { at, distance, line_by_ruler }
 
 fn with_ground(terrain: Terrain, spots: [Spot]) -> Land {
   var land = Land()
@@ -37,4 +37,25 @@ test "the ground treats both directions alike" (ground: [(Spot, Terrain)], from:
   var land = Land()
   for (spot, terrain) in ground { land.set(spot, terrain) }
   expect land.carry(7, from, to) == land.carry(7, to, from)
+}
+
+// The plain model's version of `carry`, for a listener who's `steps` away.
+pub fn carry_by_hand(land: Land, loudness: Int, from: Spot, to: Spot, steps: Int) -> Int {
+  if from == to { return 0 }
+  var best = 0
+  for lean in Lean.all {
+    var left = loudness
+    for crossed in line_by_ruler(from, to, steps, lean) {
+      match crossed.map(spot => land.tiles[spot.row * 15 + spot.column]) {
+        some(:ice) => continue
+        some(:snow) => left -= 1
+        some(:woods) => left -= 3
+        some(:ridge) | none => left = 0
+      }
+    }
+
+    best = max(best, left - 1)
+  }
+
+  best
 }

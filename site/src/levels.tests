@@ -1,4 +1,4 @@
-import ./chorus { Chorus, dinner_time }
+import ./chorus { Chorus, dinner_time, howls_by_post }
 import ./grid { Spot, at }
 import ./outcome
 import ./plan { Piece, Placement, Plan }
@@ -24,6 +24,7 @@ fn wins(level: Level, placements: [Placement]) -> Bool {
   plan = Plan(level.site(), placements)
   expect plan.placed == placements
   sung = Chorus(plan.valley())
+  expect sung.howls == howls_by_post(sung.valley)
   is_won = outcome.is_won(sung, level.newcomers, level.times, dinner_time)
   expect level.is_won(sung, dinner_time) == is_won
   is_won
