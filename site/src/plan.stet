@@ -2,7 +2,7 @@
 import json { Json }
 import ./grid { Spot }
 import ./huskies { Husky }
-import ./land { Terrain }
+import ./land { Land, Terrain }
 import ./valley { Kennel, Valley }
 
 pub type Piece = cabin(Husky) | ground(Terrain)
@@ -22,6 +22,12 @@ pub fn Piece.label(self) -> Str {
 pub data Site { fixed: Valley, newcomers: List<Husky> = [], supplies: List<(Terrain, Size)> = [] }
 
 pub fn Site.allowance(self, piece: Piece) -> Size {
+  claim match piece {
+    :cabin(husky) => result <= 1 and (result == 1) == @newcomers.has(husky)
+    :ground(terrain) => @supplies.has((terrain, result))
+      or (result == 0 and every supply in @supplies { supply.0 != terrain })
+  }
+
   match piece {
     :cabin(husky) => if @newcomers.has(husky) { 1 } else { 0 }
     :ground(terrain) => (@supplies.first_where(supply => supply.0 == terrain) else return 0).1
@@ -33,7 +39,15 @@ pub fn Site.pieces(self) -> List<Piece> {
   @newcomers.map(husky => Piece.cabin(husky)) + @supplies.map(supply => Piece.ground(supply.0))
 }
 
+spec fn is_taken(fixed: Valley, spot: Spot) -> Bool {
+  fixed.land.at(spot) is :ice | :woods | :ridge
+    or spot == fixed.siren
+    or any kennel in fixed.kennels { kennel.spot == spot }
+}
+
 fn Site.is_bare(self, spot: Spot) -> Bool {
+  claim result == not is_taken(@fixed, spot)
+
   @fixed.land.at(spot) == :snow
     and spot != @fixed.siren
     and not @fixed.kennels.any(kennel => kennel.spot == spot)
@@ -48,6 +62,14 @@ pub type Plan { pub readonly site: Site, pub readonly placed: List<Placement> }
 
 // The placements may come from storage or from a link, so any that break a rule are left out.
 pub fn Plan.new(site: Site, placements: [Placement]) -> Plan {
+  claim result.site == site
+  claim every placement in result.placed { placements.has(placement) }
+  claim every placement in placements {
+    result.placed.has(placement)
+      or not result.is_free(placement.spot)
+      or result.left(placement.piece) <= 0
+  }
+
   var plan = Plan { site, placed: [] }
   for placement in placements { _ = plan.place(placement.piece, placement.spot) }
   plan
@@ -55,7 +77,11 @@ pub fn Plan.new(site: Site, placements: [Placement]) -> Plan {
 
 fn Plan.used(self, piece: Piece) -> Size { @placed.count(placement => placement.piece == piece) }
 
-pub fn Plan.left(self, piece: Piece) -> Int { @site.allowance(piece) - @used(piece) }
+pub fn Plan.left(self, piece: Piece) -> Int {
+  claim result + @placed.count(placement => placement.piece == piece) == @site.allowance(piece)
+
+  @site.allowance(piece) - @used(piece)
+}
 
 pub fn Plan.piece_at(self, spot: Spot) -> Piece? {
   (try @placed.first_where(placement => placement.spot == spot)).piece
@@ -66,14 +92,24 @@ pub fn Plan.spot_of(self, piece: Piece) -> Spot? {
 }
 
 pub fn Plan.is_free(self, spot: Spot) -> Bool {
+  claim result
+    == (not is_taken(@site.fixed, spot) and every placement in @placed { placement.spot != spot })
+
   @site.is_bare(spot) and not @placed.any(placement => placement.spot == spot)
 }
 
 pub fn Plan.homeless(self) -> List<Husky> {
+  claim every husky: Husky {
+    result.has(husky)
+      == (@site.newcomers.has(husky)
+        and every placement in @placed { placement.piece != :cabin(husky) })
+  }
+
   @site.newcomers.filter(husky => @left(:cabin(husky)) > 0)
 }
 
 pub fn Plan.place(edit self, piece: Piece, spot: Spot) -> Bool {
+  claim @site == old @site
   claim result == old (@is_free(spot) and @left(piece) > 0)
   claim if result {
     @placed == old @placed + [Placement { piece, spot }]
@@ -87,17 +123,56 @@ pub fn Plan.place(edit self, piece: Piece, spot: Spot) -> Bool {
 }
 
 pub fn Plan.clear(edit self, spot: Spot) {
+  claim @site == old @site
   claim @placed == (old @placed).filter(placement => placement.spot != spot)
 
   @placed.retain(placement => placement.spot != spot)
 }
 
 // The valley with everything built.
-pub fn Plan.valley(self) -> Valley { build(@site.fixed, @placed) }
+pub fn Plan.valley(self) -> Valley {
+  claim is_built(result, @site.fixed, @placed)
+  claim every placement in @placed {
+    if placement.piece is :ground(terrain) { result.land.at(placement.spot) == terrain }
+  }
+
+  build(@site.fixed, @placed)
+}
+
+// The valley has just the cabins that were there or were placed, in reading order, and its ground
+// is changed only to what was laid on it.
+spec fn is_built(built: Valley, ground: Valley, placements: [Placement]) -> Bool {
+  built.siren == ground.siren
+    and is_permutation(built.kennels, ground.kennels + placements.filter_map(kennel_of))
+    and (every i in 1..built.kennels.size {
+      (one, next) = (built.kennels[i - 1].spot, built.kennels[i].spot)
+      one.row < next.row or (one.row == next.row and one.column <= next.column)
+    })
+    and is_laid(built.land, ground.land, placements)
+}
+
+spec fn kennel_of(placement: Placement) -> Kennel? {
+  if placement.piece is :cabin(husky) { Kennel { husky, spot: placement.spot } } else { none }
+}
+
+spec fn is_laid(land: Land, before: Land, placements: [Placement]) -> Bool {
+  every spot: Spot {
+    if any placement in placements { placement.spot == spot and placement.piece is :ground(_) } {
+      placements.has(Placement { piece: :ground(land.at(spot)), spot })
+    } else {
+      land.at(spot) == before.at(spot)
+    }
+  }
+}
 
 pub fn build(ground: Valley, placements: [Placement]) -> Valley {
+  claim is_built(result, ground, placements)
+
   var built = ground
-  for placement in placements {
+  for i, placement in placements {
+    invariant built.siren == ground.siren and is_laid(built.land, ground.land, placements[..i])
+    invariant built.kennels == ground.kennels + placements[..i].filter_map(kennel_of)
+
     match placement.piece {
       :cabin(husky) => built.kennels.push(Kennel { husky, spot: placement.spot })
       :ground(terrain) => built.land.set(placement.spot, terrain)

@@ -40,3 +40,8 @@ test "a saved plan loses just the pieces that break a rule, and the rest are bui
     == [(:nova, at(1, 0)), (:otto, at(4, 4))]
   expect List.filled_by(4, i => built.land.at(at(i + 2, 0))) == [:snow, :ridge, :ridge, :snow]
 }
+
+test "a plan that's saved comes back whole, and in order" (placements: [Placement]) {
+  saved = Plan(Site { ..small_plan().site, supplies: [(:ridge, 2), (:ice, 5)] }, placements)
+  expect Plan(saved.site, saved.placed).placed == saved.placed
+}
