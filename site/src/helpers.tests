@@ -1,4 +1,5 @@
 // Steps and questions that the page tests share.
+import math
 import test_tabs { BrowserTab, css, open_tab, wait }
 import ./grid { all_spots }
 import ./picture
@@ -46,6 +47,33 @@ pub fn home_of(tab: BrowserTab, dog: Str) -> (Int, Int)? {
   if tab.count(target) == 0 { return none }
   drawn = tab.attribute(target, "transform")
   spot = try all_spots.first_where(spot => drawn == picture.moved_to(spot))
+  (spot.column, spot.row)
+}
+
+// The column and row at each end of each arrow in a group, worked back from how it's drawn.
+pub fn arrows(tab: BrowserTab, group: Str) -> List<((Int, Int), (Int, Int))> {
+  var found = List<((Int, Int), (Int, Int))>()
+  for position in 1..=tab.count(css("{group} .arrow")) {
+    arrow = "{group} .arrow:nth-of-type({position})"
+    [x, y, degrees] = numbers_in(tab, arrow, "transform") else panic("an arrow is moved and turned")
+
+    // Its curve is pulled toward a point that's halfway along.
+    length = 2.0 * numbers_in(tab, "{arrow} .line", "d")[2]
+    angle = degrees * math.pi / 180.0
+    found.push((drawn_at(x, y), drawn_at(x + length * angle.cos(), y + length * angle.sin())))
+  }
+
+  found
+}
+
+fn numbers_in(tab: BrowserTab, selector: Str, attribute: Str) -> List<F64> {
+  var text = tab.attribute(css(selector), attribute) else ""
+  for mark in ["(", ")", "M", "Q"] { text = text.replace(mark, " ") }
+  text.words().list().filter_map(word => word.to_float())
+}
+
+fn drawn_at(x: F64, y: F64) -> (Int, Int) {
+  spot = picture.spot_near(picture.Point { x, y }) else panic("it should be in the valley")
   (spot.column, spot.row)
 }
 

@@ -1,5 +1,5 @@
 import test_tabs { BrowserTab, css, open_tab, wait }
-import ./helpers { click_spot, play_through, play_until, pose, tally }
+import ./helpers { arrows, click_spot, open_row, play_through, play_until, pose, tally }
 import ./speaker { DeafSpeaker, Speaker }
 
 with test_tabs, Speaker = DeafSpeaker {}
@@ -40,6 +40,43 @@ test "a dog who's clicked is traced back to the siren" {
   expect tab.attribute(css(".trace-arrows .arrow:last-of-type"), "transform")
       ?.starts_with("translate(112 438)")
     == true
+  expect arrows(tab, ".trace-arrows")
+    == [((7, 2), (10, 2)), ((4, 2), (7, 2)), ((2, 4), (4, 2)), ((1, 6), (2, 4))]
+}
+
+test "a trace follows the louder of two voices, though the other began first" {
+  tab = open_row("xMssWT")
+  play_through(tab)
+  tab.click("Willow's howl on beat 6")
+  expect tab.texts(css(".trace p")) == ["Joined on beat 6, hearing 3 from Maple and 6 from Tundra."]
+  expect tab.texts(css(".trace li")) == ["Siren", "Tundra 5", "Willow 6"]
+}
+
+test "a trace never shows a howl that's still to come" {
+  tab = won_first_light()
+  tab.click("Sitka's howl on beat 34")
+  tab.type("Beat", "33")
+  expect tab.texts(css(".trace li")).last() == "Sitka 17"
+  tab.type("Beat", "16")
+  expect tab.count(css(".trace")) == 0
+}
+
+// Nova and Freya answer each other across the lake until dinner.
+test "each dog has one arrow, from whatever first set it off" {
+  tab = open_row("xNiiiiiiF")
+  play_through(tab)
+  expect tab.count(css(".track button")) > 2
+  expect arrows(tab, ".beginnings") == [((0, 4), (1, 4)), ((0, 4), (8, 4))]
+}
+
+test "the score draws a rest for its full count" {
+  tab = won_first_light()
+  bar = tab.bounding_box("Juniper's howl on beat 2")
+  rest = tab.bounding_boxes(css("[data-lane=Juniper] i"))[0]
+
+  // Her howl is 8 beats long.
+  beat_width = bar.width / 8.0
+  expect (((rest.x - bar.x) / beat_width).round(), (rest.width / beat_width).round()) == (8.0, 12.0)
 }
 
 test "a second howl is traced through the echo across the lake" {
@@ -66,6 +103,8 @@ test "the slider stops the chorus, and shows the valley as it was" {
   expect tally(tab) == "3 of 8 joined in" and tab.texts(css(".beat")) == ["Beat 9"]
   expect (pose(tab, "Freya"), pose(tab, "Aspen")) == ("howling", "waiting")
   expect tab.count(css(".track button")) == 3 and tab.count(css(".beginnings .arrow")) == 3
+  expect arrows(tab, ".beginnings") == [((1, 6), (2, 4)), ((2, 4), (4, 2)), ((4, 2), (7, 2))]
+  expect tab.count(css(".home .lit")) == 3
 }
 
 test "a trace goes when its chorus does" {

@@ -55,6 +55,14 @@ test "skipping hushes the chorus, and nobody else starts" with test_tabs, Speake
   expect Speaker.hush.calls.size == hushes + 1 and held_pitches().size == 2
 }
 
+test "muting hushes a howl that has begun" with test_tabs, Speaker = DeafSpeaker {} {
+  tab = open_tab("/")
+  play_until(tab, 2)
+  hushes = Speaker.hush.calls.size
+  tab.click("Mute")
+  expect Speaker.hush.calls.size == hushes + 1
+}
+
 test "a muted page stays silent, even after a reload" with test_tabs, Speaker = DeafSpeaker {} {
   tab = open_tab("/")
   tab.click("Mute")

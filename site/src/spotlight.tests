@@ -1,5 +1,5 @@
 import test_tabs { BrowserTab, css, open_tab }
-import ./helpers { click_spot, home_of, point }
+import ./helpers { arrows, click_spot, home_of, play_until, point }
 import ./huskies { facts_about }
 import ./speaker { DeafSpeaker, Speaker, held_pitches }
 
@@ -43,6 +43,34 @@ test "hovering shows what a cabin there would hear and reach, without building i
   expect (tab.count(css(".links .arrow")), tab.count(css(".links .dotted"))) == (6, 1)
   expect (reach_at(tab, "6-2"), reach_at(tab, "10-2"), reach_at(tab, "11-2")) == (["5"], ["1"], [])
   expect tab.count(css(".proposal")) == 1 and home_of(tab, "Freya") is none
+}
+
+test "each link says how many beats its sound takes, and has an arrow from singer to listener" {
+  tab = open_tab("/")
+  point(tab, 5, 2)
+  expect [1, 2, 3].map(
+    row => tab.attribute(css("[aria-label=Reaches] li:nth-child({row})"), "data-tip") else ""
+  ) == ["Arrives after 1 beat", "Arrives after 4 beats", "Arrives after 5 beats"]
+  freya = (5, 2)
+  nova = (4, 2)
+  juniper = (2, 4)
+  aspen = (10, 2)
+  siren = (1, 6)
+  expect arrows(tab, ".links") == [
+    (nova, freya),
+    (juniper, freya),
+    (siren, freya),
+    (freya, nova),
+    (freya, juniper),
+    (freya, aspen),
+  ]
+}
+
+test "a dog who's clicked during a chorus doesn't add a howl to it" {
+  tab = open_tab("/")
+  play_until(tab, 0)
+  click_spot(tab, 4, 2)
+  expect tab.texts(css(".dog-card h3")) == ["Nova"] and held_pitches() == ["440", "524"]
 }
 
 test "the siren's reach stops at a ridge" {
