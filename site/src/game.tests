@@ -15,6 +15,8 @@ test "every puzzle can be won on the page, and leads to the next" {
     }
 
     play_through(tab)
+    deed = if puzzle.id == "howls-back" { "sang twice" } else { "joined in" }
+    expect verdict(tab) == "The valley howls back! Every dog {deed}."
     tab.click("Next valley")
     expect tab.is_visible("{puzzle.title}, won")
     expect tab.count(css("nav .won")) == i + 1
@@ -112,6 +114,31 @@ test "another tab's move ends this tab's chorus and its Undo, but a move elsewhe
   other.click("Clear all")
   expect tally(tab) == "0 of 8 joined in" and tab.is_disabled("Undo")
   expect home_of(tab, "Freya") is none
+}
+
+test "a save that was edited by hand can't put a piece where the player couldn't" {
+  tab = open_tab("/")
+
+  // Only the fourth is allowed. The others are on a ridge, on a neighbor, a dog who already lives
+  // here, a second cabin, and ice that this puzzle doesn't supply.
+  tab.store(
+    :local,
+    "progress",
+    `{"last_level": "first-light", "won": ["ghost"], "plans": {"first-light": [`
+      + `{"piece": {"cabin": "freya"}, "spot": {"column": 7, "row": 4}},`
+      + `{"piece": {"cabin": "freya"}, "spot": {"column": 4, "row": 2}},`
+      + `{"piece": {"cabin": "nova"}, "spot": {"column": 6, "row": 2}},`
+      + `{"piece": {"cabin": "freya"}, "spot": {"column": 5, "row": 2}},`
+      + `{"piece": {"cabin": "freya"}, "spot": {"column": 7, "row": 2}},`
+      + `{"piece": {"ground": "ice"}, "spot": {"column": 8, "row": 2}}]}}`,
+  )
+  tab.reload()
+  expect tab.is_visible("Ghost, won") and tab.count(css(".home")) == 8
+  expect (home_of(tab, "Freya"), home_of(tab, "Nova")) == (some((5, 2)), some((4, 2)))
+
+  // Over that ice, Freya would have reached Aspen.
+  play_through(tab)
+  expect tally(tab) == "3 of 8 joined in"
 }
 
 test "the game can be played when its save is damaged, and there's no room for another" {

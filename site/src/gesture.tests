@@ -30,3 +30,12 @@ test "a quick stroke lays ground on the spots that it skips, until the supply ru
 test "a press on a neighbor does nothing" {
   expect Gesture.press(small_plan(), :piece(nova), at(4, 4)) is none
 }
+
+test "ground from the tray is a new piece, but a dog from the tray moves house" {
+  built = drag(drag(small_plan(), :piece(ridge), at(1, 1), []), :piece(nova), at(2, 1), [])
+  piece = each(ridge, nova)
+  var gesture = Gesture.from_tray(built, piece)
+  gesture.move_to(at(3, 1))
+  expect [1, 2, 3].map(column => gesture.draft.piece_at(at(column, 1)))
+    == [some(ridge), if piece == nova { none } else { some(nova) }, some(piece)]
+}

@@ -1,9 +1,26 @@
+import ./grid { at }
 import ./plan { Placement, Plan }
 
 fn opened(sent: Level) -> Valley { Plan(sent.site(), sent.first_placements()).valley() }
 
 test "any valley reads back as it was written" (placements: [Placement]) {
   sent = Plan(levels.open_valley.site(), placements).valley()
+  expect opened(read(write(sent)) else panic("it should be readable")) == sent
+}
+
+// Links that have been sent have to go on meaning the same valley.
+test "a code has a letter for each spot, in reading order" {
+  code = "siwrxB{"s".repeat(9)}W{"s".repeat(149)}"
+  sent = opened(read(code) else panic("it should be readable"))
+  expect List.filled_by(4, i => sent.land.at(at(i, 0))) == [:snow, :ice, :woods, :ridge]
+  expect sent.siren == at(4, 0)
+  expect sent.kennels.map(kennel => (kennel.husky, kennel.spot))
+    == [(:bruno, at(5, 0)), (:willow, at(0, 1))]
+  expect write(sent) == code
+}
+
+test "each puzzle reads back as it was written" {
+  sent = opened(levels.puzzles[each(0..levels.puzzles.size)])
   expect opened(read(write(sent)) else panic("it should be readable")) == sent
 }
 

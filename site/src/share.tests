@@ -23,6 +23,14 @@ test "a link opens the same valley for a friend, and leaves their own alone" {
   expect friend.texts(css("h2")) == ["Your Own Valley"]
 }
 
+test "a friend's valley doesn't take the place of the one that the player was in" {
+  tab = open_tab("/?valley=x{"s".repeat(164)}")
+  tab.click("Too Soon")
+  tab.click("A Friend's Valley")
+  tab.reload()
+  expect tab.texts(css("h2")) == ["Too Soon"]
+}
+
 test "a damaged link says so, and opens the first valley" {
   tab = open_tab("/?valley=sssx")
   expect tab.is_visible("That link is damaged, so its valley couldn't be opened.")
