@@ -66,6 +66,8 @@ spec fn is_loudest(
 
 // Sounds the siren, and works out all that follows.
 pub fn Chorus.new(valley: Valley) -> Chorus {
+  claim never panics
+  claim terminates
   claim result.valley == valley
 
   // No dog holds back: on a beat when it hears enough, it starts, or is still howling or resting.

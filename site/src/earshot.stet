@@ -1,7 +1,7 @@
 // Who can hear whom, leaving aside when. This is what the player plans with.
 import ./grid { Spot, distance }
 import ./huskies { Husky }
-import ./valley { Kennel, Valley, siren_loudness }
+import ./valley { Howl, Kennel, Valley, siren_loudness }
 
 // `singer` is none for the siren.
 pub data Link { singer: Husky?, from: Spot, listener: Kennel, loudness: Int }
@@ -13,6 +13,14 @@ pub fn Link.is_enough(self) -> Bool { @loudness >= @listener.husky.threshold }
 
 // The kennel needn't be in the valley yet, and its dog may still be living somewhere else.
 pub fn heard_by(place: Valley, listener: Kennel) -> List<Link> {
+  claim every link in result {
+    link.listener == listener and is_true(link, place, place.kennels)
+  }
+
+  claim every singer in place.kennels { is_listed(result, place, singer, listener) }
+  claim result.any(link => link.singer is none)
+    == (place.siren_heard(listener, distance(place.siren, listener.spot)) > 0)
+
   by_siren = Link {
     singer: none,
     from: place.siren,
@@ -28,7 +36,38 @@ pub fn heard_by(place: Valley, listener: Kennel) -> List<Link> {
 }
 
 pub fn reached_by(place: Valley, singer: Kennel) -> List<Link> {
+  claim every link in result {
+    link.singer == singer.husky
+      and place.kennels.has(link.listener)
+      and is_true(link, place, [singer])
+  }
+
+  claim every listener in place.kennels { is_listed(result, place, singer, listener) }
+
   audible(others(place, singer).map(listener => link(place, singer, listener)))
+}
+
+// A link promises just what a chorus would deliver, once its delay is over.
+spec fn is_true(link: Link, place: Valley, singers: [Kennel]) -> Bool {
+  husky = link.singer
+    else return link.from == place.siren
+      and link.loudness > 0
+      and link.loudness == place.siren_heard(link.listener, link.delay())
+
+  kennel = Kennel { husky, spot: link.from }
+  howl = Howl { kennel, start: 0, cause: :siren }
+  husky != link.listener.husky
+    and singers.has(kennel)
+    and link.loudness > 0
+    and link.loudness == place.howl_sound(howl, link.listener.spot, link.delay())
+}
+
+// Another dog whose voice gets to the listener is never left out.
+spec fn is_listed(links: [Link], place: Valley, singer: Kennel, listener: Kennel) -> Bool {
+  loudness = place.land.carry(singer.husky.voice.loudness, singer.spot, listener.spot)
+  singer.husky == listener.husky
+    or loudness == 0
+    or links.has(Link { singer: singer.husky, from: singer.spot, listener, loudness })
 }
 
 fn others(place: Valley, kennel: Kennel) -> List<Kennel> {
