@@ -77,6 +77,7 @@ pub fn Chorus.new(valley: Valley) -> Chorus {
 
   var chorus = Chorus { valley, howls: [] }
   for beat in 0..dinner_time {
+    // A later howl can't undo an answer, since it isn't heard on any beat that has passed.
     invariant every past in 0..beat {
       every kennel in valley.kennels { has_answered(chorus, kennel, past) }
     }
@@ -139,8 +140,6 @@ fn Chorus.loudest_cause(self, listener: Kennel, beat: Beat) -> Cause {
       :howl(j) =>
         j < i and loudest > 0 and @valley.howl_sound(@howls[j], listener.spot, beat) == loudest
     }
-
-    invariant is_loudest(@valley, @howls[..i], cause, listener, beat)
 
     sound = @valley.howl_sound(howl, listener.spot, beat)
     if sound > loudest {

@@ -171,7 +171,6 @@ pub fn build(ground: Valley, placements: [Placement]) -> Valley {
   var built = ground
   for i, placement in placements {
     invariant built.siren == ground.siren and is_laid(built.land, ground.land, placements[..i])
-    invariant built.kennels == ground.kennels + placements[..i].filter_map(kennel_of)
 
     match placement.piece {
       :cabin(husky) => built.kennels.push(Kennel { husky, spot: placement.spot })

@@ -37,9 +37,7 @@ proof fn ties_go_by_lean(slant: Int, row: Int, steps: Int, lean: Lean, across: I
   require 0 < steps <= farthest and are_errors(slant, row, steps, lean)
   require is_in_hexagon(2 * slant + row + steps * (2 * across + down), row + steps * down, steps)
   claim (across == 0 and down == 0)
-      or (lean == :one_way) == (down > 0 or (down == 0 and across < 0)) by {
-    cases steps
-  }
+    or (lean == :one_way) == (down > 0 or (down == 0 and across < 0))
 }
 
 proof fn stays_between(first: Int, last: Int, step: Int, steps: Int, top: Int) {
@@ -119,7 +117,6 @@ pub proof fn rounding_finds_the_spot(
         or (lean == :one_way) == (row < other.row or (row == other.row and slant > other.slant()))
     }
   } by {
-    prove half_steps(other) == 2 * other.slant() + other.row
     ties_go_by_lean(slant_error, row_error, steps, lean, other.slant() - slant, other.row - row)
   }
 }
