@@ -28,8 +28,8 @@ The brief leaves these open, so they were decided here.
   1. A line that runs exactly between spots takes the easier side.
 - Sounds that arrive on the same beat add up. A favorite pitch changes only what you hear.
 - A howl is traced to the loudest sound that was reaching the dog as it started. A tie goes to the
-  sound that began first, which is the siren if it's one of them. Of dogs who began on the same beat,
-  it goes to the cabin that's further back, and then further left.
+  sound that began first, which is the siren if it's one of them. Of dogs who began on the same
+  beat, it goes to the cabin that's further back, and then further left.
 - A shy dog's threshold is more than any one voice can bring, and it ignores the siren.
 - A dog may sing again once it has rested, so a chorus can go round for ever. To end it, no howl
   starts after beat 95.
@@ -62,29 +62,68 @@ beats.
 
 ### Proved, for every valley
 
+How sound travels:
+
+- A distance is the fewest steps from hexagon to hexagon.
+- A line is straight. Divided into that many equal steps, it crosses the spot that each step lands
+  in. Where steps land on an edge, it leans the same way for all of them.
+- A sound loses just what the rules above say, on the easier side. None gets across a line that has
+  a ridge on it whichever way it leans.
+- A howl, or the siren, arrives after exactly as many beats as the distance, and for as long as it
+  lasted. No howl is heard on the beat that it starts.
+
+The chorus:
+
 - A dog starts only when the sound reaching it meets its threshold. Up to beat 95, a dog who hears
   that much does start, unless it's howling or resting.
 - A dog never starts again until its whole howl and its full rest are over.
-- A howl, or the siren, arrives after exactly as many beats as the distance, and for as long as it
-  lasted. No howl is heard on the beat that it starts.
-- Every howl names the siren or an earlier howl, whose sound was reaching the dog as it started.
-  Following those always ends at the siren.
+- Every howl names the siren or an earlier howl, and following those always ends at the siren. The
+  one that it names is the loudest that was reaching the dog as it started. Of any that tie, it's
+  the earliest in the chorus. The order of dogs who start on one beat is only tested.
 - A shy dog never starts unless dogs from two different cabins are reaching it at once.
-- No sound gets across a line that has a ridge on it whichever way it leans.
-- The player's pieces stand on bare snow, one to a spot, and never exceed the supply. That holds for
-  pieces from storage or a link too.
+- Working out a chorus always ends, and never panics.
 
-Those proofs take three things as given, which are only tested: the distance between two spots,
-which spots a line crosses, and how much is lost over snow, woods and ice.
+The game:
+
+- A level is won just when it has a dog, and every dog has sung as often as the level asks. In a
+  puzzle that includes every newcomer, so none can be left in the tray. That the page asks this of
+  the right chorus and beat, and saves the prize, is only tested.
+- The player's pieces stand on bare snow, one to a spot, and never exceed the supply. That holds for
+  pieces from storage or a link too, and a piece is refused only if it would break one of those
+  rules.
+- The valley that's built has just the level's cabins and ground, and the player's. Reading a
+  level's map, or a link, is only tested.
+
+What's worked out for the page to show and play. Showing and playing it is only tested:
+
+- The figure for a silent dog's tag is the most that it heard up to beat 95, and is always less than
+  its threshold.
+- A dog's lists of whom it hears and reaches leave nobody out, and each loudness in them is what a
+  chorus would deliver.
+- Each howl gets one sound, on the beat that it starts, in its dog's voice and for its count of
+  beats. Turning beats into seconds, and the pitch, are only tested.
+
+The compiler also checks that every sound goes through the one function that looks at Mute. That it
+then stays silent is only tested.
+
+The proofs take these numbers as given, and tests hold them to this page: the table of dogs, the
+siren's loudness and length, and beat 95.
 
 ### Only tested
 
-- Whole choruses match a second, plainer simulation, on generated valleys.
+- Whole choruses, with each howl's cause, match a second, plainer simulation on generated valleys
+  and on every level. It has its own distances, lines, losses and table of dogs. Its distances and
+  lines are compared with the real ones for every pair of spots.
 - Each puzzle can be won, by playing it on the page, and none starts out won.
-- Turning the player's pieces into a valley, counting who has joined, and awarding the prize.
-- What the page shows: the tally, the tags, the reach, the rings, the score and the traces.
+- The chorus on show belongs to the valley on show, and the prize agrees with the tally. These are
+  the `tested claim`s in game.stet.
+- What the page shows: the tally, the tags, the cards, the reach, the arrows, the rings, the score
+  and the traces.
 - Dragging, touch, the keyboard, Undo, saving, two tabs at once, and links.
-- The pitch and the beat of each sound that's sent to the speaker. No test says how it sounds.
+- The pitch, the length and the beat of each sound that's sent to the speaker.
+
+Nothing checks what speaker.stet makes of a sound, except that Chromium accepts it. So a slip there
+could change a howl's pitch or cut it short, and only a listener would notice.
 
 ## The code
 
@@ -93,6 +132,7 @@ It's all in site/src.
 | | |
 |-|-|
 | The rules | grid, land, huskies, valley, chorus, outcome, plan |
+| Just for proofs | geometry, rounding |
 | Other plain logic | level, levels, gesture, earshot, ripples, song, postcard, progress, picture |
 | State | game, noon, hand, spotlight, keys |
 | Sound | speaker |
