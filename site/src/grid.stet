@@ -51,15 +51,14 @@ pub fn between(from: Spot, to: Spot, lean: Lean) -> List<Spot?> {
 
   steps = distance(from, to)
   var crossed = List<Spot?>()
-  for step in 1..steps { crossed.push(crossing(from, to, step, lean)) }
+  for step in 1..steps { crossed.push(crossing(from, to, step, steps, lean)) }
   crossed
 }
 
-fn crossing(from: Spot, to: Spot, step: Int, lean: Lean) -> Spot? {
-  proved require 0 < step < distance(from, to)
+fn crossing(from: Spot, to: Spot, step: Int, steps: Int, lean: Lean) -> Spot? {
+  proved require steps == distance(from, to) and 0 < step < steps
   claim is_crossed(result, from, to, step, lean)
 
-  steps = distance(from, to)
   slant = blend(from.slant(), to.slant(), step, steps, rounds_up: lean == :one_way)
   row = blend(from.row, to.row, step, steps, rounds_up: lean == :other_way)
 
