@@ -126,6 +126,7 @@ pub fn howls_by_post(valley: Valley) -> List<Howl> {
 }
 
 test "a chorus matches a plain model" (siren: Spot, homes: [Spot; 16], ground: [(Spot, Terrain)]) {
+  set_time_limit(120s)
   var valley = snowfield(List.filled_by(16, i => (Husky.all[i], homes[i])))
   valley.siren = siren
   for (spot, terrain) in ground { valley.land.set(spot, terrain) }

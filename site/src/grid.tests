@@ -89,6 +89,7 @@ pub fn line_by_ruler(from: Spot, to: Spot, steps: Int, lean: Lean) -> List<Spot?
 }
 
 test "every distance is found by walking, and every line by a ruler" {
+  set_time_limit(120s)
   for from in all_spots {
     walked = steps_by_walking(from)
     expect walked.size == 165

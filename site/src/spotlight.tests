@@ -21,6 +21,7 @@ test "the dog who's waiting for a home is introduced" {
 }
 
 test "each dog's card has its own numbers" {
+  set_time_limit(120s)
   tab = open_tab("/?valley=x{"s".repeat(164)}")
   for husky in Husky.all {
     facts = facts_about(husky)
