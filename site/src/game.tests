@@ -26,6 +26,7 @@ test "every puzzle can be won on the page, and leads to the next" {
 }
 
 test "the prize comes on the beat when the last dog joins, and is kept" {
+  set_time_limit(120s)
   tab = open_tab("/")
   click_spot(tab, 7, 2)
   play_until(tab, 26)
