@@ -8,7 +8,7 @@ is synthesized: each dog starts on the note that set it off, and slides up to it
 It's written in Stet, whose pages are experimental. It has only been tried in Chromium.
 
     stet run --watch    # serves it at http://127.0.0.1:8080
-    stet test           # needs Node 22.15 or later, and Chromium
+    stet test --scripts # needs Node 22.15 or later, Python 3.10 or later, and Chromium
     stet prove
 
 ## Playing
@@ -121,9 +121,8 @@ siren's loudness and length, and beat 95.
   and the traces.
 - Dragging, touch, the keyboard, Undo, saving, two tabs at once, and links.
 - The pitch, the length and the beat of each sound that's sent to the speaker.
-
-Nothing checks what speaker.stet makes of a sound, except that Chromium accepts it. So a slip there
-could change a howl's pitch or cut it short, and only a listener would notice.
+- What comes out of it. test/listen.py records the built page in Chromium, and measures the pitch,
+  the slide and the length of each kind of voice. Nothing checks its tone or its vibrato.
 
 ## The code
 
