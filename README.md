@@ -103,8 +103,8 @@ What's worked out for the page to show and play. Showing and playing it is only 
 - Each howl gets one sound, on the beat that it starts, in its dog's voice and for its count of
   beats. Turning beats into seconds, and the pitch, are only tested.
 
-The compiler also checks that every sound goes through the one function that looks at Mute. That it
-then stays silent is only tested.
+The compiler also checks that only speaker.stet uses Web Audio, and that every sound gets there
+through the one function that looks at Mute. That it then stays silent is only tested.
 
 The proofs take these numbers as given, and tests hold them to this page: the table of dogs, the
 siren's loudness and length, and beat 95.
