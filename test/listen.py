@@ -140,9 +140,17 @@ def the_siren_lasts_six_beats(tab):
     assert abs(seconds_heard(left) - 2.4) < 0.1, seconds_heard(left)
 
 
+def mute_silences_the_echo_too(tab):
+    tab.open("x")
+    tab.run("press('Sound the siren'); audioClock = 1.5; press('Mute')")
+    left, _ = tab.recording()
+    assert peak(part(left, 2, 6)) < peak(left) / 1000, (peak(part(left, 2, 6)), peak(left))
+
+
 CHECKS = [
     each_voice_slides_to_its_pitch_and_lasts_its_beats,
     the_siren_lasts_six_beats,
+    mute_silences_the_echo_too,
 ]
 
 

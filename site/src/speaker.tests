@@ -55,11 +55,12 @@ test "skipping hushes the chorus, and nobody else starts" with test_tabs, Speake
   expect Speaker.hush.calls.size == hushes + 1 and held_pitches().size == 2
 }
 
-test "muting hushes a howl that has begun" with test_tabs, Speaker = DeafSpeaker {} {
+test "muting in any tab hushes a howl that has begun" with test_tabs, Speaker = DeafSpeaker {} {
   tab = open_tab("/")
   play_until(tab, 2)
   hushes = Speaker.hush.calls.size
-  tab.click("Mute")
+  if each(true, false) { tab.click("Mute") } else { tab.store(:local, "muted", "true") }
+  expect tab.attribute("Mute", "aria-pressed") == "true"
   expect Speaker.hush.calls.size == hushes + 1
 }
 
