@@ -140,17 +140,39 @@ def the_siren_lasts_six_beats(tab):
     assert abs(seconds_heard(left) - 2.4) < 0.1, seconds_heard(left)
 
 
-def mute_silences_the_echo_too(tab):
-    tab.open("x")
-    tab.run("press('Sound the siren'); audioClock = 1.5; press('Mute')")
-    left, _ = tab.recording()
-    assert peak(part(left, 2, 6)) < peak(left) / 1000, (peak(part(left, 2, 6)), peak(left))
+def however_a_chorus_is_stopped_it_is_silent_in_half_a_second(tab):
+    for button in ["Mute", "Skip to the end", "Clear all", "Deep Woods"]:
+        for moment in [0.6, 2.2]:
+            start_endless_chorus(tab)
+            tab.run(f"audioClock = {moment}; press('{button}')")
+            for channel in tab.recording():
+                before, after = peak(part(channel, 0, moment)), peak(part(channel, moment + 0.5, 6))
+                assert before > 0.01 and after < before / 1000, (button, moment, before, after)
+
+
+def sound_comes_back_in_full_after_mute(tab):
+    peaks = []
+    for first in ["", "press('Sound the siren'); press('Mute'); press('Mute'); press('Deep Woods')"]:
+        tab.open("x")
+        tab.run(first)
+        tab.run("""press("A Friend's Valley")""")
+        tab.run("audioClock = 2; press('Sound the siren')")
+        peaks.append(peak(part(tab.recording()[0], 2, 6)))
+    assert abs(peaks[1] / peaks[0] - 1) < 0.05, peaks
+
+
+def start_endless_chorus(tab):
+    """Nova and Freya answer each other across a lake until dinner, so there's time to stop them."""
+    tab.open("xNiiiiiiF")
+    tab.run("press('Sound the siren')")
+    tab.wait_for(".home .lit")
 
 
 CHECKS = [
     each_voice_slides_to_its_pitch_and_lasts_its_beats,
     the_siren_lasts_six_beats,
-    mute_silences_the_echo_too,
+    however_a_chorus_is_stopped_it_is_silent_in_half_a_second,
+    sound_comes_back_in_full_after_mute,
 ]
 
 
