@@ -122,7 +122,8 @@ siren's loudness and length, and beat 95.
 - Dragging, touch, the keyboard, Undo, saving, two tabs at once, and links.
 - The pitch, the length and the beat of each sound that's sent to the speaker.
 - What comes out of it. test/listen.py records the built page in Chromium, and measures the pitch,
-  the slide and the length of each kind of voice. Nothing checks its tone or its vibrato.
+  the slide and the length of each kind of voice, and the silence after Mute or Skip. Nothing checks
+  a voice's tone or its vibrato.
 
 ## The code
 

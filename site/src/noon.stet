@@ -47,7 +47,11 @@ pub fn voice(sound: Sound) {
   if not @is_muted { Speaker.play(sound) }
 }
 
-pub fn toggle_sound() {
+pub fn toggle_sound() { @muting.set(not @is_muted) }
+
+// Mute may have been pressed in another tab.
+task hush_when_muted {
+  run while @is_muted
+
   Speaker.hush()
-  @muting.set(not @is_muted)
 }

@@ -5,7 +5,7 @@ import ./song { Sound }
 pub port Speaker {
   play(sound: Sound)
 
-  // Fades out all that's playing.
+  // Fades out all that's playing, and its echo.
   hush()
 }
 
@@ -17,15 +17,19 @@ pub WebSpeaker is Speaker {
 }
 
 // Voices go into `choir`, which is swapped for a new one to hush them, and from there into `air`.
-data Rig { context: AudioContext, choir: GainNode, air: GainNode }
+// Their echo would ring on there, so `output` is turned down too, until the next sound.
+data Rig { context: AudioContext, choir: GainNode, air: GainNode, output: GainNode }
+
+const full_volume = 0.75
 
 // A browser allows sound only after a click or a key press, so this is made for the first one.
 var rig: Rig? = none
 
 fn start(sound: Sound) {
   if @rig is none and window.supports("AudioContext") { @rig = new_rig() }
-  Rig { context, choir, .. } = @rig else return
+  Rig { context, choir, output, .. } = @rig else return
   if context.state != :running { wake(context) }
+  output.gain.set_target_at_time(full_volume, context.current_time, 0.02)
 
   now = context.current_time + 0.03
   tone = OscillatorNode(
@@ -73,9 +77,9 @@ action wake(context: AudioContext) {
 }
 
 fn fade_out() {
-  Rig { context, choir, air } = @rig else return
-  choir.gain.set_target_at_time(0, context.current_time, 0.06)
-  @rig = Rig { context, choir: feeding(context, air), air }
+  Rig { context, choir, air, output } = @rig else return
+  for node in [choir, output] { node.gain.set_target_at_time(0, context.current_time, 0.06) }
+  @rig = Rig { context, choir: feeding(context, air), air, output }
 }
 
 fn feeding(context: AudioContext, target: AudioNode) -> GainNode {
@@ -89,11 +93,12 @@ fn new_rig() -> Rig {
 
   // This keeps sixteen dogs at once from clipping.
   limiter = DynamicsCompressorNode(context, threshold: -18, ratio: 14)
-  limiter.connect(GainNode(context, gain: 0.75)).connect(context.destination)
+  output = GainNode(context, gain: full_volume)
+  limiter.connect(output).connect(context.destination)
 
   air = feeding(context, limiter)
   air.connect(ConvolverNode(context, buffer: echo(context))).connect(limiter)
-  Rig { context, choir: feeding(context, air), air }
+  Rig { context, choir: feeding(context, air), air, output }
 }
 
 // The valley's reply to a single clap: a dull noise that dies away over a few seconds.
