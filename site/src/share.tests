@@ -1,5 +1,5 @@
 import test_tabs { css, open_tab }
-import ./helpers { click_spot, home_of, play_through, tally }
+import ./helpers { click_spot, home_of, open_row, play_through, tally }
 import ./speaker { DeafSpeaker, Speaker }
 
 with test_tabs, Speaker = DeafSpeaker {}
@@ -35,4 +35,17 @@ test "a damaged link says so, and opens the first valley" {
   tab = open_tab("/?valley=sssx")
   expect tab.is_visible("That link is damaged, so its valley couldn't be opened.")
   expect tab.texts(css("h2")) == ["First Light"]
+}
+
+test "what's built in a friend's valley can be found again without its link" {
+  tab = open_row("xP")
+  tab.click("Nova")
+  click_spot(tab, 3, 4)
+  tab.click("Too Soon")
+  tab.click("A Friend's Valley")
+  tab.reload()
+  tab.click("A Friend's Valley")
+  expect (home_of(tab, "Pip"), home_of(tab, "Nova")) == (some((1, 4)), some((3, 4)))
+  tab.reload()
+  expect tab.texts(css("h2")) == ["Too Soon"]
 }
