@@ -41,6 +41,15 @@ pub fn click_spot(tab: BrowserTab, column: Int, row: Int) {
   tab.pointer_up()
 }
 
+// Presses a key with the cursor this many rows behind the siren. Unlike a click, it needs no
+// Chromium.
+pub fn tap_above_siren(tab: BrowserTab, rows: Int, key: Str) {
+  tab.focus("Mute")
+  tab.focus(css("#board"))
+  for _ in 0..=rows { tab.press("up") }
+  tab.press(key)
+}
+
 // The column and row at which a dog's cabin is drawn.
 pub fn home_of(tab: BrowserTab, dog: Str) -> (Int, Int)? {
   target = css("[data-dog={dog}]")

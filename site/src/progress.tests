@@ -1,0 +1,51 @@
+import random
+import test_tabs { BrowserTab, css, open_tab }
+import ./helpers { tap_above_siren }
+import ./speaker { DeafSpeaker, Speaker }
+
+with test_tabs, Speaker = DeafSpeaker {}
+
+type Place = puzzle | own | pips_link | ottos_link
+
+// The links differ only in their last letter.
+fn go_to(tab: BrowserTab, place: Place) {
+  link = "/?valley={"s".repeat(60)}x{"s".repeat(103)}"
+  match place {
+    :puzzle => tab.click("Deep Woods")
+    :own => tab.click("Your Own Valley")
+    :pips_link => tab.visit("{link}P")
+    :ottos_link => tab.visit("{link}O")
+  }
+}
+
+// A link holds the whole of the valley that's on show.
+fn valley_on_show(tab: BrowserTab) -> Text {
+  tab.click("Share")
+  link = tab.value(css("dialog input"))
+  tab.click("Close")
+  link
+}
+
+// The seeds are fixed because each run takes seconds.
+test "wherever the player has built, a new tab can find it as they left it" {
+  set_time_limit(120s)
+  var rng = random.new(each(0..4)), left = Map<Place, Text>()
+  tab = open_tab("/")
+  for _ in 0..8 {
+    place = Place.all[rng.below(Place.all.size)]
+    go_to(tab, place)
+    if left.get(place) is some(valley) { expect valley_on_show(tab) == valley }
+    tab.press_in("Nova", "enter")
+    tap_above_siren(tab, 1 + rng.below(2), "enter")
+    left[place] = valley_on_show(tab)
+  }
+
+  later = open_tab("/")
+  var found = List<Text>()
+  for position in 1..=later.count(css("nav button")) {
+    later.click(css("nav button:nth-of-type({position})"))
+    found.push(valley_on_show(later))
+  }
+
+  expect left.keys().filter(place => not found.has(left[place])) == []
+}
