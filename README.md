@@ -17,7 +17,9 @@ It's written in Stet, whose pages are experimental. It has only been tried in Ch
 - Point at a dog to see how far its voice gets, and who can hear it.
 - **Sound the siren**, or press S. The slider looks back through the chorus. Click any howl to trace
   it back to the siren.
-- Your valleys are kept in the browser, and Share makes a link to one. Press ? for the keys.
+- Your valleys are kept in the browser, and Share makes a link to one. A friend's valley that you've
+  changed stays in the row at the top.
+- Press ? for the keys.
 
 ## The rules
 

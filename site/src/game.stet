@@ -25,6 +25,8 @@ var last_seen = @placements
 
 pub live layout = Plan(@level.site(), @placements)
 pub live won = @saved.value.won
+pub live gifts = find_gifts()
+pub live is_gift = postcard.from_id(@level.id) is not none
 pub live next_level = levels.after(@level.id)
 pub live can_undo = @history.can_undo()
 pub live can_redo = @history.can_redo()
@@ -56,10 +58,17 @@ task record_win {
   @saved.change(it => if not it.won.has(id) { it.won.push(copy id) })
 }
 
+// The friends' valleys that the player has built in, and the link's.
+fn find_gifts() -> List<Level> {
+  var found = @saved.value.plans.keys().filter_map(id => postcard.from_id(id))
+  if @received is some(gift) and not found.has(gift) { found.push(gift) }
+  found
+}
+
 pub fn visit(place: Level) {
   if place.id == @level.id { return }
   @level = place
-  if place != @received { @saved.change(it => it.last_level = copy place.id) }
+  if not @is_gift { @saved.change(it => it.last_level = copy place.id) }
 
   // Otherwise a reload would go back to the friend's valley.
   if router.query("valley") is not none { router.replace("?") }

@@ -49,3 +49,16 @@ test "what's built in a friend's valley can be found again without its link" {
   tab.reload()
   expect tab.texts(css("h2")) == ["Too Soon"]
 }
+
+test "friends' valleys are numbered, and a phone has room for many" {
+  tab = open_tab("/")
+  tab.resize(360, 740)
+  for initial in ["P", "N", "O", "T"] {
+    tab.visit("/?valley=x{initial}{"s".repeat(163)}")
+    tab.click("Clear all")
+  }
+
+  expect tab.texts(css("nav button"))[9..] == ["", "2", "3", "4"]
+  expect tab.attribute("A Friend's Valley 4", "aria-current") == "true"
+  expect not tab.overflows_horizontally(css("html"))
+}

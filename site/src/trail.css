@@ -1,4 +1,4 @@
-nav { display: flex; gap: 0.35rem }
+nav { display: flex; flex-wrap: wrap; gap: 0.35rem }
 
 button {
   display: flex;
@@ -23,7 +23,7 @@ button[aria-current=true]:not(.won) { color: var(--foreground) }
 button:focus-visible { outline: 2px solid white }
 
 @media (max-width: 860px) {
-  nav { order: 1; width: 100%; justify-content: space-between; gap: 0 }
+  nav { order: 1; width: 100%; justify-content: space-between; gap: 0.25rem 0 }
   button { min-width: 1.9rem; height: 1.9rem; padding-inline: 0.2rem }
   span { display: none }
 }

@@ -8,21 +8,28 @@ pub view Trail() {
   <nav aria-label="Valleys">
     for i, puzzle in levels.puzzles key puzzle.id { <Stop place={puzzle}>"{i + 1}"</Stop> }
     <Stop place={levels.open_valley}><Icon name={icons.paw_print}/><span>"Your own"</span></Stop>
-    if game.received is some(gift) { <Stop place={gift}><Icon name={icons.gift}/></Stop> }
+    for i, gift in game.gifts key gift.id {
+      <Stop place={gift} suffix={if i == 0 { "" } else { " {i + 1}" }}>
+        <Icon name={icons.gift}/>
+      </Stop>
+    }
   </nav>
 }
 
-view Stop(place: Level, children: view()) {
+// Friends' valleys all have one title, so `suffix` tells them apart.
+view Stop(place: Level, suffix: Str = "", children: view()) {
+  live name = place.title + suffix
   live is_won = game.won.has(place.id)
 
   <button
     class="plain"
     class.won={@is_won}
-    aria-label={if @is_won { "{place.title}, won" } else { place.title }}
+    aria-label={if @is_won { "{@name}, won" } else { @name }}
     aria-current={game.level.id == place.id}
-    data-tip={place.title}
+    data-tip={@name}
     on.click={game.visit(place)}
   >
     children()
+    {suffix}
   </button>
 }
