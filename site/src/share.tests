@@ -62,3 +62,11 @@ test "friends' valleys are numbered, and a phone has room for many" {
   expect tab.attribute("A Friend's Valley 4", "aria-current") == "true"
   expect not tab.overflows_horizontally(css("html"))
 }
+
+test "a friend's valley that has been changed can still be heard as it was sent" {
+  open_row("xP").click("Clear all")
+  tab = open_row("xP")
+  expect home_of(tab, "Pip") is none
+  tab.click("Put it back as it was sent")
+  expect home_of(tab, "Pip") == (1, 4)
+}
