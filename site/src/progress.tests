@@ -7,9 +7,10 @@ with test_tabs, Speaker = DeafSpeaker {}
 
 type Place = puzzle | own | pips_link | ottos_link
 
-// The links differ only in their last letter.
+// The links differ only in the letter that follows this.
+const link = "/?valley={"s".repeat(60)}x{"s".repeat(103)}"
+
 fn go_to(tab: BrowserTab, place: Place) {
-  link = "/?valley={"s".repeat(60)}x{"s".repeat(103)}"
   match place {
     :puzzle => tab.click("Deep Woods")
     :own => tab.click("Your Own Valley")
@@ -21,9 +22,9 @@ fn go_to(tab: BrowserTab, place: Place) {
 // A link holds the whole of the valley that's on show.
 fn valley_on_show(tab: BrowserTab) -> Text {
   tab.click("Share")
-  link = tab.value(css("dialog input"))
+  address = tab.value(css("dialog input"))
   tab.click("Close")
-  link
+  address
 }
 
 // The seeds are fixed because each run takes seconds.
@@ -48,4 +49,21 @@ test "wherever the player has built, a new tab can find it as they left it" {
   }
 
   expect left.keys().filter(place => not found.has(left[place])) == []
+}
+
+test "whatever is done to a friend's valley, both theirs and the player's can be had back" {
+  set_time_limit(120s)
+  var rng = random.new(each(0..4))
+  tab = open_tab("{link}P")
+  for _ in 0..4 {
+    tab.press_in(["Nova", "Pip", "Ridge"][rng.below(3)], "enter")
+    tap_above_siren(tab, 1 + rng.below(3), "enter")
+    if rng.below(2) == 0 { tab.reload() }
+  }
+
+  changed = valley_on_show(tab)
+  tab.click("Put it back as it was sent")
+  expect valley_on_show(tab).ends_with("{link}P") and not changed.ends_with("{link}P")
+  tab.click("Undo")
+  expect valley_on_show(tab) == changed
 }
