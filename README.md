@@ -18,7 +18,7 @@ It's written in Stet, whose pages are experimental. It has only been tried in Ch
 - **Sound the siren**, or press S. The slider looks back through the chorus. Click any howl to trace
   it back to the siren.
 - Your valleys are kept in the browser, and Share makes a link to one. A friend's valley that you've
-  changed stays in the row at the top.
+  changed stays in the row at the top, until you put it back as it was sent.
 - Press ? for the keys.
 
 ## The rules

@@ -55,6 +55,11 @@ view Page() {
         if not game.level.hint.is_empty() {
           <details key={game.level.id}><summary>"Hint"</summary><p>{game.level.hint}</p></details>
         }
+        if game.is_gift {
+          <button disabled={not game.is_changed(game.level)} on.click={game.start_over()}>
+            "Put it back as it was sent"
+          </button>
+        }
       </section>
       <div class="field">
         <div class="stage">

@@ -58,11 +58,15 @@ task record_win {
   @saved.change(it => if not it.won.has(id) { it.won.push(copy id) })
 }
 
-// The friends' valleys that the player has built in, and the link's.
+// The friends' valleys that the player has changed, the link's, and the one that's on show.
 fn find_gifts() -> List<Level> {
-  var found = @saved.value.plans.keys().filter_map(id => postcard.from_id(id))
-  if @received is some(gift) and not found.has(gift) { found.push(gift) }
-  found
+  var known = @saved.value.plans.keys().filter_map(id => postcard.from_id(id))
+  if @received is some(gift) and not known.has(gift) { known.push(gift) }
+  known.filter(gift => is_changed(gift) or gift == @received or gift == @level)
+}
+
+pub fn is_changed(place: Level) -> Bool {
+  @saved.value.plans.get(place.id) is some(placed) and placed != place.first_placements()
 }
 
 pub fn visit(place: Level) {
@@ -98,6 +102,8 @@ pub fn build(placed: [Placement]) {
   @history.record(@layout.placed)
   keep(placed)
 }
+
+pub fn start_over() { build(@level.first_placements()) }
 
 pub fn undo() {
   var placed = copy @layout.placed

@@ -70,3 +70,16 @@ test "a friend's valley that has been changed can still be heard as it was sent"
   tab.click("Put it back as it was sent")
   expect home_of(tab, "Pip") == (1, 4)
 }
+
+test "a friend's valley that's put back leaves the row once the player has left it" {
+  tab = open_row("xP")
+  expect tab.is_disabled("Put it back as it was sent")
+  tab.click("Clear all")
+  tab.visit("/")
+  expect not tab.is_visible("Put it back as it was sent")
+  tab.click("A Friend's Valley")
+  tab.click("Put it back as it was sent")
+  expect tab.is_disabled("Put it back as it was sent") and tab.count(css("nav button")) == 10
+  tab.click("Too Soon")
+  expect tab.count(css("nav button")) == 9
+}
