@@ -14,7 +14,8 @@ It's written in Stet, whose pages are experimental. It has only been tried in Ch
 ## Playing
 
 - Click on the snow to place a piece, or drag it from the tray. Drag it again to move it.
-- Point at a dog to see how far its voice gets, and who can hear it.
+- Point at a dog to see how far its voice gets, and who can hear it. Where cabins are too close for
+  their names, their tags show just the numbers.
 - **Sound the siren**, or press S. The slider looks back through the chorus. Click any howl to trace
   it back to the siren.
 - Your valleys are kept in the browser, and Share makes a link to one. A friend's valley that you've

@@ -47,7 +47,9 @@ pub view Board() {
     for kennel in hand.place.kennels key kennel.husky { <Home kennel={kennel}/> }
     if spotlight.proposal is some(kennel) { <Proposal kennel={kennel}/> }
     <Arrows/>
-    for kennel in hand.place.kennels key kennel.husky { <Tag kennel={kennel}/> }
+    for kennel in hand.place.kennels key kennel.husky {
+      <Tag kennel={kennel} kennels={hand.place.kennels}/>
+    }
   </svg>
   <p class="sr-only" aria-live="polite">{keys.describe_cursor()}</p>
 }

@@ -1,5 +1,6 @@
 // A dog at its cabin, as it is on the beat that's showing.
 import ./figures { Cabin, Dog, Pose, color_of }
+import ./grid { Spot, columns, distance }
 import ./huskies { Husky }
 import ./noon
 import ./outcome
@@ -54,7 +55,7 @@ pub view Proposal(kennel: Kennel) {
 }
 
 // The dog's name and its threshold, with how much of that it's hearing.
-pub view Tag(kennel: Kennel) {
+pub view Tag(kennel: Kennel, kennels: [Kennel]) {
   live heard = hearing(kennel)
   live need = if @heard is some(heard) {
     "{heard}/{kennel.husky.threshold}"
@@ -69,16 +70,24 @@ pub view Tag(kennel: Kennel) {
     class="tag"
     class.shy={kennel.husky.is_shy()}
     class.short={@heard is not none}
+    class.cramped={has_neighbor(kennel.spot, kennels, 1)}
+    class.snug={has_neighbor(kennel.spot, kennels, 2) or not (0 < kennel.spot.column < columns - 1)}
     data-tag={kennel.husky.label}
     transform={moved_to(kennel.spot)}
   >
     <g class="sized">
-      <g transform="translate({(@name_width - @need_width) / 2.0} 17)">
+      <g class="name" transform="translate({(@name_width - @need_width) / 2.0} 17)">
         <rect class="plate" x={-@name_width} width={@name_width + @need_width} height="18" rx="9"/>
-        <rect class="need" width={@need_width} height="18" rx="9"/>
         <text x={1.0 - @name_width / 2.0} y="13.5">{kennel.husky.label}</text>
-        <text class="figure" x={@need_width / 2.0} y="13.5">{@need}</text>
+      </g>
+      <g class="number" style.--beside-name="{@name_width / 2.0}px">
+        <rect class="need" x={-@need_width / 2.0} y="17" width={@need_width} height="18" rx="9"/>
+        <text class="figure" y="30.5">{@need}</text>
       </g>
     </g>
   </g>
+}
+
+fn has_neighbor(spot: Spot, kennels: [Kennel], steps: Int) -> Bool {
+  kennels.any(other => other.spot.row == spot.row and distance(spot, other.spot) == steps)
 }

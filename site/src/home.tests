@@ -11,6 +11,13 @@ test "a dog's number isn't covered by the name of the dog next door" {
   expect not number.overlaps(tab.bounding_box(css("[data-tag=Kodiak]")))
 }
 
+test "a dog's name is shown where there's room for it" {
+  tab = open_row("xsJKsTssPsssssO")
+  expect tab.texts(css(".tag .name")) == ["Tundra", "Pip", "Otto"]
+  tab.resize(360, 800)
+  expect tab.texts(css(".tag .name")) == ["Pip"]
+}
+
 fn expect_numbers_in_sight(tab: BrowserTab) {
   board = tab.bounding_box(css("#board"))
   tags = tab.bounding_boxes(css(".tag"))
