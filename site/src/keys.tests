@@ -1,4 +1,4 @@
-import test_tabs { BrowserTab, css, open_tab, role }
+import test_tabs { BrowserTab, css, open_tab, role, wait }
 import ./helpers { click_spot, home_of, point, tally }
 import ./speaker { DeafSpeaker, Speaker }
 
@@ -48,4 +48,20 @@ test "the help gives each ground's loss, and closes" {
     == ["Snow −1 a step", "Ice no loss", "Woods −3 a step", "Ridge blocks it"]
   tab.click("Close")
   expect tab.count(role(:dialog)) == 0
+}
+
+test "the keyboard can find out how long a sound takes to arrive" {
+  tab = open_tab("/")
+  tab.focus(css("#board"))
+  for key in ["up", "up", "up", "right", "enter"] { tab.press(key) }
+  expect tab.texts(css(".dog-card h3")) == ["Juniper"]
+  var tips = List<Text>()
+  for _ in 0..6 {
+    tab.press("tab")
+    wait(1s)
+    tips += tab.texts(role(:tooltip))
+  }
+
+  expect tips.filter(tip => tip.starts_with("Arrives"))
+    == ["Arrives after 2 beats", "Arrives after 3 beats", "Arrives after 3 beats"]
 }
