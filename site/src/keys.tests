@@ -1,5 +1,5 @@
 import test_tabs { BrowserTab, css, open_tab, role, wait }
-import ./helpers { click_spot, home_of, point, tally }
+import ./helpers { click_spot, home_of, open_row, play_through, point, tally, tap_above_siren }
 import ./speaker { DeafSpeaker, Speaker }
 
 with test_tabs, Speaker = DeafSpeaker {}
@@ -64,4 +64,19 @@ test "the keyboard can find out how long a sound takes to arrive" {
 
   expect tips.filter(tip => tip.starts_with("Arrives"))
     == ["Arrives after 2 beats", "Arrives after 3 beats", "Arrives after 3 beats"]
+}
+
+test "Tab can reach everything that has a tooltip" {
+  tab = open_row("xP")
+  tab.click(each("First Light", "Deep Woods", "Your Own Valley", "A Friend's Valley"))
+  always(
+    () => tab.count(css("[data-tip]:not(button, [tabindex='0'])")) == 0,
+    () => {
+      tab.press_in(css(".piece:first-child"), "enter")
+      tap_above_siren(tab, 1, "enter")
+      expect tab.count(css(".dog-card [data-tip]")) > 0
+      play_through(tab)
+      tab.click("How to play")
+    },
+  )
 }
