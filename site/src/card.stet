@@ -54,6 +54,7 @@ view LinkList(label: Str, links: [Link], names_singer: Bool) {
           link.listener.husky.label
         }
         <li
+          tabindex="0"
           class.enough={link.is_enough()}
           data-tip="Arrives after {link.delay().with_noun("beat", "beats")}"
         >
