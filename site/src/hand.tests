@@ -128,3 +128,23 @@ test "a right click builds nothing" {
   tab.click(css("#board"))
   expect home_of(tab, "Freya") is not none
 }
+
+test "the card doesn't offer a cabin that a click wouldn't build" {
+  tab = open_tab("/")
+  tab.click("Deep Woods")
+  click_spot(tab, 6, 2)
+  click_spot(tab, 12, 4)
+  tab.click("Clear all")
+  expect tab.texts(css(".advice")) == ["Nova has no cabin yet."]
+  tab.click("Nova")
+  expect tab.texts(css(".advice")) == ["Click on the snow to build Nova a cabin."]
+}
+
+test "when Redo uses up the piece that's chosen, the next one is ready to place" {
+  tab = open_tab("/")
+  tab.click("The Valley Howls Back")
+  click_spot(tab, 11, 4)
+  for button in ["Undo", "Woods", "Redo"] { tab.click(button) }
+  click_spot(tab, 11, 5)
+  expect tab.texts(css(".left")) == ["×0", "×0"]
+}
