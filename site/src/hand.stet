@@ -28,6 +28,9 @@ pub live draft = @gesture?.draft else game.layout
 pub live place = @draft.valley()
 pub live is_busy = @gesture is not none
 
+// The ground that's in hand can always be laid.
+tested claim if @tool is some(:piece(:ground(terrain))) { game.layout.left(:ground(terrain)) > 0 }
+
 fn next_piece() -> Tool? {
   if game.level.is_open { return none }
   :piece(try game.layout.site.pieces().first_where(piece => game.layout.left(piece) > 0))
