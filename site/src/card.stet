@@ -38,8 +38,10 @@ view Facts(husky: Husky, kennel: Kennel?) {
   if kennel is some(home) {
     <LinkList label="Hears" links={earshot.heard_by(hand.place, home)} names_singer={true}/>
     <LinkList label="Reaches" links={earshot.reached_by(hand.place, home)} names_singer={false}/>
-  } else {
+  } else if hand.tool == :piece(:cabin(husky)) {
     <p class="advice">"Click on the snow to build {husky.label} a cabin."</p>
+  } else {
+    <p class="advice">"{husky.label} has no cabin yet."</p>
   }
 }
 

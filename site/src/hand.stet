@@ -20,8 +20,12 @@ var has_dragged = false
 // The spot under the pointer, or the one that the arrow keys have moved to.
 pub var cursor: Spot? = none
 
+// Undo or Redo may use up the last of the ground that's chosen.
+live has_run_out =
+  @chosen is some(:piece(:ground(terrain))) and game.layout.left(:ground(terrain)) == 0
+
 // With nothing chosen, a puzzle's next piece is ready to place.
-pub live tool: Tool? = @chosen else next_piece()
+pub live tool: Tool? = if @has_run_out { next_piece() } else { @chosen else next_piece() }
 
 // The plan as it would be if the pointer were let go now.
 pub live draft = @gesture?.draft else game.layout
