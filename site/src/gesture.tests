@@ -1,5 +1,6 @@
 import ./grid { at }
-import ./plan { small_plan }
+import ./levels
+import ./plan { Placement, small_plan }
 
 const nova = Piece.cabin(:nova)
 const ridge = Piece.ground(:ridge)
@@ -38,4 +39,34 @@ test "ground from the tray is a new piece, but a dog from the tray moves house" 
   gesture.move_to(at(3, 1))
   expect [1, 2, 3].map(column => gesture.draft.piece_at(at(column, 1)))
     == [some(ridge), if piece == nova { none } else { some(nova) }, some(piece)]
+}
+
+fn settled_valley() -> Plan {
+  Plan(levels.open_valley.site(), levels.open_valley.first_placements())
+}
+
+test "dragging a piece moves that piece, and no other" (start: Size, path: [Spot?]) {
+  layout = settled_valley()
+  held = layout.placed[start % layout.placed.size]
+  others = layout.placed.filter(placement => placement != held)
+  var landing: Spot? = held.spot
+  for target in path {
+    is_blocked = target == layout.site.fixed.siren or others.any(other => other.spot == target)
+    if not is_blocked { landing = target }
+  }
+
+  moved: List<Placement> = if landing is some(spot) { [Placement { ..held, spot }] } else { [] }
+  expect drag(layout, none, held.spot, path).placed == others + moved
+}
+
+test "laying ground takes nothing away, and the shovel adds nothing" (first: Spot, path: [Spot?]) {
+  layout = settled_valley()
+  if layout.is_free(first) {
+    laid = drag(layout, :piece(ridge), first, path).placed
+    expect laid[..layout.placed.size] == layout.placed
+    expect laid[layout.placed.size..].all(placement => placement.piece == ridge)
+  }
+
+  dug = drag(layout, :shovel, first, path).placed
+  expect dug.all(placement => layout.placed.has(placement) and not path.has(placement.spot))
 }
