@@ -47,12 +47,13 @@ pub fn reached_by(place: Valley, singer: Kennel) -> List<Link> {
   audible(others(place, singer).map(listener => link(place, singer, listener)))
 }
 
-// A link promises just what a chorus would deliver, once its delay is over.
+// A link promises just what a chorus would deliver, once its delay is over and not before.
 spec fn is_true(link: Link, place: Valley, singers: [Kennel]) -> Bool {
   husky = link.singer
     else return link.from == place.siren
       and link.loudness > 0
       and link.loudness == place.siren_heard(link.listener, link.delay())
+      and every beat in 0..link.delay() { place.siren_heard(link.listener, beat) == 0 }
 
   kennel = Kennel { husky, spot: link.from }
   howl = Howl { kennel, start: 0, cause: :siren }
@@ -60,6 +61,7 @@ spec fn is_true(link: Link, place: Valley, singers: [Kennel]) -> Bool {
     and singers.has(kennel)
     and link.loudness > 0
     and link.loudness == place.howl_sound(howl, link.listener.spot, link.delay())
+    and every beat in 0..link.delay() { place.howl_sound(howl, link.listener.spot, beat) == 0 }
 }
 
 // Another dog whose voice gets to the listener is never left out.
