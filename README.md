@@ -11,6 +11,22 @@ It's written in Stet, whose pages are experimental. It has only been tried in Ch
     stet test --scripts # needs Node 22.15 or later, Python 3.10 or later, and Chromium
     stet prove
 
+## Open questions
+
+The brief doesn't settle these. Each says what the page does today.
+
+- **Should a chorus that goes round for ever be stopped?** No howl starts after beat 95, so on the
+  last few beats a dog's tag can show more than its threshold while it keeps quiet. Only the help
+  says why. The page could say "dinner time" there, or play on until the player stops it.
+- **Should Clear all ask first?** Undo brings the pieces back, but leaving the valley or reloading
+  clears Undo, and then they're gone for good.
+- **Should the last moves outlast a crash?** A browser that's killed can lose up to a minute of
+  them. Storage's `:unsent` area would keep them, but players' saves would need moving there.
+- **Should the player be told of a save that can't be read?** If any part is damaged, the game
+  starts afresh without a word. The old text is kept under "progress.unread".
+- **Are the puzzles' supplies part of the rules?** Tests check that each puzzle can be won, but not
+  that it's hard, so giving Ghost nine ice would pass.
+
 ## Playing
 
 - Click on the snow to place a piece, or drag it from the tray. Drag it again to move it.
@@ -92,8 +108,8 @@ The game:
   puzzle that includes every newcomer, so none can be left in the tray. That the page asks this of
   the right chorus and beat, and saves the prize, is only tested.
 - The player's pieces stand on bare snow, one to a spot, and never exceed the supply. That holds for
-  pieces from storage or a link too, and a piece is refused only if it would break one of those
-  rules.
+  pieces from storage or a link too. Once those have been read, a piece is refused only if it would
+  break one of those rules.
 - The valley that's built has just the level's cabins and ground, and the player's. Reading a
   level's map, or a link, is only tested.
 
@@ -101,8 +117,8 @@ What's worked out for the page to show and play. Showing and playing it is only 
 
 - The figure for a silent dog's tag is the most that it heard up to beat 95, and is always less than
   its threshold.
-- A dog's lists of whom it hears and reaches leave nobody out, and each loudness in them is what a
-  chorus would deliver.
+- A dog's lists of whom it hears and reaches leave nobody out, and each loudness and delay in them
+  is what a chorus would deliver. Whether it's marked as enough is only tested.
 - Each howl gets one sound, on the beat that it starts, in its dog's voice and for its count of
   beats. Turning beats into seconds, and the pitch, are only tested.
 
@@ -122,7 +138,9 @@ siren's loudness and length, and beat 95.
   the `tested claim`s in game.stet.
 - What the page shows: the tally, the tags, the cards, the reach, the arrows, the rings, the score
   and the traces.
-- Dragging, touch, the keyboard, Undo, saving, two tabs at once, and links.
+- No tag covers another's number, and the card and the tray offer just the piece that's in hand.
+- Dragging, touch, the keyboard, Undo, saving, two tabs at once, and links. Whatever the player has
+  built can be found again from a new tab.
 - The pitch, the length and the beat of each sound that's sent to the speaker.
 - What comes out of it. test/listen.py records the built page in Chromium, and measures the pitch,
   the slide and the length of each kind of voice, and the silence after Mute or Skip. Nothing checks
