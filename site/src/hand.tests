@@ -1,4 +1,4 @@
-import test_tabs { css, open_blank_tab, open_tab, wait }
+import test_tabs { BrowserTab, css, open_blank_tab, open_tab, wait }
 import ./helpers { click_spot, home_of, play_through, play_until, point, pose, tally }
 import ./speaker { DeafSpeaker, Speaker }
 
@@ -69,10 +69,15 @@ test "moving a cabin ends the chorus, but a click on it doesn't" {
   expect (pose(tab, "Juniper"), tally(tab)) == ("waiting", "0 of 8 joined in")
 }
 
-test "a second finger can't take a drag over, and a touch that's canceled builds nothing" {
+fn open_touch_tab() -> BrowserTab {
   tab = open_blank_tab()
   tab.add_touch_screen()
   tab.visit("/")
+  tab
+}
+
+test "a second finger can't take a drag over, and a touch that's canceled builds nothing" {
+  tab = open_touch_tab()
   tab.finger_down(css("#board"), 484.0, 246.0)
   tab.finger_down(css("#board"), 484.0, 150.0, finger: 2)
   tab.finger_up(finger: 2)
@@ -82,15 +87,31 @@ test "a second finger can't take a drag over, and a touch that's canceled builds
 }
 
 test "a pinch is left to the browser to zoom, and builds nothing" {
-  tab = open_blank_tab()
-  tab.add_touch_screen()
-  tab.visit("/")
+  tab = open_touch_tab()
   tab.finger_down(css("#board"), 484.0, 246.0)
   tab.finger_down(css("#board"), 484.0, 150.0, finger: 2)
   tab.finger_move(css("#board"), 546.0, 150.0, finger: 2)
   tab.finger_up(finger: 2)
   tab.finger_up()
   expect home_of(tab, "Freya") is none and tab.is_disabled("Undo")
+}
+
+test "a pinch on free snow leaves the chorus on show, and a tap there builds and clears it" {
+  tab = open_touch_tab()
+  play_through(tab)
+  tab.finger_down(css("#board"), 484.0, 246.0)
+  expect tally(tab) == "2 of 8 joined in"
+  tab.finger_down(css("#board"), 484.0, 150.0, finger: 2)
+  tab.finger_move(css("#board"), 546.0, 150.0, finger: 2)
+  tab.finger_up(finger: 2)
+  tab.finger_up()
+  expect home_of(tab, "Freya") is none and tab.is_disabled("Undo")
+  expect tab.texts(css(".beat")) == ["Beat 11"] and tally(tab) == "2 of 8 joined in"
+
+  tab.finger_down(css("#board"), 484.0, 246.0)
+  tab.finger_up()
+  expect home_of(tab, "Freya") == (7, 2)
+  expect tab.count(css(".score")) == 0 and tally(tab) == "0 of 8 joined in"
 }
 
 test "a click on the older of two cabins changes nothing" {
