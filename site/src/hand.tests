@@ -114,6 +114,54 @@ test "a pinch on free snow leaves the chorus on show, and a tap there builds and
   expect tab.count(css(".score")) == 0 and tally(tab) == "0 of 8 joined in"
 }
 
+type Mishap = canceled | pinch | drag_then_canceled | drag_then_pinch
+
+// The first finger lands on a point of the target, and the second on free snow in Ghost.
+fn slip(tab: BrowserTab, mishap: Mishap, target: Str, x: F64, y: F64) {
+  tab.finger_down(target, x, y)
+  if mishap is :drag_then_canceled | :drag_then_pinch {
+    tab.finger_move(css("#board"), 391.0, 198.0)
+  }
+
+  if mishap is :canceled | :drag_then_canceled { return tab.cancel_touch() }
+  tab.finger_down(css("#board"), 763.0, 486.0, finger: 2)
+  tab.finger_move(css("#board"), 825.0, 486.0, finger: 2)
+  tab.finger_move(css("#board"), 329.0, 198.0)
+  tab.finger_up(finger: 2)
+  tab.finger_up()
+}
+
+test "a pinch or a canceled touch changes nothing, wherever it starts and whatever is in hand" {
+  set_time_limit(120s)
+  mishap = Mishap.all[each(0..Mishap.all.size)]
+  (held, is_playing) = each(("Nova", true), ("Ice", false), ("Shovel", false))
+  tab = open_touch_tab()
+  tab.click("Ghost")
+  click_spot(tab, 6, 9)
+  play_until(tab, 8)
+  if not is_playing { tab.type("Beat", "7") }
+  tab.click(held)
+  tab.click("Freya's howl on beat 3")
+  save = tab.stored(:local, "progress")
+
+  // These are free snow, the player's cabin, a neighbor's, a ridge, the tray and the slider.
+  board = css("#board")
+  starts = [
+    (board, 453.0, 198.0), (board, 453.0, 582.0), (board, 174.0, 246.0), (board, 298.0, 342.0),
+    ("Tundra", 20.0, 20.0), ("Ice", 20.0, 20.0), ("Beat", 200.0, 10.0),
+  ]
+
+  for (target, x, y) in starts {
+    before = (tab.screen(), tab.value("Beat"))
+    slip(tab, mishap, target, x, y)
+    expect (tab.screen(), tab.value("Beat")) == before
+    expect tab.stored(:local, "progress") == save
+  }
+
+  wait(400ms)
+  expect tab.value("Beat") == if is_playing { "9" } else { "7" }
+}
+
 test "a click on the older of two cabins changes nothing" {
   tab = open_tab("/")
   tab.click("Deep Woods")
