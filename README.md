@@ -34,6 +34,8 @@ The brief doesn't settle these. Each says what the page does today.
   their names, their tags show just the numbers.
 - **Sound the siren**, or press S. The slider looks back through the chorus. Click any howl to trace
   it back to the siren.
+- Pinch to zoom. A pinch or a canceled touch builds nothing, and leaves the chorus as it was. While a
+  finger drags a piece, the chorus plays on out of sight, and it ends when the piece is put down.
 - Your valleys are kept in the browser, and Share makes a link to one. A friend's valley that you've
   changed stays in the row at the top, until you put it back as it was sent.
 - Press ? for the keys.

@@ -1,3 +1,4 @@
+import browser
 import icons { Icon }
 import widgets/toasts
 import widgets/tooltips
@@ -5,11 +6,13 @@ import ./board { Board }
 import ./card { Card }
 import ./controls { Controls }
 import ./game
+import ./hand
 import ./help { Help, Legend }
 import ./keys
 import ./noon
 import ./score { Score }
 import ./share { ShareButton }
+import ./slider
 import ./speaker { Speaker, WebSpeaker }
 import ./spotlight
 import ./trail { Trail }
@@ -22,8 +25,17 @@ with Speaker = WebSpeaker {}
 // No sound can go around the mute button.
 claim never uses Speaker.play except [noon.voice]
 
+// The browser cancels only the pinches that zoom. One that has a finger on the tray or the slider
+// doesn't, and nor does one whose first finger had begun to drag.
+fn notice_pinch(event: BasicEvent) {
+  if browser.event_of(event.handle)?.as<TouchEvent>() is some(touch) and touch.touches.size > 1 {
+    hand.forget_press()
+    slider.take_back()
+  }
+}
+
 view Page() {
-  <div class="page" on.keydown={keys.press_anywhere(event)}>
+  <div class="page" on.keydown={keys.press_anywhere(event)} on.touchmove={notice_pinch(event)}>
     <header>
       <h1>"The Valley Howls Back"</h1>
       <Trail/>

@@ -12,7 +12,8 @@ var chosen: Tool? = none
 var gesture: Gesture? = none
 
 // Only the pointer that began a gesture can go on with it.
-var pointer_id = 0
+var pointer_id: Int? = none
+var is_finger_down = false
 
 // A drag from the tray ends with a click on the button where it began, which has to be ignored.
 var has_dragged = false
@@ -27,8 +28,11 @@ live has_run_out =
 // With nothing chosen, a puzzle's next piece is ready to place.
 pub live tool: Tool? = if @has_run_out { next_piece() } else { @chosen else next_piece() }
 
+// A finger that's still on its first spot may be starting a pinch, so it doesn't hide a chorus.
+live may_be_pinch = @is_finger_down and not @has_dragged and noon.latest is not none
+
 // The plan as it would be if the pointer were let go now.
-pub live draft = @gesture?.draft else game.layout
+pub live draft = if @may_be_pinch { game.layout } else { @gesture?.draft else game.layout }
 pub live place = @draft.valley()
 pub live is_busy = @gesture is not none
 
@@ -67,19 +71,24 @@ fn spot_under(event: PointerEvent) -> Spot? {
   })
 }
 
+fn follow(event: PointerEvent) {
+  @pointer_id = event.id
+  @is_finger_down = event.touch
+  @has_dragged = false
+}
+
 pub fn press(event: PointerEvent) {
   if event.button != 0 or @gesture is not none { return }
+  follow(event)
   @cursor = spot_under(event)
-  @pointer_id = event.id
   @gesture = Gesture.press(game.layout, @tool, @cursor else return)
   end_stale_chorus()
-  spotlight.pick_under_cursor()
+  if not @is_finger_down { spotlight.pick_under_cursor() }
 }
 
 pub fn press_in_tray(event: PointerEvent, piece: Piece) {
   if event.button != 0 or @gesture is not none { return }
-  @pointer_id = event.id
-  @has_dragged = false
+  follow(event)
   @cursor = none
   @gesture = Gesture.from_tray(game.layout, piece)
 }
@@ -96,12 +105,25 @@ pub fn move(event: PointerEvent) {
 
 pub fn release(event: PointerEvent) {
   if event.id != @pointer_id { return }
-  if event.touch { @cursor = none }
+
+  // A touch can't be canceled now, so it does what a mouse would have done as it was pressed.
+  if @is_finger_down {
+    @is_finger_down = false
+    end_stale_chorus()
+    if @cursor is not none { spotlight.pick_under_cursor() }
+    @cursor = none
+  }
+
   finish(@gesture.take() else return)
 }
 
 pub fn cancel(event: PointerEvent) {
-  if event.id != @pointer_id { return }
+  if event.id == @pointer_id { forget_press() }
+}
+
+pub fn forget_press() {
+  @pointer_id = none
+  @is_finger_down = false
   @gesture = none
   @cursor = none
 }
@@ -142,7 +164,7 @@ fn finish(done: Gesture) {
   }
 }
 
-// A chorus belongs to the valley that it was sung in.
+// A chorus belongs to the valley that it was sung in. A finger ends it only when it's lifted.
 fn end_stale_chorus() {
-  if noon.performance is some(sung) and sung.valley != @place { noon.clear() }
+  if not @is_finger_down and noon.latest is some(sung) and sung.valley != @place { noon.clear() }
 }

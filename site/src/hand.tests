@@ -162,6 +162,32 @@ test "a pinch or a canceled touch changes nothing, wherever it starts and whatev
   expect tab.value("Beat") == if is_playing { "9" } else { "7" }
 }
 
+test "a finger's drag is shown without the chorus, and ends it when it's lifted" {
+  tab = open_touch_tab()
+  play_until(tab, 3)
+  tab.finger_down(css("#board"), 484.0, 246.0)
+  tab.finger_move(css("#board"), 453.0, 198.0)
+  expect (home_of(tab, "Freya"), pose(tab, "Juniper")) == (some((6, 1)), "waiting")
+  tab.finger_up()
+  tab.click("Undo")
+  expect tab.count(css(".score")) == 0 and tab.is_visible("Sound the siren")
+}
+
+test "one finger can trace a dog and move the slider, and so can a key after a canceled touch" {
+  tab = open_touch_tab()
+  play_through(tab)
+  tab.finger_down(css("#board"), 298.0, 246.0)
+  tab.finger_up()
+  expect tab.texts(css(".trace li")) == ["Siren", "Juniper 2", "Nova 5"]
+  tab.finger_down("Beat", 100.0, 10.0)
+  tab.finger_move("Beat", 0.0, 10.0)
+  tab.finger_up()
+  tab.finger_down("Beat", 100.0, 10.0)
+  tab.cancel_touch()
+  tab.press_in("Beat", "right")
+  expect tab.texts(css(".beat")) == ["Beat 1"]
+}
+
 test "a click on the older of two cabins changes nothing" {
   tab = open_tab("/")
   tab.click("Deep Woods")

@@ -3,6 +3,7 @@ import ./chorus { Chorus }
 import ./figures { color_of }
 import ./huskies { Husky }
 import ./noon
+import ./slider
 import ./spotlight
 
 pub view Score(chorus: Chorus) {
@@ -22,7 +23,12 @@ pub view Score(chorus: Chorus) {
         min="0"
         max={noon.last_beat}
         value={Int(noon.beat)}
-        on.input={noon.seek(value)}
+        on.input={slider.slide(value)}
+        on.touchstart={slider.touch()}
+        on.pointercancel={slider.take_back()}
+        on.touchend={slider.lift()}
+        on.touchcancel={slider.lift()}
+        on.mount={slider.lift()}
       />
     </div>
     if spotlight.picked is none and not noon.is_playing and not chorus.howls.is_empty() {
