@@ -1,4 +1,4 @@
-import test_tabs { css, open_tab, wait }
+import test_tabs { BrowserTab, css, open_tab, wait }
 import ./helpers { open_row, play_through, play_until, pose, tag, tally }
 import ./speaker { DeafSpeaker, Speaker }
 
@@ -44,10 +44,41 @@ test "a waiting dog's tag shows what it hears now, and at the end the most that 
   expect tab.count(css(".home .lit")) == 7 and tab.count(css("[data-dog=Willow] .lit")) == 0
 }
 
-test "a silent dog's tag counts a sound that was still crossing the lake at the end" {
+// The siren gets to Willow's spot until beat 13, but she ignores it.
+test "a silent dog's last figure is on its tag while the sound is arriving" {
   tab = open_row("xPiiiiiiW")
   play_through(tab)
-  expect tab.texts(css(".beat")) == ["Beat 6"] and tag(tab, "Willow") == "4/7"
+  expect tab.texts(css(".beat")) == ["Beat 11"] and tag(tab, "Willow") == "4/7"
+  expect tags_on(tab, "Willow", [7, 8, 9, 10]) == ["7", "4/7", "4/7", "4/7"]
+}
+
+fn tags_on(tab: BrowserTab, dog: Str, beats: [Int]) -> List<Text> {
+  var tags = List<Text>()
+  for beat in beats {
+    tab.type("Beat", "{beat}")
+    tags.push(tag(tab, dog))
+  }
+
+  tags
+}
+
+test "a chorus goes on until its sound has crossed the lake, whether it's played or skipped" {
+  tab = open_tab("/")
+  tab.click("The Long Lake")
+  if each(true, false) {
+    play_through(tab)
+  } else {
+    play_until(tab, 29)
+    expect tab.is_visible("Skip to the end")
+    wait(400ms)
+  }
+
+  expect tab.texts(css(".beat")) == ["Beat 30"] and tab.is_visible("Sound the siren")
+  expect tab.attribute("Beat", "max") == "30"
+  expect (tag(tab, "Otto"), tag(tab, "Kodiak")) == ("2/3", "0/4")
+  expect tab.count(css(".track button")) == 1 and tab.is_visible("Bruno's howl on beat 12")
+  expect tags_on(tab, "Otto", List.filled_by(10, i => 20 + i))
+    == [Text("3")] + List.filled(9, Text("2/3"))
 }
 
 test "a shy dog's tag leaves the siren out, and a resting dog's shows nothing that it hears" {

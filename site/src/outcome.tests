@@ -21,8 +21,8 @@ test "that counts a sound which arrives after the last howl has ended" {
   var place = snowfield([(:pip, at(1, 4)), (willow.husky, willow.spot)])
   for column in 2..8 { place.land.set(at(column, 4), :ice) }
 
-  // Pip's 4 gets there on beat 8.
-  expect (last_beat(Chorus(place)), most_heard(Chorus(place), willow)) == (6, 4)
+  // Pip's 4 gets there on beats 8 to 10.
+  expect (last_beat(Chorus(place)), most_heard(Chorus(place), willow)) == (11, 4)
 }
 
 test "the siren is named among the voices that a dog heard" {
