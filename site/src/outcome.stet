@@ -34,12 +34,26 @@ pub fn is_won(chorus: Chorus, newcomers: [Husky], times: Size, beat: Beat) -> Bo
     and newcomers.all(husky => times_sung(chorus, husky, beat) >= times)
 }
 
-// The first beat on which the siren and all the dogs have finished.
+// The siren and every howl have finished, and no sound is left before dinner for a silent dog.
+spec fn has_ended(chorus: Chorus, beat: Int) -> Bool {
+  beat >= siren_length
+    and (every howl in chorus.howls { howl.start + howl.kennel.husky.voice.length <= beat })
+    and every kennel in chorus.valley.kennels {
+      if never_sings(chorus, kennel) {
+        every later in 0..dinner_time {
+          later < beat or chorus.valley.heard(chorus.howls, kennel, later) == 0
+        }
+      }
+    }
+}
+
+spec fn never_sings(chorus: Chorus, kennel: Kennel) -> Bool {
+  every howl in chorus.howls { howl.kennel.husky != kennel.husky }
+}
+
 pub fn last_beat(chorus: Chorus) -> Beat {
-  claim result >= siren_length
-  claim every howl in chorus.howls { howl.start + howl.kennel.husky.voice.length <= result }
-  claim result == siren_length
-    or any howl in chorus.howls { howl.start + howl.kennel.husky.voice.length == result }
+  claim has_ended(chorus, result)
+  claim every earlier in 0..result { not has_ended(chorus, earlier) }
 
   max(siren_length, chorus.howls.map(howl => howl.end()).max() else 0)
 }
@@ -68,6 +82,14 @@ pub proof fn silent_dogs_heard_too_little(place: Valley, kennel: Kennel) {
   claim if Chorus(place) returns chorus {
     chorus.howls.any(howl => howl.kennel.husky == kennel.husky)
       or most_heard(chorus, kennel) < kennel.husky.threshold
+  }
+}
+
+// The player can always slide back to a beat on which a silent dog heard its most.
+pub proof fn best_moment_is_on_the_slider(chorus: Chorus, kennel: Kennel) {
+  require chorus.valley.kennels.has(kennel) and never_sings(chorus, kennel)
+  claim most_heard(chorus, kennel) == 0 or any beat in 0..last_beat(chorus) {
+    chorus.valley.heard(chorus.howls, kennel, beat) == most_heard(chorus, kennel)
   }
 }
 
