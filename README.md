@@ -54,8 +54,10 @@ The brief leaves these open, so they were decided here.
 - A shy dog's threshold is more than any one voice can bring, and it ignores the siren.
 - A dog may sing again once it has rested, so a chorus can go round for ever. To end it, no howl
   starts after beat 95.
-- When it's over, a silent dog's tag shows the most that reached it on one beat, up to beat 95. That
-  counts a sound that was still on its way when the last howl ended.
+- A chorus ends on the first beat when the siren and every howl have finished, and no sound is left,
+  on that beat or a later one up to 95, for a dog who never sings. The siren doesn't count for a shy
+  dog. Playback, Skip and the slider all end there.
+- On that beat, a silent dog's tag shows the most that reached it on one beat, up to beat 95.
 - A puzzle is won when every dog has a cabin and has sung, or in the last one has sung twice. In an
   open valley, only the dogs who live there count.
 
@@ -119,6 +121,7 @@ What's worked out for the page to show and play. Showing and playing it is only 
 
 - The figure for a silent dog's tag is the most that it heard up to beat 95, and is always less than
   its threshold.
+- A chorus ends on just the beat that the rules above give.
 - A dog's lists of whom it hears and reaches leave nobody out, and each loudness and delay in them
   is what a chorus would deliver. Whether it's marked as enough is only tested.
 - Each howl gets one sound, on the beat that it starts, in its dog's voice and for its count of

@@ -55,7 +55,21 @@ pub fn last_beat(chorus: Chorus) -> Beat {
   claim has_ended(chorus, result)
   claim every earlier in 0..result { not has_ended(chorus, earlier) }
 
-  max(siren_length, chorus.howls.map(howl => howl.end()).max() else 0)
+  finished = max(siren_length, chorus.howls.map(howl => howl.end()).max() else 0)
+  for beat in reverse finished..dinner_time {
+    invariant has_ended(chorus, max(beat + 1, finished))
+
+    if reaches_silent_dog(chorus, beat) { return beat + 1 }
+  }
+
+  finished
+}
+
+fn reaches_silent_dog(chorus: Chorus, beat: Beat) -> Bool {
+  chorus.valley.kennels.any(
+    kennel => not chorus.howls.any(howl => howl.kennel.husky == kennel.husky)
+      and chorus.valley.heard(chorus.howls, kennel, beat) > 0
+  )
 }
 
 // The position in the chorus of the howl that this dog is singing, or resting from.

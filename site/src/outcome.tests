@@ -9,7 +9,9 @@ fn two_of_three() -> Chorus {
 test "dogs are counted from the beat on which they start" {
   expect [3, 4, 8, 9, 50].map(beat => joined(two_of_three(), 1, beat)) == [0, 1, 1, 2, 2]
   expect joined(two_of_three(), 2, 50) == 0
-  expect last_beat(two_of_three()) == 15
+
+  // Freya finishes on beat 15, and Yuki is 4 steps away.
+  expect last_beat(two_of_three()) == 19
 }
 
 test "a silent dog's best moment is reported" {
