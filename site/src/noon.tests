@@ -49,6 +49,7 @@ test "a silent dog's last figure is on its tag while the sound is arriving" {
   tab = open_row("xPiiiiiiW")
   play_through(tab)
   expect tab.texts(css(".beat")) == ["Beat 11"] and tag(tab, "Willow") == "4/7"
+  expect not tab.is_visible("Dinner time: no new howls.")
   expect tags_on(tab, "Willow", [7, 8, 9, 10]) == ["7", "4/7", "4/7", "4/7"]
 }
 
@@ -79,6 +80,20 @@ test "a chorus goes on until its sound has crossed the lake, whether it's played
   expect tab.count(css(".track button")) == 1 and tab.is_visible("Bruno's howl on beat 12")
   expect tags_on(tab, "Otto", List.filled_by(10, i => 20 + i))
     == [Text("3")] + List.filled(9, Text("2/3"))
+}
+
+test "from beat 96 the page says that it's dinner time, and tags show only thresholds" {
+  dinner = "Dinner time: no new howls."
+  tab = open_tab("/")
+  tab.click("Your Own Valley")
+  play_through(tab)
+  expect tab.texts(css(".beat")) == ["Beat 104"]
+  tab.type("Beat", "99")
+  expect (tag(tab, "Ghost"), tag(tab, "Juniper"), tag(tab, "Aspen")) == ("13", "1", "2")
+  for beat in [95, 96, 99, 104, 95] {
+    tab.type("Beat", "{beat}")
+    expect tab.is_visible(dinner) == (beat >= 96)
+  }
 }
 
 test "a shy dog's tag leaves the siren out, and a resting dog's shows nothing that it hears" {
