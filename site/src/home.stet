@@ -17,16 +17,8 @@ fn has_joined(husky: Husky) -> Bool {
   outcome.times_sung(noon.performance else return false, husky, noon.beat) > 0
 }
 
-// What a waiting dog hears on this beat. Once it's all over, it's the most that a silent one heard.
 fn hearing(kennel: Kennel) -> Int? {
-  sung = try noon.performance
-  if noon.is_over {
-    return if has_joined(kennel.husky) { none } else { outcome.most_heard(sung, kennel) }
-  }
-
-  heard = sung.valley.heard(sung.howls, kennel, noon.beat)
-  if heard == 0 or pose_of(kennel.husky) != :waiting { return none }
-  heard
+  outcome.tag_figure(try noon.performance, kennel, noon.beat, noon.is_over)
 }
 
 pub view Home(kennel: Kennel) {

@@ -67,9 +67,12 @@ pub fn last_beat(chorus: Chorus) -> Beat {
 
 fn reaches_silent_dog(chorus: Chorus, beat: Beat) -> Bool {
   chorus.valley.kennels.any(
-    kennel => not chorus.howls.any(howl => howl.kennel.husky == kennel.husky)
-      and chorus.valley.heard(chorus.howls, kennel, beat) > 0
+    kennel => is_silent(chorus, kennel) and chorus.valley.heard(chorus.howls, kennel, beat) > 0
   )
+}
+
+fn is_silent(chorus: Chorus, kennel: Kennel) -> Bool {
+  not chorus.howls.any(howl => howl.kennel.husky == kennel.husky)
 }
 
 // The position in the chorus of the howl that this dog is singing, or resting from.
@@ -90,21 +93,34 @@ pub fn most_heard(chorus: Chorus, listener: Kennel) -> Int {
   most
 }
 
-// The player is never told that a dog who stayed silent had heard enough.
-pub proof fn silent_dogs_heard_too_little(place: Valley, kennel: Kennel) {
+// What a waiting dog hears on this beat. Once it's all over, it's the most that a silent one heard.
+// With none, its tag shows only its threshold.
+pub fn tag_figure(chorus: Chorus, kennel: Kennel, beat: Beat, is_over: Bool) -> Int? {
+  if is_over {
+    return if is_silent(chorus, kennel) { most_heard(chorus, kennel) } else { none }
+  }
+
+  heard = chorus.valley.heard(chorus.howls, kennel, beat)
+  if heard == 0 or current_howl(chorus, kennel.husky, beat) is not none { return none }
+  heard
+}
+
+// The player is never told that a dog who's keeping quiet hears enough to join.
+pub proof fn quiet_dogs_hear_too_little(place: Valley, kennel: Kennel, beat: Beat, is_over: Bool) {
   require place.kennels.has(kennel)
   claim if Chorus(place) returns chorus {
-    chorus.howls.any(howl => howl.kennel.husky == kennel.husky)
-      or most_heard(chorus, kennel) < kennel.husky.threshold
+    if tag_figure(chorus, kennel, beat, is_over) is some(figure) { figure < kennel.husky.threshold }
   }
 }
 
-// The player can always slide back to a beat on which a silent dog heard its most.
+// A silent dog's last figure is the most that it heard, and the slider can go back to that moment.
 pub proof fn best_moment_is_on_the_slider(chorus: Chorus, kennel: Kennel) {
   require chorus.valley.kennels.has(kennel) and never_sings(chorus, kennel)
-  claim most_heard(chorus, kennel) == 0 or any beat in 0..last_beat(chorus) {
-    chorus.valley.heard(chorus.howls, kennel, beat) == most_heard(chorus, kennel)
-  }
+
+  spec most = most_heard(chorus, kennel)
+  claim tag_figure(chorus, kennel, last_beat(chorus), true) == most
+  claim most == 0
+    or any beat in 0..last_beat(chorus) { tag_figure(chorus, kennel, beat, false) == most }
 }
 
 // The kennel whose howl set this one off, or none if the siren did.
