@@ -15,9 +15,6 @@ It's written in Stet, whose pages are experimental. It has only been tried in Ch
 
 The brief doesn't settle these. Each says what the page does today.
 
-- **Should a chorus that goes round for ever be stopped?** No howl starts after beat 95, so on the
-  last few beats a dog's tag can show more than its threshold while it keeps quiet. Only the help
-  says why. The page could say "dinner time" there, or play on until the player stops it.
 - **Should Clear all ask first?** Undo brings the pieces back, but leaving the valley or reloading
   clears Undo, and then they're gone for good.
 - **Should the last moves outlast a crash?** A browser that's killed can lose up to a minute of
@@ -53,11 +50,13 @@ The brief leaves these open, so they were decided here.
   beat, it goes to the cabin that's further back, and then further left.
 - A shy dog's threshold is more than any one voice can bring, and it ignores the siren.
 - A dog may sing again once it has rested, so a chorus can go round for ever. To end it, no howl
-  starts after beat 95.
+  starts after beat 95. On beat 96 and after, the page says "Dinner time: no new howls." beside the
+  score, and tags show only thresholds.
 - A chorus ends on the first beat when the siren and every howl have finished, and no sound is left,
   on that beat or a later one up to 95, for a dog who never sings. The siren doesn't count for a shy
   dog. Playback, Skip and the slider all end there.
-- On that beat, a silent dog's tag shows the most that reached it on one beat, up to beat 95.
+- On that final beat, even after dinner, a silent dog's tag shows the most that reached it on one
+  beat, up to beat 95.
 - A puzzle is won when every dog has a cabin and has sung, or in the last one has sung twice. In an
   open valley, only the dogs who live there count.
 
@@ -119,8 +118,10 @@ The game:
 
 What's worked out for the page to show and play. Showing and playing it is only tested:
 
-- The figure for a silent dog's tag is the most that it heard up to beat 95, and is always less than
-  its threshold.
+- The figure on a tag is always less than the dog's threshold, on every beat. From beat 96 there's
+  none, but for a silent dog's final one.
+- A silent dog's final figure is the most that it heard up to beat 95. Unless that's 0, it's also the
+  figure on some earlier beat.
 - A chorus ends on just the beat that the rules above give.
 - A dog's lists of whom it hears and reaches leave nobody out, and each loudness and delay in them
   is what a chorus would deliver. Whether it's marked as enough is only tested.

@@ -96,6 +96,14 @@ test "from beat 96 the page says that it's dinner time, and tags show only thres
   }
 }
 
+// Nova and Freya answer each other until dinner, and Ghost hears 3 and 5 from them.
+test "a silent dog's tag is plain after dinner, until the final beat" {
+  tab = open_row("xNiiiiiiFG")
+  play_through(tab)
+  expect tab.value("Beat") == "99"
+  expect tags_on(tab, "Ghost", [95, 96, 98, 99]) == ["8/13", "13", "13", "8/13"]
+}
+
 test "a shy dog's tag leaves the siren out, and a resting dog's shows nothing that it hears" {
   tab = open_row("xWsPsT")
   play_through(tab)

@@ -93,13 +93,16 @@ pub fn most_heard(chorus: Chorus, listener: Kennel) -> Int {
   most
 }
 
-// What a waiting dog hears on this beat. Once it's all over, it's the most that a silent one heard.
-// With none, its tag shows only its threshold.
+// What a waiting dog hears on this beat, until dinner. Once it's all over, it's the most that a
+// silent one heard. With none, its tag shows only its threshold.
 pub fn tag_figure(chorus: Chorus, kennel: Kennel, beat: Beat, is_over: Bool) -> Int? {
+  claim if beat >= dinner_time and not (is_over and never_sings(chorus, kennel)) { result is none }
+
   if is_over {
     return if is_silent(chorus, kennel) { most_heard(chorus, kennel) } else { none }
   }
 
+  if beat >= dinner_time { return none }
   heard = chorus.valley.heard(chorus.howls, kennel, beat)
   if heard == 0 or current_howl(chorus, kennel.husky, beat) is not none { return none }
   heard

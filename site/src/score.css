@@ -6,6 +6,7 @@
 span { color: var(--foreground); font-size: 0.75rem; font-weight: 400; line-height: 1; white-space: nowrap }
 small, p { color: var(--muted-foreground); font-size: 0.65rem }
 p { font-size: 0.8rem }
+.dinner { color: var(--primary); font-weight: 600 }
 .beat { font-weight: 700; font-variant-numeric: tabular-nums }
 input { width: 100%; min-width: 0; min-height: 0; height: 1.4rem; margin: 0 }
 

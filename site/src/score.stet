@@ -1,5 +1,5 @@
 // The chorus as a piano roll, with a row for each dog and a slider to look back through it.
-import ./chorus { Chorus }
+import ./chorus { Chorus, dinner_time }
 import ./figures { color_of }
 import ./huskies { Husky }
 import ./noon
@@ -31,6 +31,7 @@ pub view Score(chorus: Chorus) {
         on.mount={slider.lift()}
       />
     </div>
+    if noon.beat >= dinner_time { <p class="dinner">"Dinner time: no new howls."</p> }
     if spotlight.picked is none and not noon.is_playing and not chorus.howls.is_empty() {
       <p>"Click a howl, or a dog, to trace it back to the siren."</p>
     }
