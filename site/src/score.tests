@@ -94,6 +94,17 @@ test "a shy dog's howl names every voice that it took" {
   expect tab.texts(css(".trace p")) == ["Joined on beat 10, hearing 3 from Maple and 4 from Aspen."]
 }
 
+test "a long list of voices has commas, and one and" {
+  tab = open_tab("/")
+  tab.click("Your Own Valley")
+  play_through(tab)
+  tab.click("Ghost's howl on beat 74")
+  expect tab.texts(css(".trace p")) == [
+    "Joined on beat 74, hearing 5 from Kodiak, 3 from Tundra, 5 from Willow, 4 from Hazel, "
+      + "2 from Yuki and 4 from Sitka.",
+  ]
+}
+
 test "the slider stops the chorus, and shows the valley as it was" {
   tab = open_tab("/")
   click_spot(tab, 7, 2)
