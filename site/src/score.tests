@@ -105,6 +105,24 @@ test "a long list of voices has commas, and one and" {
   ]
 }
 
+test "however many voices a howl took, they read as a list" {
+  set_time_limit(120s)
+  tab = open_tab("/")
+  tab.click("Your Own Valley")
+  play_through(tab)
+  var sizes = Set<Int>()
+  for husky in Husky.all {
+    tab.click(css("[data-lane={husky.label}] button:last-of-type"))
+    words = tab.texts(css(".trace p"))[0].words().list()[5..]
+    voices = words.count(word => word == "from")
+    expect words.count(word => word.ends_with(",")) == max(voices - 2, 0)
+    expect words.count(word => word == "and") == min(voices - 1, 1)
+    sizes.add(voices)
+  }
+
+  expect [1, 2, 3, 4].all(size => sizes.has(size))
+}
+
 test "the slider stops the chorus, and shows the valley as it was" {
   tab = open_tab("/")
   click_spot(tab, 7, 2)
