@@ -3,6 +3,7 @@ import ./arrow { Arrow, Weight }
 import ./chorus { Chorus }
 import ./figures { color_of }
 import ./outcome
+import ./prose
 import ./valley { Beat, Howl }
 
 // An arrow to each dog from whatever first set it off.
@@ -41,7 +42,7 @@ pub view TraceWords(chorus: Chorus, steps: [Size]) {
   parts = voices.map(((singer, sound)) => "{sound} from {singer?.label else "the siren"}")
 
   <div class="trace">
-    <p>"Joined on beat {howl.start}, hearing {parts.join(" and ")}."</p>
+    <p>"Joined on beat {howl.start}, hearing {prose.listed(parts)}."</p>
     <ol aria-label="Trace">
       <li>"Siren"</li>
       for step in steps.reversed() {

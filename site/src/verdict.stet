@@ -4,6 +4,7 @@ import ./game
 import ./huskies { Husky }
 import ./noon
 import ./outcome
+import ./prose
 
 pub view Verdict() {
   <div class="verdict" class.won={game.is_won} role="status">
@@ -35,11 +36,7 @@ fn shortfall() -> Text {
 }
 
 fn names(dogs: [Husky]) -> Text {
-  match dogs.map(husky => husky.label)[..] {
-    [only] => only
-    [first, second] => "{first} and {second}"
-    [first, second, third] => "{first}, {second} and {third}"
-    [first, second, ..] => "{first}, {second} and {dogs.size - 2} others"
-    [] => "Nobody"
-  }
+  labels = dogs.map(husky => Text(husky.label))
+  if labels.size <= 3 { return prose.listed(labels) }
+  prose.listed([labels[0], labels[1], "{labels.size - 2} others"])
 }
