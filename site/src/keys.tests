@@ -80,3 +80,14 @@ test "Tab can reach everything that has a tooltip" {
     },
   )
 }
+
+test "the peaks don't hide the cursor" {
+  tab = open_tab("/")
+  tab.click("Behind the Ridge")
+  tab.focus(css("#board"))
+  press_times(tab, "up", 3)
+  press_times(tab, "right", 4)
+  expect tab.texts(css(".stage .sr-only")) == ["Ridge, row 5, column 6"]
+  cursor = tab.bounding_box(css(".cursor"))
+  expect not tab.bounding_boxes(css(".cursor ~ .ridge")).any(peak => peak.overlaps(cursor))
+}
