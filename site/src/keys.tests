@@ -91,3 +91,20 @@ test "the peaks don't hide the cursor" {
   cursor = tab.bounding_box(css(".cursor"))
   expect not tab.bounding_boxes(css(".cursor ~ .ridge")).any(peak => peak.overlaps(cursor))
 }
+
+// In an SVG, what comes later is drawn on top.
+test "only lettering is ever drawn over the cursor, and every dog's number is" {
+  set_time_limit(120s)
+  tab = open_tab("/")
+  tab.click(each("Behind the Ridge", "Your Own Valley"))
+  tab.focus(css("#board"))
+  tab.press("up")
+  always(
+    () => tab.count(css(".cursor ~ :not(g), .cursor ~ * :not(g, text)")) == 0
+      and tab.count(css(".cursor ~ * .figure")) == tab.count(css(".home")),
+    () => {
+      // This passes free snow, and in the open valley a cabin, before and during a chorus.
+      for key in ["up", "up", "right", "s", "left", "s", "right", "enter"] { tab.press(key) }
+    },
+  )
+}
