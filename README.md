@@ -35,7 +35,7 @@ The brief doesn't settle these. Each says what the page does today.
   finger drags a piece, the chorus plays on out of sight, and it ends when the piece is put down.
 - Your valleys are kept in the browser, and Share makes a link to one. A friend's valley that you've
   changed stays in the row at the top, until you put it back as it was sent.
-- Press ? for the keys.
+- Press ? for the keys. The cursor's outline is drawn over everything but the tags' numbers.
 
 ## The rules
 

@@ -1,4 +1,9 @@
 svg { display: block; width: 100%; cursor: pointer; touch-action: pinch-zoom }
-.cursor { fill: white; fill-opacity: 0.4; stroke: #3b4374; stroke-width: 2; stroke-linejoin: round }
+.tint { fill: white; opacity: 0.4 }
+
+/* A dark line inside a light one shows on any ground. */
+.cursor, .halo { fill: none; stroke: #12162e; stroke-width: 3; stroke-linejoin: round }
+.halo { stroke: white; stroke-width: 7 }
+
 svg:focus { outline: none }
 svg:focus-visible { outline: 4px solid var(--primary); outline-offset: -4px }

@@ -34,9 +34,7 @@ pub view Board() {
     <Backdrop/>
     <Lakes land={hand.place.land}/>
     if not noon.is_playing and not spotlight.is_tracing { <Range/> }
-    if hand.cursor is some(spot) {
-      <path class="cursor" transform={moved_to(spot)} d={picture.hexagon}/>
-    }
+    <CursorPart part="tint"/>
     if noon.performance is some(sung) and not noon.is_over {
       <Waves chorus={sung} beat={noon.beat} is_moving={noon.is_playing}/>
     }
@@ -47,11 +45,24 @@ pub view Board() {
     for kennel in hand.place.kennels key kennel.husky { <Home kennel={kennel}/> }
     if spotlight.proposal is some(kennel) { <Proposal kennel={kennel}/> }
     <Arrows/>
+    <CursorPart part="halo"/>
     for kennel in hand.place.kennels key kennel.husky {
       <Tag kennel={kennel} kennels={hand.place.kennels}/>
     }
+    <CursorPart part="cursor"/>
+    if hand.cursor is not none {
+      for kennel in hand.place.kennels key kennel.husky {
+        <Tag kennel={kennel} kennels={hand.place.kennels} is_overprint={true}/>
+      }
+    }
   </svg>
   <p class="sr-only" aria-live="polite">{keys.describe_cursor()}</p>
+}
+
+// The cursor is a tint on the ground, a halo over all that stands there, and a line over the tags.
+// Their numbers are then printed again, so that the line hides none.
+view CursorPart(part: Literal) {
+  if hand.cursor is some(spot) { <path class={part} transform={moved_to(spot)} d={picture.hexagon}/> }
 }
 
 // The reach of the siren if the pointer is on it, and otherwise of the dog in the spotlight.

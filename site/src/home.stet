@@ -46,8 +46,9 @@ pub view Proposal(kennel: Kennel) {
   </g>
 }
 
-// The dog's name and its threshold, with how much of that it's hearing.
-pub view Tag(kennel: Kennel, kennels: [Kennel]) {
+// The dog's name and its threshold, with how much of that it's hearing. An overprint is just the
+// digits, in the same place.
+pub view Tag(kennel: Kennel, kennels: [Kennel], is_overprint: Bool = false) {
   live heard = hearing(kennel)
   live need = if @heard is some(heard) {
     "{heard}/{kennel.husky.threshold}"
@@ -59,21 +60,32 @@ pub view Tag(kennel: Kennel, kennels: [Kennel]) {
   live need_width = F64(@need.size) * 7.0 + 11.0
 
   <g
-    class="tag"
+    class={if is_overprint { "overprint" } else { "tag" }}
     class.shy={kennel.husky.is_shy()}
     class.short={@heard is not none}
     class.cramped={has_neighbor(kennel.spot, kennels, 1)}
     class.snug={has_neighbor(kennel.spot, kennels, 2) or not (0 < kennel.spot.column < columns - 1)}
-    data-tag={kennel.husky.label}
+    data-tag={if is_overprint { none } else { kennel.husky.label }}
+    aria-hidden={is_overprint}
     transform={moved_to(kennel.spot)}
   >
     <g class="sized">
-      <g class="name" transform="translate({(@name_width - @need_width) / 2.0} 17)">
-        <rect class="plate" x={-@name_width} width={@name_width + @need_width} height="18" rx="9"/>
-        <text x={1.0 - @name_width / 2.0} y="13.5">{kennel.husky.label}</text>
-      </g>
+      if not is_overprint {
+        <g class="name" transform="translate({(@name_width - @need_width) / 2.0} 17)">
+          <rect
+            class="plate"
+            x={-@name_width}
+            width={@name_width + @need_width}
+            height="18"
+            rx="9"
+          />
+          <text x={1.0 - @name_width / 2.0} y="13.5">{kennel.husky.label}</text>
+        </g>
+      }
       <g class="number" style.--beside-name="{@name_width / 2.0}px">
-        <rect class="need" x={-@need_width / 2.0} y="17" width={@need_width} height="18" rx="9"/>
+        if not is_overprint {
+          <rect class="need" x={-@need_width / 2.0} y="17" width={@need_width} height="18" rx="9"/>
+        }
         <text class="figure" y="30.5">{@need}</text>
       </g>
     </g>

@@ -46,3 +46,13 @@ test "every dog's number can be seen, wherever the cabins are and on any screen"
     play_through(tab)
   }
 }
+
+test "each number is printed over the cursor just where it is on its tag" {
+  tab = open_row("xsJKsTssPsssssG")
+  play_through(tab)
+  tab.resize(each(1280, 360), 800)
+  tab.press_in(css("#board"), "up")
+  (over, under) = (css(".cursor ~ * .figure"), css(".tag .figure"))
+  expect tab.texts(over) == tab.texts(under)
+  expect tab.bounding_boxes(over) == tab.bounding_boxes(under)
+}

@@ -88,8 +88,7 @@ test "the peaks don't hide the cursor" {
   press_times(tab, "up", 3)
   press_times(tab, "right", 4)
   expect tab.texts(css(".stage .sr-only")) == ["Ridge, row 5, column 6"]
-  cursor = tab.bounding_box(css(".cursor"))
-  expect not tab.bounding_boxes(css(".cursor ~ .ridge")).any(peak => peak.overlaps(cursor))
+  expect tab.count(css(".ridge ~ .cursor")) == 1 and tab.count(css(".cursor ~ .ridge")) == 0
 }
 
 // In an SVG, what comes later is drawn on top.
