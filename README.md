@@ -15,8 +15,6 @@ It's written in Stet, whose pages are experimental. It has only been tried in Ch
 
 The brief doesn't settle these. Each says what the page does today.
 
-- **Should Clear all ask first?** Undo brings the pieces back, but leaving the valley or reloading
-  clears Undo, and then they're gone for good.
 - **Should the last moves outlast a crash?** A browser that's killed can lose up to a minute of
   them. Storage's `:unsent` area would keep them, but players' saves would need moving there.
 - **Should the player be told of a save that can't be read?** If any part is damaged, the game
@@ -59,6 +57,9 @@ The brief leaves these open, so they were decided here.
   beat, up to beat 95.
 - A puzzle is won when every dog has a cabin and has sung, or in the last one has sung twice. In an
   open valley, only the dogs who live there count.
+- Clear all asks first in Your Own Valley and in a friend's, and so does "Put it back as it was
+  sent". The question says what will go. Declining, or Escape, changes nothing, and agreeing is one
+  step that can be undone. Puzzles don't ask.
 
 The siren has a loudness of 7, and lasts for 6 beats. A beat is 0.4 seconds, and these times are in
 beats.

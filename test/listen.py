@@ -141,9 +141,12 @@ def the_siren_lasts_six_beats(tab):
 
 
 def however_a_chorus_is_stopped_it_is_silent_in_half_a_second(tab):
-    for button in ["Mute", "Skip to the end", "Clear all", "Deep Woods"]:
+    for button in ["Mute", "Skip to the end", "Clear it", "Deep Woods"]:
         for moment in [0.6, 2.2]:
             start_endless_chorus(tab)
+            if button == "Clear it":
+                tab.run("press('Clear all')")
+                tab.wait_for("dialog[open]")
             tab.run(f"audioClock = {moment}; press('{button}')")
             for channel in tab.recording():
                 before, after = peak(part(channel, 0, moment)), peak(part(channel, moment + 0.5, 6))

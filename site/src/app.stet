@@ -1,5 +1,6 @@
 import browser
 import icons { Icon }
+import widgets/dialog
 import widgets/toasts
 import widgets/tooltips
 import ./board { Board }
@@ -92,6 +93,7 @@ view Page() {
       </aside>
     </main>
     if keys.shows_help { <Help on.close={keys.show_help(false)}/> }
+    <dialog.ConfirmDialog/>
     <toasts.ToastList/>
     <tooltips.Tooltips/>
   </div>

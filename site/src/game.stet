@@ -2,6 +2,7 @@
 import router
 import storage
 import extra/undo { History }
+import widgets/dialog
 import ./hand
 import ./level { Level }
 import ./levels
@@ -103,7 +104,30 @@ pub fn build(placed: [Placement]) {
   keep(placed)
 }
 
-pub fn start_over() { build(@level.first_placements()) }
+// A puzzle has few pieces, but an open valley may hold an evening's work.
+pub action clear_all() {
+  skip if running
+
+  if @level.is_open {
+    detail = "All of its cabins, woods, ice and ridges will go."
+    if not await agrees("Clear this valley?", detail, "Clear it") { return }
+  }
+
+  build([])
+}
+
+pub action start_over() {
+  skip if running
+
+  detail = "Every change that you've made to it will go."
+  if await agrees("Put this valley back as it was sent?", detail, "Put it back") {
+    build(@level.first_placements())
+  }
+}
+
+fn agrees(question: Str, detail: Str, accept: Str) -> Bool {
+  await dialog.confirm(question, detail: detail, accept: accept, is_destructive: true)
+}
 
 pub fn undo() {
   var placed = copy @layout.placed

@@ -1,5 +1,5 @@
 import test_tabs { css, open_tab, wait }
-import ./helpers { click_spot, home_of, play_through, play_until, tally, verdict }
+import ./helpers { clear_all, click_spot, home_of, play_through, play_until, tally, verdict }
 import ./speaker { DeafSpeaker, Speaker }
 
 with test_tabs, Speaker = DeafSpeaker {}
@@ -67,7 +67,7 @@ test "a puzzle isn't won while a newcomer is in the tray, though every housed do
 test "in an open valley just the dogs who live there count, and no prize is kept" {
   tab = open_tab("/")
   tab.click("Your Own Valley")
-  tab.click("Clear all")
+  clear_all(tab)
   tab.click("Pip")
   click_spot(tab, 1, 5)
   play_through(tab)
@@ -93,7 +93,7 @@ test "leaving a valley stops its chorus, keeps its pieces and wins nothing" {
 test "an open valley that's cleared stays clear, and can be brought back by Undo" {
   tab = open_tab("/")
   tab.click("Your Own Valley")
-  tab.click("Clear all")
+  clear_all(tab)
   play_through(tab)
   expect verdict(tab) == "Nobody lives here yet."
   tab.click("Undo")

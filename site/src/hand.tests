@@ -1,5 +1,5 @@
 import test_tabs { BrowserTab, css, open_blank_tab, open_tab, wait }
-import ./helpers { click_spot, home_of, play_through, play_until, point, pose, tally }
+import ./helpers { clear_all, click_spot, home_of, play_through, play_until, point, pose, tally }
 import ./speaker { DeafSpeaker, Speaker }
 
 with test_tabs, Speaker = DeafSpeaker {}
@@ -216,7 +216,7 @@ test "a stroke plants woods until they run out, and the tray counts them down" {
 test "a right click builds nothing" {
   tab = open_tab("/")
   tab.click("Your Own Valley")
-  tab.click("Clear all")
+  clear_all(tab)
   tab.click("Freya")
   tab.right_click(css("#board"))
   expect home_of(tab, "Freya") is none

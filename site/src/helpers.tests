@@ -21,6 +21,17 @@ pub fn play_through(tab: BrowserTab) {
   tab.click("Skip to the end")
 }
 
+// These two agree to the question, which only an open valley asks.
+pub fn clear_all(tab: BrowserTab) {
+  tab.click("Clear all")
+  tab.click("Clear it")
+}
+
+pub fn put_back(tab: BrowserTab) {
+  tab.click("Put it back as it was sent")
+  tab.click("Put it back")
+}
+
 pub fn tally(tab: BrowserTab) -> Text { tab.texts(css(".tally"))[0] }
 
 pub fn pose(tab: BrowserTab, dog: Str) -> Text {

@@ -1,6 +1,6 @@
 import random
 import test_tabs { BrowserTab, css, open_tab }
-import ./helpers { tap_above_siren }
+import ./helpers { put_back, tap_above_siren }
 import ./speaker { DeafSpeaker, Speaker }
 
 with test_tabs, Speaker = DeafSpeaker {}
@@ -62,7 +62,7 @@ test "whatever is done to a friend's valley, both theirs and the player's can be
   }
 
   changed = valley_on_show(tab)
-  tab.click("Put it back as it was sent")
+  put_back(tab)
   expect valley_on_show(tab).ends_with("{link}P") and not changed.ends_with("{link}P")
   tab.click("Undo")
   expect valley_on_show(tab) == changed

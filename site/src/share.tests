@@ -1,5 +1,5 @@
 import test_tabs { css, open_tab }
-import ./helpers { click_spot, home_of, open_row, play_through, tally }
+import ./helpers { clear_all, click_spot, home_of, open_row, play_through, put_back, tally }
 import ./speaker { DeafSpeaker, Speaker }
 
 with test_tabs, Speaker = DeafSpeaker {}
@@ -16,7 +16,7 @@ test "a link opens the same valley for a friend, and leaves their own alone" {
   expect friend.texts(css("h2")) == ["A Friend's Valley"] and home_of(friend, "Freya") == (7, 2)
   play_through(friend)
   expect tally(friend) == "8 of 8 joined in"
-  friend.click("Clear all")
+  clear_all(friend)
   friend.click("Your Own Valley")
   expect friend.count(css(".home")) == 16
   friend.reload()
@@ -55,7 +55,7 @@ test "friends' valleys are numbered, and a phone has room for many" {
   tab.resize(360, 740)
   for initial in ["P", "N", "O", "T"] {
     tab.visit("/?valley=x{initial}{"s".repeat(163)}")
-    tab.click("Clear all")
+    clear_all(tab)
   }
 
   expect tab.texts(css("nav button"))[9..] == ["", "2", "3", "4"]
@@ -64,21 +64,21 @@ test "friends' valleys are numbered, and a phone has room for many" {
 }
 
 test "a friend's valley that has been changed can still be heard as it was sent" {
-  open_row("xP").click("Clear all")
+  clear_all(open_row("xP"))
   tab = open_row("xP")
   expect home_of(tab, "Pip") is none
-  tab.click("Put it back as it was sent")
+  put_back(tab)
   expect home_of(tab, "Pip") == (1, 4)
 }
 
 test "a friend's valley that's put back leaves the row once the player has left it" {
   tab = open_row("xP")
   expect tab.is_disabled("Put it back as it was sent")
-  tab.click("Clear all")
+  clear_all(tab)
   tab.visit("/")
   expect not tab.is_visible("Put it back as it was sent")
   tab.click("A Friend's Valley")
-  tab.click("Put it back as it was sent")
+  put_back(tab)
   expect tab.is_disabled("Put it back as it was sent") and tab.count(css("nav button")) == 10
   tab.click("Too Soon")
   expect tab.count(css("nav button")) == 9

@@ -46,7 +46,7 @@ pub view Tray() {
         aria-label="Clear all"
         data-tip="Clear all your pieces"
         disabled={game.layout.placed.is_empty()}
-        on.click={game.build([])}
+        on.click={game.clear_all()}
       >
         <Icon name={icons.trash_2}/>
       </button>

@@ -1,6 +1,6 @@
 import random
-import test_tabs { BrowserTab, css, open_tab }
-import ./helpers { tap_above_siren }
+import test_tabs { BrowserTab, css, open_tab, wait }
+import ./helpers { clear_all, home_of, open_row, play_through, play_until, tap_above_siren }
 import ./speaker { DeafSpeaker, Speaker }
 
 with test_tabs, Speaker = DeafSpeaker {}
@@ -29,4 +29,69 @@ test "whatever the player has done, the card offers just the cabin that's in the
       expect (advice == "Click on the snow to build {dog} a cabin.") == (held == [dog])
     }
   }
+}
+
+test "Clear all asks first in Your Own Valley, and is one step to undo" {
+  set_time_limit(120s)
+  tab = open_tab("/")
+  tab.click("Your Own Valley")
+  play_through(tab)
+  ground = tab.count(css("#board .woods, #board .ridge, #board .glint"))
+  tab.click("Clear all")
+  expect tab.has_text(css("dialog"), "All of its cabins, woods, ice and ridges will go.")
+  tab.press("escape")
+  expect tab.count(css("dialog")) == 0 and tab.is_disabled("Undo")
+  expect tab.count(css(".home")) == 16 and tab.texts(css(".beat")) == ["Beat 104"]
+  clear_all(tab)
+  expect tab.count(css(".home, #board .woods, #board .ridge, #board .glint, .score")) == 0
+  tab.click("Undo")
+  expect tab.count(css(".home")) == 16 and tab.is_disabled("Undo")
+  expect tab.count(css("#board .woods, #board .ridge, #board .glint")) == ground
+}
+
+test "Clear all doesn't ask in a puzzle" {
+  tab = open_tab("/")
+  tap_above_siren(tab, 1, "enter")
+  expect home_of(tab, "Freya") == (1, 5)
+  tab.click("Clear all")
+  expect home_of(tab, "Freya") is none and tab.count(css("dialog")) == 0
+}
+
+test "declining either question changes nothing, and nor do the keys while it's asked" {
+  (button, loss) = each(
+    ("Clear all", "All of its cabins, woods, ice and ridges will go."),
+    ("Put it back as it was sent", "Every change that you've made to it will go."),
+  )
+
+  tab = open_row("xP")
+  for (piece, rows) in [("Nova", 1), ("Woods", 2)] {
+    tab.press_in(piece, "enter")
+    tap_above_siren(tab, rows, "enter")
+  }
+
+  tab.click("Undo")
+  play_until(tab, 2)
+  tab.press_in("Woods", "enter")
+  before = (tab.texts(css("main")), tab.stored(:local, "progress"))
+  tab.click(button)
+  expect tab.has_text(css("dialog"), loss)
+  for key in ["ctrl+z", "s"] { tab.press(key) }
+  if each(true, false) { tab.press("escape") } else { tab.click("Cancel") }
+  expect (tab.texts(css("main")), tab.stored(:local, "progress")) == before
+  expect tab.count(css("dialog")) == 0 and tab.is_enabled("Undo") and tab.is_enabled("Redo")
+  expect tab.attribute("Woods", "aria-pressed") == "true"
+  wait(400ms)
+  expect tab.texts(css(".beat")) == ["Beat 3"]
+}
+
+test "what another tab builds while the question is up comes back with Undo" {
+  tab = open_row("xP")
+  tab.click("Clear all")
+  other = open_row("xP")
+  other.press_in("Nova", "enter")
+  tap_above_siren(other, 1, "enter")
+  tab.click("Clear it")
+  expect other.count(css(".home")) == 0
+  tab.click("Undo")
+  expect (home_of(tab, "Pip"), home_of(tab, "Nova")) == (some((1, 4)), some((0, 3)))
 }
