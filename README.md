@@ -15,10 +15,6 @@ It's written in Stet, whose pages are experimental. It has only been tried in Ch
 
 The brief doesn't settle these. Each says what the page does today.
 
-- **Should the last moves outlast a crash?** A browser that's killed can lose up to a minute of
-  them. Storage's `:unsent` area would keep them, but players' saves would need moving there.
-- **Should the player be told of a save that can't be read?** If any part is damaged, the game
-  starts afresh without a word. The old text is kept under "progress.unread".
 - **Are the puzzles' supplies part of the rules?** Tests check that each puzzle can be won, but not
   that it's hard, so giving Ghost nine ice would pass.
 
@@ -60,6 +56,10 @@ The brief leaves these open, so they were decided here.
 - Clear all asks first in Your Own Valley and in a friend's, and so does "Put it back as it was
   sent". The question says what will go. Declining, or Escape, changes nothing, and agreeing is one
   step that can be undone. Puzzles don't ask.
+- If any part of the save can't be read, the page opens with "Your saved game couldn't be read, so
+  this is a fresh start." That stays until it's dismissed, or the player places or moves a piece.
+  The old text is kept under "progress.unread".
+- A browser that's killed may lose the last minute of moves.
 
 The siren has a loudness of 7, and lasts for 6 beats. A beat is 0.4 seconds, and these times are in
 beats.

@@ -3,6 +3,7 @@ import router
 import storage
 import extra/undo { History }
 import widgets/dialog
+import widgets/toasts
 import ./hand
 import ./level { Level }
 import ./levels
@@ -13,6 +14,9 @@ import ./postcard
 import ./progress { Progress }
 
 live saved = storage.slot("progress", Progress {}, on.outside_change: forget_if_changed())
+
+// This outlasts the unreadable save, which is replaced as soon as the player changes valleys.
+var is_fresh_start = @saved.is_unreadable
 
 // The valley in the link that the page was opened by.
 pub var received = postcard.read(router.query("valley") else "")
@@ -59,6 +63,14 @@ task record_win {
   @saved.change(it => if not it.won.has(id) { it.won.push(copy id) })
 }
 
+task report_unreadable_save {
+  run while @is_fresh_start
+
+  // Unlike a plain toast, one with a button goes when its task stops.
+  notice = "Your saved game couldn't be read, so this is a fresh start."
+  _ = await toasts.show_with_button(notice, "OK", kind: :warning, duration: 0s)
+}
+
 // The friends' valleys that the player has changed, the link's, and the one that's on show.
 fn find_gifts() -> List<Level> {
   var known = @saved.value.plans.keys().filter_map(id => postcard.from_id(id))
@@ -100,6 +112,7 @@ pub fn sound_or_skip() {
 
 // Replaces the player's pieces, as a step that can be undone.
 pub fn build(placed: [Placement]) {
+  if placed.any(placement => not @layout.placed.has(placement)) { @is_fresh_start = false }
   @history.record(@layout.placed)
   keep(placed)
 }

@@ -1,6 +1,6 @@
 import random
-import test_tabs { BrowserTab, css, open_tab }
-import ./helpers { put_back, tap_above_siren }
+import test_tabs { BrowserTab, css, open_blank_tab, open_tab, wait }
+import ./helpers { clear_all, click_spot, home_of, play_through, put_back, tap_above_siren }
 import ./speaker { DeafSpeaker, Speaker }
 
 with test_tabs, Speaker = DeafSpeaker {}
@@ -66,4 +66,44 @@ test "whatever is done to a friend's valley, both theirs and the player's can be
   expect valley_on_show(tab).ends_with("{link}P") and not changed.ends_with("{link}P")
   tab.click("Undo")
   expect valley_on_show(tab) == changed
+}
+
+const fresh_start = "Your saved game couldn't be read, so this is a fresh start."
+
+test "a save that can't be read is reported until the player builds, and its text is kept" {
+  tab = open_tab("/")
+  expect not tab.is_visible(fresh_start)
+  click_spot(tab, 7, 2)
+  play_through(tab)
+  tab.reload()
+  expect tab.is_visible("First Light, won") and not tab.is_visible(fresh_start)
+
+  damaged = (tab.stored(:local, "progress") else "").replace(`"column":7`, `"column":99`)
+  tab.store(:local, "progress", damaged)
+  tab.reload()
+  expect tab.is_visible(fresh_start) and tab.texts(css("h2")) == ["First Light"]
+  expect home_of(tab, "Freya") is none and not tab.is_visible("First Light, won")
+  click_spot(tab, 7, 2)
+  wait(1s)
+  expect not tab.is_visible(fresh_start)
+  tab.reload()
+  expect home_of(tab, "Freya") == (7, 2) and not tab.is_visible(fresh_start)
+  expect tab.stored(:local, "progress.unread") == damaged
+}
+
+test "that report stays through anything but building, until it's dismissed" {
+  set_time_limit(120s)
+  tab = open_blank_tab()
+  tab.store(:local, "progress", each("", "\{ not JSON", `{"won": 3}`))
+  tab.visit("/")
+  play_through(tab)
+  tab.click("Your Own Valley")
+  clear_all(tab)
+  tab.press("escape")
+  wait(10m)
+  expect tab.is_visible(fresh_start)
+  tab.click(each("OK", "Dismiss"))
+  tab.click("Too Soon")
+  wait(1s)
+  expect not tab.is_visible(fresh_start)
 }
