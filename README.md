@@ -11,13 +11,6 @@ It's written in Stet, whose pages are experimental. It has only been tried in Ch
     stet test --scripts # needs Node 22.15 or later, Python 3.10 or later, and Chromium
     stet prove
 
-## Open questions
-
-The brief doesn't settle these. Each says what the page does today.
-
-- **Are the puzzles' supplies part of the rules?** Tests check that each puzzle can be won, but not
-  that it's hard, so giving Ghost nine ice would pass.
-
 ## Playing
 
 - Click on the snow to place a piece, or drag it from the tray. Drag it again to move it.
@@ -60,6 +53,19 @@ The brief leaves these open, so they were decided here.
   this is a fresh start." That stays until it's dismissed, or the player places or moves a piece.
   The old text is kept under "progress.unread".
 - A browser that's killed may lose the last minute of moves.
+
+Each puzzle offers exactly these pieces, and asks for this many howls from every dog.
+
+| Puzzle | Newcomers | Supplies | Howls |
+|-|-|-|-|
+| First Light | Freya | none | 1 |
+| Deep Woods | Tundra, Nova | none | 1 |
+| The Long Lake | Pip, Nova | none | 1 |
+| The Shy Ones | Aspen, Otto | none | 1 |
+| Behind the Ridge | Bruno, Freya, Nova | none | 1 |
+| Too Soon | none | 2 woods | 1 |
+| Ghost | Tundra, Otto, Nova | 2 ice | 1 |
+| The Valley Howls Back | none | 1 woods, 1 ridge | 2 |
 
 The siren has a loudness of 7, and lasts for 6 beats. A beat is 0.4 seconds, and these times are in
 beats.
@@ -140,7 +146,8 @@ siren's loudness and length, and beat 95.
 - Whole choruses, with each howl's cause, match a second, plainer simulation on generated valleys
   and on every level. It has its own distances, lines, losses and table of dogs. Its distances and
   lines are compared with the real ones for every pair of spots.
-- Each puzzle can be won, by playing it on the page, and none starts out won.
+- Each puzzle can be won, by playing it on the page, and none starts out won. Its newcomers,
+  supplies and howls are those in the table above.
 - The chorus on show belongs to the valley on show, and the prize agrees with the tally. These are
   the `tested claim`s in game.stet.
 - What the page shows: the tally, the tags, the cards, the reach, the arrows, the rings, the score

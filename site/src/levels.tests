@@ -1,5 +1,6 @@
 import ./chorus { Chorus, dinner_time, howls_by_post }
 import ./grid { Spot, at }
+import ./land { Terrain }
 import ./outcome
 import ./plan { Piece, Placement, Plan }
 
@@ -34,6 +35,28 @@ test "each puzzle can be won, and isn't won already" {
   level = puzzles[each(0..puzzles.size)]
   expect wins(level, solution(level.id).map(((piece, spot)) => Placement { piece, spot }))
   expect not wins(level, [])
+}
+
+// This is README.md's table: each puzzle's newcomers, its supplies, and how often a dog has to
+// sing.
+const terms: List<(Text, List<Husky>, List<(Terrain, Size)>, Int)> = [
+  ("First Light", [:freya], [], 1),
+  ("Deep Woods", [:tundra, :nova], [], 1),
+  ("The Long Lake", [:pip, :nova], [], 1),
+  ("The Shy Ones", [:aspen, :otto], [], 1),
+  ("Behind the Ridge", [:bruno, :freya, :nova], [], 1),
+  ("Too Soon", [], [(:woods, 2)], 1),
+  ("Ghost", [:tundra, :otto, :nova], [(:ice, 2)], 1),
+  ("The Valley Howls Back", [], [(:woods, 1), (:ridge, 1)], 2),
+]
+
+test "each puzzle offers just the pieces that README.md lists, and asks for as many howls" {
+  expect puzzles.size == terms.size
+  for i, level in puzzles {
+    expect (level.title, level.site().newcomers, level.site().supplies, Int(level.times))
+      == terms[i]
+    expect not level.is_open
+  }
 }
 
 test "no dog lives in a puzzle twice" {

@@ -1,6 +1,8 @@
 import random
 import test_tabs { BrowserTab, css, open_tab, wait }
-import ./helpers { clear_all, home_of, open_row, play_through, play_until, tap_above_siren }
+import ./helpers {
+  clear_all, click_spot, home_of, open_row, play_through, play_until, tap_above_siren,
+}
 import ./speaker { DeafSpeaker, Speaker }
 
 with test_tabs, Speaker = DeafSpeaker {}
@@ -94,4 +96,16 @@ test "what another tab builds while the question is up comes back with Undo" {
   expect other.count(css(".home")) == 0
   tab.click("Undo")
   expect (home_of(tab, "Pip"), home_of(tab, "Nova")) == (some((1, 4)), some((0, 3)))
+}
+
+test "Ghost's tray has three dogs and two ice, and no third can be laid" {
+  tab = open_tab("/")
+  tab.click("Ghost")
+  expect tab.texts(css(".piece span")) == ["Tundra", "Otto", "Nova", "Ice", "×2"]
+  ice = tab.count(css("#board .glint"))
+  tab.click("Ice")
+  for column in 4..=5 { click_spot(tab, column, 1) }
+  expect tab.texts(css(".left")) == ["×0"] and tab.is_disabled("Ice")
+  click_spot(tab, 6, 1)
+  expect tab.count(css("#board .glint")) == ice + 2
 }
