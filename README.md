@@ -18,8 +18,8 @@ It's written in Stet, whose pages are experimental. It has only been tried in Ch
   their names, their tags show just the numbers.
 - **Sound the siren**, or press S. The slider looks back through the chorus. Click any howl to trace
   it back to the siren.
-- Pinch to zoom. A pinch or a canceled touch builds nothing, and leaves the chorus as it was. While a
-  finger drags a piece, the chorus plays on out of sight, and it ends when the piece is put down.
+- Pinch to zoom. A pinch or a canceled touch builds nothing, and leaves the chorus as it was. While
+  a finger drags a piece, the chorus plays on out of sight, and it ends when the piece is put down.
 - Your valleys are kept in the browser, and Share makes a link to one. A friend's valley that you've
   changed stays in the row at the top, until you put it back as it was sent.
 - Press ? for the keys. The cursor's outline is drawn over everything but the tags' numbers.
@@ -127,8 +127,8 @@ What's worked out for the page to show and play. Showing and playing it is only 
 
 - The figure on a tag is always less than the dog's threshold, on every beat. From beat 96 there's
   none, but for a silent dog's final one.
-- A silent dog's final figure is the most that it heard up to beat 95. Unless that's 0, it's also the
-  figure on some earlier beat.
+- A silent dog's final figure is the most that it heard up to beat 95. Unless that's 0, it's also
+  the figure on some earlier beat.
 - A chorus ends on just the beat that the rules above give.
 - A dog's lists of whom it hears and reaches leave nobody out, and each loudness and delay in them
   is what a chorus would deliver. Whether it's marked as enough is only tested.
@@ -155,6 +155,10 @@ siren's loudness and length, and beat 95.
 - No tag covers another's number, and the card and the tray offer just the piece that's in hand.
 - Dragging, touch, the keyboard, Undo, saving, two tabs at once, and links. Whatever the player has
   built can be found again from a new tab.
+- A pinch or a canceled touch changes nothing, whether it starts in the valley, the tray or the
+  slider. These are Chromium's emulated touches, and no real phone has been tried.
+- The questions before clearing, the word of dinner, and the notice of a save that can't be read.
+- Nothing but the tags' numbers is drawn over the cursor. Its colors were checked only by eye.
 - The pitch, the length and the beat of each sound that's sent to the speaker.
 - What comes out of it. test/listen.py records the built page in Chromium, and measures the pitch,
   the slide and the length of each kind of voice, and the silence after Mute or Skip. Nothing checks
@@ -168,12 +172,13 @@ It's all in site/src.
 |-|-|
 | The rules | grid, land, huskies, valley, chorus, outcome, plan |
 | Just for proofs | geometry, rounding |
-| Other plain logic | level, levels, gesture, earshot, ripples, song, postcard, progress, picture |
-| State | game, noon, hand, spotlight, keys |
+| Other plain logic | level, levels, gesture, earshot, ripples, song, postcard, progress, picture, prose |
+| State | game, noon, hand, slider, spotlight, keys |
 | Sound | speaker |
 | Views | app, and the rest |
 
 The page uses Stet's look, icons, dialog, toasts, tooltips, shortcuts and extra/undo. It leaves out
-extra/zoomable, because a drag there pans the picture and here it has to move a cabin. A phone's own
-pinch zoom works instead. It also leaves out widgets/tabs, whose arrow keys select as they move, and
-so would end the chorus and clear Undo for someone who's only looking along the row of valleys.
+extra/zoomable and extra/gestures, because a drag there pans the picture and here it has to move a
+cabin. A phone's own pinch zoom works instead. It also leaves out widgets/tabs, whose arrow keys
+select as they move, and so would end the chorus and clear Undo for someone who's only looking
+along the row of valleys.

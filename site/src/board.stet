@@ -62,7 +62,9 @@ pub view Board() {
 // The cursor is a tint on the ground, a halo over all that stands there, and a line over the tags.
 // Their numbers are then printed again, so that the line hides none.
 view CursorPart(part: Literal) {
-  if hand.cursor is some(spot) { <path class={part} transform={moved_to(spot)} d={picture.hexagon}/> }
+  if hand.cursor is some(spot) {
+    <path class={part} transform={moved_to(spot)} d={picture.hexagon}/>
+  }
 }
 
 // The reach of the siren if the pointer is on it, and otherwise of the dog in the spotlight.
