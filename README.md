@@ -22,6 +22,8 @@ It's written in Stet, whose pages are experimental. It has only been tried in Ch
   a finger drags a piece, the chorus plays on out of sight, and it ends when the piece is put down.
 - Your valleys are kept in the browser, and Share makes a link to one. A friend's valley that you've
   changed stays in the row at the top, until you put it back as it was sent.
+- **Make a puzzle**, in Your Own Valley or a friend's, hands some of its pieces over to a friend, who
+  has to find places for them. A puzzle that you've been sent stays in the row until you forget it.
 - Press ? for the keys. The cursor's outline is drawn over everything but the tags' numbers.
 
 ## The rules
@@ -49,9 +51,13 @@ The brief leaves these open, so they were decided here.
 - Clear all asks first in Your Own Valley and in a friend's, and so does "Put it back as it was
   sent". The question says what will go. Declining, or Escape, changes nothing, and agreeing is one
   step that can be undone. Puzzles don't ask.
+- In Your Own Valley and a friend's, the siren can be moved to free snow: drag it, or press Enter on
+  it and again where it should go. That's one step to undo, and it's saved and shared. Dragged over
+  something, it stays on the last free spot, and dragged out of the valley, it goes back. The shovel
+  and Clear all leave it, and "Put it back as it was sent" returns it. In a puzzle it's fixed.
 - If any part of the save can't be read, the page opens with "Your saved game couldn't be read, so
-  this is a fresh start." That stays until it's dismissed, or the player places or moves a piece.
-  The old text is kept under "progress.unread".
+  this is a fresh start." That stays until it's dismissed, or the player places or moves a piece or
+  the siren. The old text is kept under "progress.unread".
 - A browser that's killed may lose the last minute of moves.
 
 Each puzzle offers exactly these pieces, and asks for this many howls from every dog.
@@ -88,6 +94,38 @@ beats.
 | Willow (shy) | G4 | 7 | 6 | 8 | 12 |
 | Hazel (shy) | F4 | 8 | 5 | 6 | 12 |
 | Ghost (shy) | C4 | 13 | 7 | 9 | 16 |
+
+### Puzzles for friends
+
+Making one:
+
+- The maker marks cabins and ground by click, tap or Enter, and unmarks them in the same way. A drag
+  marks nothing. Every dog must sing once, or twice if the maker chooses.
+- A title loses its outer spaces, and is cut to 30 characters as a person would count them, so an
+  emoji or an accented letter is one. A blank one is "A Friend's Puzzle".
+- Meanwhile nothing can be built, undone or redone, but the siren can be sounded. Escape, Cancel or
+  changing valleys drops the marks, the title and the choice of howls. If another tab moves a marked
+  piece, it's no longer handed over.
+- There's a link unless nothing is marked, the whole valley doesn't win with that many howls, or the
+  puzzle would win with nothing built. The page gives the first of those that applies. With just one
+  piece marked, it also says how many of the puzzle's free spots win.
+
+The link:
+
+- It holds the title, the howls, the tray and what's left of the valley, and nothing about where the
+  marked pieces stood.
+- One that's cut short anywhere after its "?" is called damaged. So is one with an empty tray, or
+  with a dog in it twice.
+- **A link that was made by hand may be impossible to win.** The page doesn't check that as it opens.
+
+Solving one:
+
+- It has the rules of the eight puzzles, but no hint and no next valley. Its tray is in the order of
+  Your Own Valley's. Share sends it as it stands, as a friend's valley.
+- Once opened, it's in the row under its title, with its pieces and its prize. Those that share a
+  title are numbered. One that's chosen from the row is still on show after a reload.
+- "Forget this puzzle" asks first, removes it with its pieces and prize, and goes to Your Own Valley.
+  So does any other tab that's showing it.
 
 ### Proved, for every valley
 
