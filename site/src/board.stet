@@ -39,9 +39,12 @@ pub view Board() {
       <Waves chorus={sung} beat={noon.beat} is_moving={noon.is_playing}/>
     }
     <Heights land={hand.place.land}/>
-    <g transform={moved_to(hand.place.siren)}>
+    <g id="siren" class.lifted={hand.tool == :siren} transform={moved_to(hand.place.siren)}>
       <Siren is_sounding={noon.is_playing and noon.beat < siren_length}/>
     </g>
+    if hand.tool == :siren and hand.cursor is some(spot) and hand.draft.is_free(spot) {
+      <g class="proposal" transform={moved_to(spot)} opacity="0.65"><Siren is_sounding={false}/></g>
+    }
     for kennel in hand.place.kennels key kennel.husky { <Home kennel={kennel}/> }
     if spotlight.proposal is some(kennel) { <Proposal kennel={kennel}/> }
     <Arrows/>

@@ -9,7 +9,7 @@ import ./level { Level }
 import ./levels
 import ./noon
 import ./outcome
-import ./plan { Placement, Plan }
+import ./plan { Plan }
 import ./postcard
 import ./progress { Progress }
 
@@ -22,13 +22,12 @@ var is_fresh_start = @saved.is_unreadable
 pub var received = postcard.read(router.query("valley") else "")
 
 pub var level = @received else levels.find(@saved.value.last_level)
-live placements = @saved.value.plans.get(@level.id) else @level.first_placements()
-var history = History<List<Placement>>.new()
+pub live layout = @saved.value.plan_of(@level)
+var history = History<Plan>.new()
 
-// The pieces as this tab last left them, by which it can tell that another tab has moved them.
-var last_seen = @placements
+// The valley as this tab last left it, by which it can tell that another tab has changed it.
+var last_seen = @layout
 
-pub live layout = Plan(@level.site(), @placements)
 pub live won = @saved.value.won
 pub live gifts = find_gifts()
 pub live is_gift = postcard.from_id(@level.id) is not none
@@ -78,9 +77,7 @@ fn find_gifts() -> List<Level> {
   known.filter(gift => is_changed(gift) or gift == @received or gift == @level)
 }
 
-pub fn is_changed(place: Level) -> Bool {
-  @saved.value.plans.get(place.id) is some(placed) and placed != place.first_placements()
-}
+pub fn is_changed(place: Level) -> Bool { @saved.value.plan_of(place) != place.first_plan() }
 
 pub fn visit(place: Level) {
   if place.id == @level.id { return }
@@ -94,14 +91,14 @@ pub fn visit(place: Level) {
 
 // Undo would otherwise erase what another tab has built.
 fn forget_if_changed() {
-  if @placements != @last_seen { start_afresh() }
+  if @layout != @last_seen { start_afresh() }
 }
 
 fn start_afresh() {
   hand.let_go()
   noon.clear()
   @history.clear()
-  @last_seen = @placements
+  @last_seen = @layout
 }
 
 pub fn sound_or_skip() {
@@ -110,11 +107,12 @@ pub fn sound_or_skip() {
   noon.play(@layout.valley())
 }
 
-// Replaces the player's pieces, as a step that can be undone.
-pub fn build(placed: [Placement]) {
-  if placed.any(placement => not @layout.placed.has(placement)) { @is_fresh_start = false }
-  @history.record(@layout.placed)
-  keep(placed)
+// Replaces the player's pieces and siren, as a step that can be undone.
+pub fn build(built: Plan) {
+  has_placed = built.placed.any(placement => not @layout.placed.has(placement))
+  if has_placed or built.site.fixed.siren != @layout.site.fixed.siren { @is_fresh_start = false }
+  @history.record(@layout)
+  keep(built)
 }
 
 // A puzzle has few pieces, but an open valley may hold an evening's work.
@@ -126,7 +124,7 @@ pub action clear_all() {
     if not await agrees("Clear this valley?", detail, "Clear it") { return }
   }
 
-  build([])
+  build(Plan(@layout.site, []))
 }
 
 pub action start_over() {
@@ -134,7 +132,7 @@ pub action start_over() {
 
   detail = "Every change that you've made to it will go."
   if await agrees("Put this valley back as it was sent?", detail, "Put it back") {
-    build(@level.first_placements())
+    build(@level.first_plan())
   }
 }
 
@@ -143,19 +141,19 @@ fn agrees(question: Str, detail: Str, accept: Str) -> Bool {
 }
 
 pub fn undo() {
-  var placed = copy @layout.placed
-  if @history.undo(edit placed) { keep(placed) }
+  var built = copy @layout
+  if @history.undo(edit built) { keep(built) }
 }
 
 pub fn redo() {
-  var placed = copy @layout.placed
-  if @history.redo(edit placed) { keep(placed) }
+  var built = copy @layout
+  if @history.redo(edit built) { keep(built) }
 }
 
-fn keep(placed: [Placement]) {
+fn keep(built: Plan) {
   hand.abandon()
   noon.clear()
   id = @level.id
-  @saved.change(it => it.plans[id] = copy placed)
-  @last_seen = placed
+  @saved.change(it => it.keep(id, built))
+  @last_seen = built
 }

@@ -3,15 +3,15 @@ import ./grid { Spot, between }
 import ./land { Terrain }
 import ./plan { Piece, Plan }
 
-pub type Tool = piece(Piece) | shovel
+pub type Tool = piece(Piece) | shovel | siren
 
 // A piece that's carried is put down afresh at each move, on the plan that lacks it.
-type Grip = carrying(piece: Piece, without: Plan) | laying(Terrain) | digging
+type Grip = carrying(piece: Piece, without: Plan) | towing(from: Spot) | laying(Terrain) | digging
 
 pub type Gesture { grip: Grip, last: Spot?, pub readonly draft: Plan }
 
-// A press on one of the player's pieces picks it up, and one on free snow uses the tool. This
-// returns none if the press does neither.
+// A press on one of the player's pieces, or on their siren, picks it up, and one on free snow uses
+// the tool. This returns none if the press does neither.
 pub fn Gesture.press(layout: Plan, tool: Tool?, spot: Spot) -> Gesture? {
   var gesture = Gesture { grip: try grip_for(layout, tool, spot), last: none, draft: layout }
   gesture.move_to(spot)
@@ -21,12 +21,14 @@ pub fn Gesture.press(layout: Plan, tool: Tool?, spot: Spot) -> Gesture? {
 fn grip_for(layout: Plan, tool: Tool?, spot: Spot) -> Grip? {
   if tool == :shovel { return :digging }
   if layout.piece_at(spot) is some(piece) { return lift(layout, piece, spot) }
+  if layout.can_lift_siren(spot) { return :towing(spot) }
   if not layout.is_free(spot) { return none }
 
   match try tool {
     :piece(:ground(terrain)) => :laying(terrain)
     :piece(piece) => lift(layout, piece, layout.spot_of(piece))
     :shovel => :digging
+    :siren => :towing(layout.site.fixed.siren)
   }
 }
 
@@ -46,7 +48,8 @@ pub fn Gesture.carried(self) -> Piece? {
   if @grip is :carrying(piece, _) { piece } else { none }
 }
 
-// `target` is none outside the valley, where a piece that's carried goes back to the tray.
+// `target` is none outside the valley, where a piece that's carried goes back to the tray, and the
+// siren to where it stood.
 pub fn Gesture.move_to(edit self, target: Spot?) {
   match @grip {
     :carrying(piece, without) => {
@@ -54,6 +57,7 @@ pub fn Gesture.move_to(edit self, target: Spot?) {
       if target is some(spot) and not moved.place(piece, spot) { return }
       @draft = moved
     }
+    :towing(from) => _ = @draft.move_siren(target else from)
     :laying(terrain) => for spot in stroke(@last, target) {
       _ = @draft.place(:ground(terrain), spot)
     }

@@ -70,3 +70,20 @@ test "laying ground takes nothing away, and the shovel adds nothing" (first: Spo
   dug = drag(layout, :shovel, first, path).placed
   expect dug.all(placement => layout.placed.has(placement) and not path.has(placement.spot))
 }
+
+test "dragging the siren moves it over free snow, and moves nothing else" (path: [Spot?]) {
+  layout = settled_valley()
+  var landing = at(0, 5)
+  for target in path {
+    if not layout.placed.any(other => other.spot == target) { landing = target else at(0, 5) }
+  }
+
+  towed = drag(layout, each(none, some(Tool.piece(ridge))), at(0, 5), path)
+  expect towed.valley().siren == landing and towed.placed == layout.placed
+  expect drag(layout, :shovel, at(0, 5), path).valley().siren == at(0, 5)
+}
+
+test "a puzzle's siren can't be picked up or moved" {
+  expect Gesture.press(small_plan(), :piece(nova), at(0, 4)) is none
+  expect drag(small_plan(), :siren, at(1, 1), [at(2, 2)]) == small_plan()
+}

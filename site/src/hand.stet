@@ -143,7 +143,7 @@ pub fn step_cursor(across: Int, down: Int) {
 }
 
 // A press and a release in one, for the keyboard. That can't drag, so a tap on one of the player's
-// cabins chooses it, and the next tap moves it.
+// cabins, or on their siren, chooses it, and the next tap moves it.
 pub fn tap(held: Tool?) {
   spot = @cursor else return
   if @is_busy { return }
@@ -151,6 +151,7 @@ pub fn tap(held: Tool?) {
     return choose(:piece(:cabin(husky)))
   }
 
+  if held != :shovel and game.layout.can_lift_siren(spot) { return choose(:siren) }
   spotlight.pick_under_cursor()
   if Gesture.press(game.layout, held, spot) is some(done) { finish(done) }
 }
@@ -158,7 +159,8 @@ pub fn tap(held: Tool?) {
 fn finish(done: Gesture) {
   if done.draft.valley() == game.layout.valley() { return }
   if done.carried() is some(:cabin(husky)) and spotlight.picked != husky { spotlight.pick(husky) }
-  game.build(done.draft.placed)
+  game.build(done.draft)
+  if @chosen == :siren { @chosen = none }
   if @chosen is some(:piece(piece)) and (piece is :cabin(_) or game.layout.left(piece) == 0) {
     @chosen = none
   }

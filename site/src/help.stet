@@ -17,6 +17,7 @@ const rules: List<Text> = [
   "A dog marked 2/3 hears 2 and needs 3. When the chorus is over, that's the most that it heard.",
   "Click on the snow to place a piece, and drag it to move it. By keyboard, tab to the valley and "
     + "use the arrows, Enter and Delete.",
+  "In Your Own Valley or a friend's, you can drag the siren too, or pick it up with Enter.",
 ]
 
 pub view Legend() {

@@ -52,6 +52,21 @@ pub fn click_spot(tab: BrowserTab, column: Int, row: Int) {
   tab.pointer_up()
 }
 
+pub fn drag_spot(tab: BrowserTab, from: (Int, Int), to: (Int, Int)) {
+  point(tab, from.0, from.1)
+  tab.pointer_down()
+  point(tab, to.0, to.1)
+  tab.pointer_up()
+}
+
+// The address in Share's link, from its "?" on.
+pub fn shared(tab: BrowserTab) -> Text {
+  tab.click("Share")
+  link = tab.value(css("dialog input"))
+  tab.click("Close")
+  "/?{link.cut('?').1 else panic("a link has a query")}"
+}
+
 // Presses a key with the cursor this many rows behind the siren. Unlike a click, it needs no
 // Chromium.
 pub fn tap_above_siren(tab: BrowserTab, rows: Int, key: Str) {
@@ -62,8 +77,11 @@ pub fn tap_above_siren(tab: BrowserTab, rows: Int, key: Str) {
 }
 
 // The column and row at which a dog's cabin is drawn.
-pub fn home_of(tab: BrowserTab, dog: Str) -> (Int, Int)? {
-  target = css("[data-dog={dog}]")
+pub fn home_of(tab: BrowserTab, dog: Str) -> (Int, Int)? { spot_of(tab, css("[data-dog={dog}]")) }
+
+pub fn siren_of(tab: BrowserTab) -> (Int, Int)? { spot_of(tab, css("#siren")) }
+
+fn spot_of(tab: BrowserTab, target: Str) -> (Int, Int)? {
   if tab.count(target) == 0 { return none }
   drawn = tab.attribute(target, "transform")
   spot = try all_spots.first_where(spot => drawn == picture.moved_to(spot))

@@ -51,5 +51,6 @@ pub fn describe_cursor() -> Text {
   spot = hand.cursor else return ""
   kennel = hand.place.kennels.first_where(kennel => kennel.spot == spot)
   ground = if spot == hand.place.siren { "The siren" } else { hand.place.land.at(spot).label }
-  "{kennel?.husky.label else ground}, row {spot.row + 1}, column {spot.column + 1}"
+  state = if hand.tool == :siren { ", moving the siren" } else { "" }
+  "{kennel?.husky.label else ground}, row {spot.row + 1}, column {spot.column + 1}{state}"
 }

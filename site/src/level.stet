@@ -4,7 +4,7 @@ import ./grid { Spot, all_spots, columns, rows }
 import ./huskies { Husky }
 import ./land { Land, Terrain }
 import ./outcome
-import ./plan { Piece, Placement, Site }
+import ./plan { Piece, Placement, Plan, Site }
 import ./valley { Beat, Valley }
 
 // A supply that can't run out.
@@ -26,15 +26,28 @@ pub data Level {
   supplies: List<(Terrain, Size)> = [],
   // How often each dog has to sing, for the prize.
   times: Times = 1,
-  // In an open valley, the pieces on the map are the player's own, and can be moved.
+  // In an open valley, the siren and the pieces on the map are the player's own, and can be moved.
   is_open: Bool = false,
 }
 
 pub fn Level.site(self) -> Site {
   empty = Valley { land: Land(), siren: @siren(), kennels: [] }
   fixed = if @is_open { empty } else { plan.build(empty, @drawn()) }
-  Site { fixed, newcomers: @newcomers, supplies: @supplies }
+  Site { fixed, newcomers: @newcomers, supplies: @supplies, can_move_siren: @is_open }
 }
+
+// The level with the player's pieces, and with the siren where they've moved it, if they have.
+pub fn Level.plan(self, placements: [Placement], siren: Spot? = none) -> Plan {
+  // Not even a save that was edited by hand moves a puzzle's siren.
+  claim if not @is_open { result.site == @site() and not result.site.can_move_siren }
+  claim if @is_open and siren is some(spot) { result.site.fixed.siren == spot }
+
+  var site = @site()
+  if @is_open and siren is some(spot) { site.fixed.siren = spot }
+  Plan(site, placements)
+}
+
+pub fn Level.first_plan(self) -> Plan { @plan(@first_placements()) }
 
 // What the player starts with.
 pub fn Level.first_placements(self) -> List<Placement> {

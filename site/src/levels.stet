@@ -197,8 +197,8 @@ pub const puzzles: List<Level> = [
 pub const open_valley = Level {
   id: "open",
   title: "Your Own Valley",
-  story: "Every husky is here, and all the ice, woods and ridges that you like. Move anything "
-    + "but the siren, and listen to what comes of it.",
+  story: "Every husky is here, and all the ice, woods and ridges that you like. Move anything, "
+    + "even the siren, and listen to what comes of it.",
   is_open: true,
   newcomers: Husky.all.map(husky => husky),
   supplies: [(:ice, plenty), (:woods, plenty), (:ridge, plenty)],

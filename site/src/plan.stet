@@ -19,7 +19,12 @@ pub fn Piece.label(self) -> Str {
 }
 
 // A valley as the player finds it, with the dogs who need homes and the ground that can be laid.
-pub data Site { fixed: Valley, newcomers: List<Husky> = [], supplies: List<(Terrain, Size)> = [] }
+pub data Site {
+  fixed: Valley,
+  newcomers: List<Husky> = [],
+  supplies: List<(Terrain, Size)> = [],
+  can_move_siren: Bool = false,
+}
 
 pub fn Site.allowance(self, piece: Piece) -> Size {
   claim match piece {
@@ -127,6 +132,21 @@ pub fn Plan.clear(edit self, spot: Spot) {
   claim @placed == (old @placed).filter(placement => placement.spot != spot)
 
   @placed.retain(placement => placement.spot != spot)
+}
+
+pub fn Plan.can_lift_siren(self, spot: Spot) -> Bool {
+  @site.can_move_siren and spot == @site.fixed.siren
+}
+
+pub fn Plan.move_siren(edit self, spot: Spot) -> Bool {
+  claim result == old (@site.can_move_siren and @is_free(spot))
+  claim @site.fixed.siren == if result { spot } else { old @site.fixed.siren }
+  claim @site == Site { ..old @site, fixed: Valley { ..old @site.fixed, siren: @site.fixed.siren } }
+  claim @placed == old @placed
+
+  if not @site.can_move_siren or not @is_free(spot) { return false }
+  @site.fixed.siren = spot
+  true
 }
 
 // The valley with everything built.
