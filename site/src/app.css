@@ -18,6 +18,7 @@ main {
 .stage { position: relative; overflow: hidden; border-radius: 16px; user-select: none }
 
 .story { grid-area: story; display: grid; gap: 0.35rem }
+.story h2 { white-space: pre-wrap; overflow-wrap: anywhere }
 .story button { justify-self: start }
 .story p { color: var(--muted-foreground) }
 summary { min-height: 0; padding: 0; width: fit-content; color: var(--primary); font-weight: 500 }

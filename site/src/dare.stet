@@ -62,11 +62,11 @@ pub fn read(code: Str) -> Level? {
   title = try title_bytes.utf8()
   if write(site, times, title) != code { return none }
 
+  how_often = if times == 1 { "once" } else { "twice" }
   Level {
     id: "{id_prefix}{code}",
     title,
-    story: "A friend took some pieces out of this valley, and dares you to finish it. Place them so "
-      + "that every dog sings {if times == 1 { "once" } else { "twice" }}.",
+    story: "A friend dares you to finish this valley, so that every dog sings {how_often}.",
     map: sent.map,
     newcomers: site.newcomers,
     supplies: site.supplies,

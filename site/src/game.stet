@@ -4,6 +4,7 @@ import storage
 import extra/undo { History }
 import widgets/dialog
 import widgets/toasts
+import ./dare
 import ./hand
 import ./level { Level }
 import ./levels
@@ -18,10 +19,11 @@ live saved = storage.slot("progress", Progress {}, on.outside_change: forget_if_
 // This outlasts the unreadable save, which is replaced as soon as the player changes valleys.
 var is_fresh_start = @saved.is_unreadable
 
-// The valley in the link that the page was opened by.
-pub var received = postcard.read(router.query("valley") else "")
+// The valley or the puzzle in the link that the page was opened by.
+pub var received =
+  postcard.read(router.query("valley") else "") else dare.read(router.query("puzzle") else "")
 
-pub var level = @received else levels.find(@saved.value.last_level)
+pub var level = @received else @saved.value.last_played()
 pub live layout = @saved.value.plan_of(@level)
 var history = History<Plan>.new()
 
@@ -31,6 +33,7 @@ var last_seen = @layout
 pub live won = @saved.value.won
 pub live gifts = find_gifts()
 pub live is_gift = postcard.from_id(@level.id) is not none
+pub live dares = @saved.value.dares()
 pub live next_level = levels.after(@level.id)
 pub live can_undo = @history.can_undo()
 pub live can_redo = @history.can_redo()
@@ -59,7 +62,12 @@ task record_win {
   run while @is_won and not @level.is_open and not @won.has(@level.id)
 
   id = @level.id
-  @saved.change(it => if not it.won.has(id) { it.won.push(copy id) })
+  @saved.change(it => it.award(id))
+}
+
+task keep_received_puzzle {
+  puzzle = @received else return
+  if not puzzle.is_open { @saved.change(it => it.welcome(puzzle.id)) }
 }
 
 task report_unreadable_save {
@@ -73,19 +81,27 @@ task report_unreadable_save {
 // The friends' valleys that the player has changed, the link's, and the one that's on show.
 fn find_gifts() -> List<Level> {
   var known = @saved.value.plans.keys().filter_map(id => postcard.from_id(id))
-  if @received is some(gift) and not known.has(gift) { known.push(gift) }
+  if @received is some(gift) and gift.is_open and not known.has(gift) { known.push(gift) }
   known.filter(gift => is_changed(gift) or gift == @received or gift == @level)
 }
 
 pub fn is_changed(place: Level) -> Bool { @saved.value.plan_of(place) != place.first_plan() }
+
+// Whether the address holds a link, even one that has been cut off partway through "puzzle".
+pub fn has_link() -> Bool {
+  query = router.url.cut('?').1 else ""
+  router.query("valley") is not none
+    or router.query("puzzle") is not none
+    or (not query.is_empty() and "puzzle".starts_with(query))
+}
 
 pub fn visit(place: Level) {
   if place.id == @level.id { return }
   @level = place
   if not @is_gift { @saved.change(it => it.last_level = copy place.id) }
 
-  // Otherwise a reload would go back to the friend's valley.
-  if router.query("valley") is not none { router.replace("?") }
+  // Otherwise a reload would go back to the link's valley.
+  if has_link() { router.replace("?") }
   start_afresh()
 }
 

@@ -1,4 +1,5 @@
 // Steps and questions that the page tests share.
+import codec
 import math
 import test_tabs { BrowserTab, css, open_tab, wait }
 import ./grid { all_spots }
@@ -8,6 +9,23 @@ import ./picture
 // x for the siren, s for snow, i for ice, and a capital for a dog.
 pub fn open_row(row: Str) -> BrowserTab {
   open_tab("/?valley={"s".repeat(60)}{row.pad_end(105, fill: 's')}")
+}
+
+// The link to a puzzle that's all snow but for this stretch of row 4. `terms` is its howls and its
+// tray, as in "1-Pii".
+pub fn dare_link(title: Str, terms: Str, row: Str) -> Text {
+  "/?puzzle={codec.hex(title)}-{terms}-{"s".repeat(60)}{row.pad_end(105, fill: 's')}"
+}
+
+// The label and the count on each piece in the tray.
+pub fn tray_of(tab: BrowserTab) -> List<Text> { tab.texts(css(".piece span")) }
+
+// The friends' puzzles in the row, as a screen reader names them.
+pub fn dares_of(tab: BrowserTab) -> List<Text> {
+  List.filled_by(
+    tab.count(css(".dares button")),
+    i => tab.name_of(css(".dares button:nth-child({i + 1})")),
+  )
 }
 
 // Waits until the middle of a beat, so that a timer that's a little late makes no difference.

@@ -1,10 +1,12 @@
 // What's kept in the browser between visits.
 import json { Json }
+import ./dare
 import ./grid { Spot }
 import ./level { Level }
+import ./levels
 import ./plan { Placement, Plan }
 
-// Levels are named by their ids.
+// Levels are named by their ids. A friend's puzzle has a plan from the moment that it's opened.
 pub data Progress {
   last_level: Text = "",
   plans: Map<Text, List<Placement>> = Map(),
@@ -18,6 +20,28 @@ pub Progress is Json
 // The level as the player left it.
 pub fn Progress.plan_of(self, place: Level) -> Plan {
   place.plan(@plans.get(place.id) else place.first_placements(), siren: @sirens.get(place.id))
+}
+
+// The friends' puzzles, in the order that they were opened.
+pub fn Progress.dares(self) -> List<Level> { @plans.keys().filter_map(id => dare.from_id(id)) }
+
+pub fn Progress.last_played(self) -> Level {
+  @dares().first_where(puzzle => puzzle.id == @last_level) else levels.find(@last_level)
+}
+
+pub fn Progress.welcome(edit self, id: Str) {
+  claim @plans.has(id) and @won == old @won
+  claim if old @plans.has(id) { identical(self, old self) }
+  claim leaves_others(self, old self, id)
+
+  if not @plans.has(id) { @plans[id] = [] }
+}
+
+pub fn Progress.award(edit self, id: Str) {
+  claim @won.has(id) and identical(@plans, old @plans)
+  claim leaves_others(self, old self, id)
+
+  if not @won.has(id) { @won.push(id) }
 }
 
 pub fn Progress.keep(edit self, id: Str, layout: Plan) {

@@ -1,14 +1,13 @@
 // Sends the valley to a friend, as a link.
 import browser
 import icons { Icon }
-import router
 import widgets/dialog { Dialog }
 import widgets/toasts
 import ./game
 import ./postcard
 
 task report_damaged_link {
-  if router.query("valley") is not none and game.received is none {
+  if game.has_link() and game.received is none {
     toasts.show("That link is damaged, so its valley couldn't be opened.", kind: :error)
   }
 }

@@ -1,4 +1,4 @@
-nav { display: flex; flex-wrap: wrap; gap: 0.35rem }
+nav { display: flex; flex: 1 1 25rem; flex-wrap: wrap; gap: 0.35rem; min-width: 0 }
 
 button {
   display: flex;
@@ -22,8 +22,18 @@ button[aria-current=true] { outline: 2px solid var(--primary); outline-offset: 1
 button[aria-current=true]:not(.won) { color: var(--foreground) }
 button:focus-visible { outline: 2px solid white }
 
+.dares { display: contents }
+.dares button { max-width: 20rem; padding-inline: 0.6rem; font-size: 0.85rem }
+.dares :global(svg) { flex: none }
+bdi { overflow: hidden; text-overflow: ellipsis }
+
 @media (max-width: 860px) {
-  nav { order: 1; width: 100%; justify-content: space-between; gap: 0.25rem 0 }
+  nav { order: 1; flex-basis: 100%; justify-content: space-between; gap: 0.25rem 0 }
   button { min-width: 1.9rem; height: 1.9rem; padding-inline: 0.2rem }
   span { display: none }
+
+  /* A finger gets no tooltip, so a title has two lines. */
+  .dares:has(button) { display: grid; grid-template-columns: repeat(auto-fill, minmax(9.5rem, 1fr)); gap: 0.3rem; width: 100%; margin-top: 0.15rem }
+  .dares button { justify-content: start; height: 2.2rem; padding-inline: 0.45rem; border-radius: 0.8rem; font-size: 0.75rem }
+  bdi { display: -webkit-box; -webkit-box-orient: vertical; -webkit-line-clamp: 2; line-height: 1.15; text-align: start; white-space: normal; overflow-wrap: anywhere }
 }

@@ -13,10 +13,19 @@ pub view Trail() {
         <Icon name={icons.gift}/>
       </Stop>
     }
+    <div class="dares">
+      for i, puzzle in game.dares key puzzle.id {
+        namesakes = game.dares[..i].count(earlier => earlier.title == puzzle.title)
+        <Stop place={puzzle} suffix={if namesakes == 0 { "" } else { " {namesakes + 1}" }}>
+          <Icon name={icons.puzzle}/>
+          <bdi>{puzzle.title}</bdi>
+        </Stop>
+      }
+    </div>
   </nav>
 }
 
-// Friends' valleys all have one title, so `suffix` tells them apart.
+// Friends' valleys all have one title, and their puzzles may, so `suffix` tells them apart.
 view Stop(place: Level, suffix: Str = "", children: view()) {
   live name = place.title + suffix
   live is_won = game.won.has(place.id)

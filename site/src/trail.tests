@@ -1,0 +1,98 @@
+// Opening friends' puzzles, and their places in the row.
+import test_tabs { BrowserTab, css, open_blank_tab, open_tab, wait }
+import ./helpers {
+  dare_link, dares_of, home_of, play_through, shared, tally, tap_above_siren, tray_of, verdict,
+}
+import ./speaker { DeafSpeaker, Speaker }
+
+with test_tabs, Speaker = DeafSpeaker {}
+
+const damaged = "That link is damaged, so its valley couldn't be opened."
+
+// Pip hears the siren, and Nova wins on any spot near it.
+fn easy_link(title: Str) -> Text { dare_link(title, "1-N", "xP") }
+
+fn win(tab: BrowserTab) {
+  tap_above_siren(tab, 1, "enter")
+  play_through(tab)
+  expect verdict(tab) == "The valley howls back! Every dog joined in."
+}
+
+test "a friend's puzzle has its title and its tray, but no hint and no next valley" {
+  tab = open_tab(easy_link("<i>Easy</i>"))
+  expect tab.texts(css("h2")) == ["<i>Easy</i>"] and dares_of(tab) == ["<i>Easy</i>"]
+  expect tab.has_text(css(".story"), "every dog sings once.") and tray_of(tab) == ["Nova"]
+  expect tab.count(css("summary")) == 0 and not tab.is_visible("Put it back as it was sent")
+  expect tab.count(css("nav button")) == 10 and not tab.is_visible(damaged)
+  play_through(tab)
+  expect (tally(tab), verdict(tab)) == ("1 of 2 joined in", "Nova had no cabin.")
+  win(tab)
+  expect dares_of(tab) == ["<i>Easy</i>, won"] and not tab.is_visible("Next valley")
+
+  // Share sends the answer back as a valley.
+  maker = open_tab(shared(tab), browser: "maker")
+  expect maker.texts(css("h2")) == ["A Friend's Valley"] and dares_of(maker) == []
+  expect (home_of(maker, "Nova"), home_of(maker, "Pip")) == (some((0, 3)), some((1, 4)))
+}
+
+test "a puzzle stays in the row with its pieces and its prize, and its link comes back to it" {
+  tab = open_tab(easy_link("Easy"))
+  win(tab)
+  tab.visit(dare_link("Easy", "2-N", "xP"))
+  tab.visit(easy_link("First Light"))
+  tab.visit("/")
+  expect dares_of(tab) == ["Easy, won", "Easy 2", "First Light"]
+  expect tab.count(css("nav .won")) == 1 and home_of(tab, "Juniper") == (2, 4)
+  tab.visit(easy_link("Easy"))
+  expect dares_of(tab).size == 3 and home_of(tab, "Nova") == (0, 3)
+  tab.click("Easy 2")
+  tab.reload()
+  expect tab.attribute("Easy 2", "aria-current") == "true" and home_of(tab, "Nova") is none
+  expect tally(tab) == "0 of 2 sang twice"
+}
+
+test "a link that's cut short is called damaged, even before its code begins" {
+  link = easy_link("Easy")
+  tab = open_tab(link[..each(3, 7, 8, 9, 17, 22, 100, link.size - 1)])
+  expect tab.is_visible(damaged) and tab.texts(css("h2")) == ["First Light"]
+  expect dares_of(tab) == [] and tab.stored(:local, "progress") is none
+}
+
+test "an address that isn't a link isn't called damaged" {
+  tab = open_tab(each("/", "/?", "/?p=1", "/?from=chat"))
+  expect not tab.is_visible(damaged)
+}
+
+test "opening a puzzle keeps a save that can't be read, and says so" {
+  tab = open_blank_tab()
+  tab.store(:local, "progress", "\{ not JSON")
+  tab.visit(easy_link("Easy"))
+  wait(1s)
+  expect tab.is_visible("Your saved game couldn't be read, so this is a fresh start.")
+  expect dares_of(tab) == ["Easy"] and tab.stored(:local, "progress.unread") == "\{ not JSON"
+}
+
+test "a puzzle can be played when there's no room to save it" {
+  tab = open_blank_tab()
+  tab.set_storage_full(true)
+  tab.visit(easy_link("Easy"))
+  win(tab)
+  tab.click("Too Soon")
+  expect dares_of(tab) == ["Easy, won"]
+}
+
+test "ten puzzles with long titles can all be tapped on a phone, and take a third of it at most" {
+  set_time_limit(120s)
+  tab = open_blank_tab()
+  tab.resize(360, 740)
+  endings = ["W".repeat(29), "🐺".repeat(29), " howls in the deep dark woods"]
+  for i in 0..10 { tab.visit(easy_link("{i}{endings[i % 3]}")) }
+  boxes = tab.bounding_boxes(css("nav button"))
+  expect boxes.size == 19 and not tab.overflows_horizontally(css("html"))
+  for i, box in boxes {
+    expect box.x >= 0.0 and box.x + box.width <= 360.0 and min(box.width, box.height) >= 28.0
+    expect not boxes[..i].any(other => other.overlaps(box))
+  }
+
+  expect tab.bounding_box(css("nav")).height <= 740.0 / 3.0
+}
