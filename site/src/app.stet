@@ -73,6 +73,7 @@ view Page() {
             "Put it back as it was sent"
           </button>
         }
+        if game.is_dare { <button on.click={game.forget_puzzle()}>"Forget this puzzle"</button> }
       </section>
       <div class="field">
         <div class="stage">

@@ -14,7 +14,7 @@ import ./plan { Plan }
 import ./postcard
 import ./progress { Progress }
 
-live saved = storage.slot("progress", Progress {}, on.outside_change: forget_if_changed())
+live saved = storage.slot("progress", Progress {}, on.outside_change: follow_other_tab())
 
 // This outlasts the unreadable save, which is replaced as soon as the player changes valleys.
 var is_fresh_start = @saved.is_unreadable
@@ -34,6 +34,7 @@ pub live won = @saved.value.won
 pub live gifts = find_gifts()
 pub live is_gift = postcard.from_id(@level.id) is not none
 pub live dares = @saved.value.dares()
+pub live is_dare = dare.from_id(@level.id) is not none
 pub live next_level = levels.after(@level.id)
 pub live can_undo = @history.can_undo()
 pub live can_redo = @history.can_redo()
@@ -105,8 +106,10 @@ pub fn visit(place: Level) {
   start_afresh()
 }
 
-// Undo would otherwise erase what another tab has built.
-fn forget_if_changed() {
+// Undo would otherwise erase what another tab has built, and a move or a reload would bring back a
+// puzzle that it has forgotten.
+fn follow_other_tab() {
+  if @is_dare and not @saved.value.plans.has(@level.id) { return visit(levels.open_valley) }
   if @layout != @last_seen { start_afresh() }
 }
 
@@ -149,6 +152,18 @@ pub action start_over() {
   detail = "Every change that you've made to it will go."
   if await agrees("Put this valley back as it was sent?", detail, "Put it back") {
     build(@level.first_plan())
+  }
+}
+
+pub action forget_puzzle() {
+  skip if running
+
+  // Another tab can change the level that's on show while the question is up.
+  id = @level.id
+  detail = "It will leave the row, with your pieces and any prize. Its link will still work."
+  if await agrees("Forget this puzzle?", detail, "Forget it") {
+    visit(levels.open_valley)
+    @saved.change(it => it.forget(id))
   }
 }
 

@@ -44,6 +44,14 @@ pub fn Progress.award(edit self, id: Str) {
   if not @won.has(id) { @won.push(id) }
 }
 
+pub fn Progress.forget(edit self, id: Str) {
+  claim not @plans.has(id) and not @won.has(id)
+  claim leaves_others(self, old self, id)
+
+  @plans.retain((other, _) => other != id)
+  @won.retain(other => other != id)
+}
+
 pub fn Progress.keep(edit self, id: Str, layout: Plan) {
   claim @plans.get(id) == layout.placed and @won == old @won
   claim if layout.site.can_move_siren { @sirens.get(id) == layout.site.fixed.siren }

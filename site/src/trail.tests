@@ -96,3 +96,60 @@ test "ten puzzles with long titles can all be tapped on a phone, and take a thir
 
   expect tab.bounding_box(css("nav")).height <= 740.0 / 3.0
 }
+
+fn forget(tab: BrowserTab) {
+  tab.click("Forget this puzzle")
+  tab.click("Forget it")
+}
+
+test "a puzzle that's forgotten leaves nothing behind, and the rest keep their order" {
+  tab = open_tab("/")
+  expect not tab.is_visible("Forget this puzzle")
+  tab.click("Your Own Valley")
+  for title in ["Two", "Three"] { tab.visit(easy_link(title)) }
+  before = tab.stored(:local, "progress")
+  tab.visit(easy_link("Four"))
+  win(tab)
+  forget(tab)
+  expect tab.texts(css("h2")) == ["Your Own Valley"] and tab.stored(:local, "progress") == before
+  tab.reload()
+  expect tab.texts(css("h2")) == ["Your Own Valley"] and dares_of(tab) == ["Two", "Three"]
+  tab.visit(easy_link("Four"))
+  tab.click("Two")
+  forget(tab)
+  expect dares_of(tab) == ["Three", "Four"]
+}
+
+test "declining to forget a puzzle changes nothing" {
+  tab = open_tab(easy_link("Easy"))
+  win(tab)
+  before = (tab.texts(css("header, main")), tab.stored(:local, "progress"), tab.address())
+  tab.click("Forget this puzzle")
+  expect tab.has_text(css("dialog"), "with your pieces and any prize")
+  if each(true, false) { tab.press("escape") } else { tab.click("Cancel") }
+  expect (tab.texts(css("header, main")), tab.stored(:local, "progress"), tab.address()) == before
+}
+
+test "a tab that shows a won puzzle doesn't bring it back when another tab forgets it" {
+  tab = open_tab(easy_link("Easy"))
+  win(tab)
+  other = open_tab(easy_link("Easy"))
+  forget(other)
+  expect tab.texts(css("h2")) == ["Your Own Valley"] and tab.is_disabled("Undo")
+  tab.reload()
+  expect dares_of(tab) == [] and dares_of(other) == []
+  tab.visit(easy_link("Easy"))
+  expect dares_of(tab) == ["Easy"] and home_of(tab, "Nova") is none
+}
+
+test "when two tabs are asked to forget one puzzle, the second doesn't forget another valley" {
+  tab = open_tab("/")
+  tab.click("Your Own Valley")
+  tab.press_in("Nova", "enter")
+  tap_above_siren(tab, 1, "enter")
+  tab.visit(easy_link("Easy"))
+  tab.click("Forget this puzzle")
+  forget(open_tab(easy_link("Easy")))
+  tab.click("Forget it")
+  expect dares_of(tab) == [] and home_of(tab, "Nova") == (0, 4)
+}
