@@ -19,7 +19,7 @@ test "any puzzle reads back as it was written" (
   times: Times,
   title: Text,
 ) {
-  site = site_from(placements.filter(placement => placement.piece != :ground(:snow)), siren, kept)
+  site = site_from(placements, siren, kept)
   if site.pieces().is_empty() { return }
   opened = read(write(site, times, title)) else panic("it should be readable")
   expect (opened.site(), opened.times, opened.title) == (site, times, title_from(title))

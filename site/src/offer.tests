@@ -1,0 +1,112 @@
+import random
+import ./chorus { howls_by_post }
+import ./grid { Spot, at }
+import ./huskies
+import ./land { Terrain }
+import ./levels
+import ./postcard
+import ./valley { Valley }
+
+fn own_valley() -> Plan { levels.open_valley.first_plan() }
+
+fn marks_on(layout: Plan, spots: [Spot]) -> List<Placement> {
+  layout.placed.filter(placement => spots.has(placement.spot))
+}
+
+test "the spots that win are counted" {
+  (spot, times, winning): (Spot, Times, Size) =
+    each((at(4, 1), 1, 13), (at(11, 8), 1, 88), (at(11, 8), 2, 42))
+  :ready(puzzle) =
+    judge(own_valley(), marks_on(own_valley(), [spot]), times) else panic("it should be ready")
+  expect odds_of(puzzle, times) == Odds { winning, free: 88 }
+}
+
+test "the first reason that applies is given" {
+  sent = postcard.read("{"s".repeat(60)}xiiiiiiiiP{"s".repeat(95)}") else panic("it's readable")
+  lake = sent.first_plan()
+  expect judge(lake, [], 2) == :unmarked
+  expect judge(lake, lake.placed[..5], 1) == :wins_already
+  expect judge(lake, lake.placed[..5], 2) is :falls_short(_)
+  expect judge(lake, lake.placed[..6], 1) is :ready(_)
+
+  // Without her the valley is empty, which wins nothing.
+  expect judge(lake, lake.placed[8..], 1) is :ready(_)
+}
+
+test "a mark whose piece has gone hands nothing over" {
+  marks = marks_on(own_valley(), [at(4, 1)])
+  var changed = own_valley()
+  changed.clear(at(4, 1))
+  expect changed.place(:ground(:ice), at(4, 1)) and judge(changed, marks, 1) == :unmarked
+}
+
+test "the marked pieces, put back, make the whole valley" (
+  placements: [Placement],
+  siren: Spot,
+  picks: [Bool],
+) {
+  layout = levels.open_valley.plan(placements, siren: siren)
+  marks = layout.placed.filter(it => picks.get(it.spot.index() % max(picks.size, 1)) == true)
+  solved = Plan(puzzle_from(layout, marks), marks)
+  expect solved.placed == marks and solved.valley() == layout.valley()
+  expect solved.site.pieces().all(piece => solved.left(piece) == 0)
+}
+
+test "where the marked pieces stood makes no difference to the link" (seed: u8) {
+  var rng = random.new(seed), pieces = copy own_valley().placed
+  rng.shuffle(edit pieces)
+  count = 1 + rng.below(pieces.size)
+  (marks, rest) = (pieces[..count], pieces[count..])
+  var spots = all_spots.filter(spot => spot != at(0, 5) and not rest.any(it => it.spot == spot))
+  rng.shuffle(edit spots)
+  moved = List.filled_by(count, i => Placement { ..marks[i], spot: spots[i] })
+  other = levels.open_valley.plan(moved + rest)
+  expect dare.write(puzzle_from(other, moved), 1, "")
+    == dare.write(puzzle_from(own_valley(), marks), 1, "")
+}
+
+// This uses the plain model of a chorus, and none of the code that judges one.
+fn all_sing(place: Valley, dogs: Size, times: Int) -> Bool {
+  howls = howls_by_post(place)
+  0 < place.kennels.size == dogs
+    and place.kennels.all(kennel => howls.count(howl => howl.kennel == kennel) >= times)
+}
+
+test "a link is offered just for a valley that wins, and opens a puzzle that needs solving" {
+  set_time_limit(120s)
+  var rng = random.new(1), seen = Set<Text>()
+  mix: List<Terrain> = [:ice, :ice, :ice, :ice, :ice, :ice, :woods, :ridge]
+  for _ in 0..60 {
+    var spots = copy all_spots
+    rng.shuffle(edit spots)
+    dogs = List.filled_by(rng.below(4), i => plan.Piece.cabin(huskies.Husky.all[3 * i + 1]))
+    pieces = dogs + List.filled_by(140, _ => plan.Piece.ground(mix[rng.below(mix.size)]))
+    placed = List.filled_by(pieces.size, i => Placement { piece: pieces[i], spot: spots[i] })
+    layout = levels.open_valley.plan(placed, siren: spots[164])
+    marks = placed[rng.below(4)..][..[0, 1, 5, 100][rng.below(4)]]
+    times: Times = 1 + rng.below(2)
+    rest = levels.open_valley.plan(placed.filter(it => not marks.has(it)), siren: spots[164])
+    (is_whole_won, is_rest_won) =
+      (all_sing(layout.valley(), dogs.size, times), all_sing(rest.valley(), dogs.size, times))
+    match judge(layout, marks, times) {
+      :unmarked => expect marks.is_empty()
+      :falls_short(sung) => {
+        expect not marks.is_empty() and not is_whole_won and sung.valley == layout.valley()
+        seen.add("short")
+      }
+      :wins_already => {
+        expect not marks.is_empty() and is_whole_won and is_rest_won
+        seen.add("already")
+      }
+      :ready(puzzle) => {
+        expect is_whole_won and not is_rest_won
+        opened = dare.read(dare.write(puzzle, times, "")) else panic("it should be readable")
+        expect opened.is_won(Chorus(opened.plan(marks).valley()), dinner_time)
+        expect not opened.is_won(Chorus(opened.first_plan().valley()), dinner_time)
+        seen.add("ready")
+      }
+    }
+  }
+
+  expect seen.size == 3
+}
