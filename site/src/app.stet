@@ -10,6 +10,7 @@ import ./game
 import ./hand
 import ./help { Help, Legend }
 import ./keys
+import ./maker
 import ./noon
 import ./score { Score }
 import ./share { ShareButton }
@@ -17,9 +18,10 @@ import ./slider
 import ./speaker { Speaker, WebSpeaker }
 import ./spotlight
 import ./trail { Trail }
-import ./tray { Tray }
+import ./tray { FriendsTray, Tray }
 import ./verdict { Verdict }
 import ./weather { Weather }
+import ./workshop { Workshop }
 
 with Speaker = WebSpeaker {}
 
@@ -64,16 +66,14 @@ view Page() {
     <main>
       <section class="story">
         <h2>{game.level.title}</h2>
-        <p>{game.level.story}</p>
-        if not game.level.hint.is_empty() {
-          <details key={game.level.id}><summary>"Hint"</summary><p>{game.level.hint}</p></details>
+        if maker.is_on {
+          <p>
+            "Mark the cabins and the ground that your friend will have to place. "
+            "Choose a piece again to unmark it. Your valley stays as it is."
+          </p>
+        } else {
+          <Story/>
         }
-        if game.is_gift {
-          <button disabled={not game.is_changed(game.level)} on.click={game.start_over()}>
-            "Put it back as it was sent"
-          </button>
-        }
-        if game.is_dare { <button on.click={game.forget_puzzle()}>"Forget this puzzle"</button> }
       </section>
       <div class="field">
         <div class="stage">
@@ -84,9 +84,10 @@ view Page() {
             }
           />
         </div>
-        <Tray/>
+        if maker.is_on { <FriendsTray/> } else { <Tray/> }
       </div>
       <aside>
+        if maker.is_on { <Workshop/> }
         <div><Controls/><Verdict/></div>
         if noon.performance is some(sung) { <Score chorus={sung}/> }
         if spotlight.dog is some(husky) { <Card husky={husky} kennel={spotlight.kennel}/> }
@@ -98,4 +99,22 @@ view Page() {
     <toasts.ToastList/>
     <tooltips.Tooltips/>
   </div>
+}
+
+view Story() {
+  <p>{game.level.story}</p>
+  if not game.level.hint.is_empty() {
+    <details key={game.level.id}><summary>"Hint"</summary><p>{game.level.hint}</p></details>
+  }
+  if game.level.is_open {
+    <div class="row">
+      <button id="make-puzzle" on.click={maker.start()}>"Make a puzzle"</button>
+      if game.is_gift {
+        <button disabled={not game.is_changed(game.level)} on.click={game.start_over()}>
+          "Put it back as it was sent"
+        </button>
+      }
+    </div>
+  }
+  if game.is_dare { <button on.click={game.forget_puzzle()}>"Forget this puzzle"</button> }
 }

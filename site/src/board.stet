@@ -1,11 +1,12 @@
 // The picture of the valley.
 import ./figures { Siren, color_of }
 import ./hand
-import ./grid { all_spots }
+import ./grid { Spot, all_spots }
 import ./home { Home, Proposal, Tag }
 import ./keys
 import ./land { Land }
 import ./lineage { Beginnings, TraceArrows }
+import ./maker
 import ./noon
 import ./picture { moved_to }
 import ./reach { Links, Reach }
@@ -48,6 +49,7 @@ pub view Board() {
     for kennel in hand.place.kennels key kennel.husky { <Home kennel={kennel}/> }
     if spotlight.proposal is some(kennel) { <Proposal kennel={kennel}/> }
     <Arrows/>
+    for mark in maker.marked key mark.spot.index() { <Mark spot={mark.spot}/> }
     <CursorPart part="halo"/>
     for kennel in hand.place.kennels key kennel.husky {
       <Tag kennel={kennel} kennels={hand.place.kennels}/>
@@ -68,6 +70,16 @@ view CursorPart(part: Literal) {
   if hand.cursor is some(spot) {
     <path class={part} transform={moved_to(spot)} d={picture.hexagon}/>
   }
+}
+
+// A piece that's to be handed over has a ring round it, and a tick.
+view Mark(spot: Spot) {
+  <g class="mark" data-mark="{spot.column}-{spot.row}" transform={moved_to(spot)}>
+    <path class="rim" d={picture.hexagon}/>
+    <path class="ring" d={picture.hexagon}/>
+    <circle cx="17" cy="-18" r="12"/>
+    <path class="tick" d="M11 -18l4 5 8 -10"/>
+  </g>
 }
 
 // The reach of the siren if the pointer is on it, and otherwise of the dog in the spotlight.

@@ -8,6 +8,7 @@ import ./dare
 import ./hand
 import ./level { Level }
 import ./levels
+import ./maker
 import ./noon
 import ./outcome
 import ./plan { Plan }
@@ -98,6 +99,7 @@ pub fn has_link() -> Bool {
 
 pub fn visit(place: Level) {
   if place.id == @level.id { return }
+  maker.stop()
   @level = place
   if not @is_gift { @saved.change(it => it.last_level = copy place.id) }
 

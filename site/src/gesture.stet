@@ -3,10 +3,10 @@ import ./grid { Spot, between }
 import ./land { Terrain }
 import ./plan { Piece, Plan }
 
-pub type Tool = piece(Piece) | shovel | siren
+pub type Tool = piece(Piece) | shovel | siren | marker
 
 // A piece that's carried is put down afresh at each move, on the plan that lacks it.
-type Grip = carrying(piece: Piece, without: Plan) | towing(from: Spot) | laying(Terrain) | digging
+type Grip = carrying(piece: Piece, without: Plan) | towing(from: Spot) | laying(Terrain) | digging | marking(Spot)
 
 pub type Gesture { grip: Grip, last: Spot?, pub readonly draft: Plan }
 
@@ -20,6 +20,7 @@ pub fn Gesture.press(layout: Plan, tool: Tool?, spot: Spot) -> Gesture? {
 
 fn grip_for(layout: Plan, tool: Tool?, spot: Spot) -> Grip? {
   if tool == :shovel { return :digging }
+  if tool == :marker { return :marking(spot) }
   if layout.piece_at(spot) is some(piece) { return lift(layout, piece, spot) }
   if layout.can_lift_siren(spot) { return :towing(spot) }
   if not layout.is_free(spot) { return none }
@@ -28,6 +29,7 @@ fn grip_for(layout: Plan, tool: Tool?, spot: Spot) -> Grip? {
     :piece(:ground(terrain)) => :laying(terrain)
     :piece(piece) => lift(layout, piece, layout.spot_of(piece))
     :shovel => :digging
+    :marker => :marking(spot)
     :siren => :towing(layout.site.fixed.siren)
   }
 }
@@ -48,6 +50,11 @@ pub fn Gesture.carried(self) -> Piece? {
   if @grip is :carrying(piece, _) { piece } else { none }
 }
 
+// The spot to mark or unmark, so long as the pointer is on the one that it pressed.
+pub fn Gesture.marked(self) -> Spot? {
+  if @grip is :marking(spot) and @last == spot { spot } else { none }
+}
+
 // `target` is none outside the valley, where a piece that's carried goes back to the tray, and the
 // siren to where it stood.
 pub fn Gesture.move_to(edit self, target: Spot?) {
@@ -62,6 +69,7 @@ pub fn Gesture.move_to(edit self, target: Spot?) {
       _ = @draft.place(:ground(terrain), spot)
     }
     :digging => for spot in stroke(@last, target) { @draft.clear(spot) }
+    :marking(_) => {}
   }
 
   @last = target

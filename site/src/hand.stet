@@ -3,6 +3,7 @@ import page
 import ./game
 import ./gesture { Gesture, Tool }
 import ./grid { Spot, spot_at }
+import ./maker
 import ./noon
 import ./picture { Point }
 import ./plan { Piece }
@@ -26,7 +27,7 @@ live has_run_out =
   @chosen is some(:piece(:ground(terrain))) and game.layout.left(:ground(terrain)) == 0
 
 // With nothing chosen, a puzzle's next piece is ready to place.
-pub live tool: Tool? = if @has_run_out { next_piece() } else { @chosen else next_piece() }
+pub live tool: Tool? = if maker.is_on { :marker } else if @has_run_out { next_piece() } else { @chosen else next_piece() }
 
 // A finger that's still on its first spot may be starting a pinch, so it doesn't hide a chorus.
 live may_be_pinch = @is_finger_down and not @has_dragged and noon.latest is not none
@@ -146,17 +147,19 @@ pub fn step_cursor(across: Int, down: Int) {
 // cabins, or on their siren, chooses it, and the next tap moves it.
 pub fn tap(held: Tool?) {
   spot = @cursor else return
-  if @is_busy { return }
-  if held != :shovel and game.layout.piece_at(spot) is some(:cabin(husky)) {
+  if @is_busy or (maker.is_on and held != :marker) { return }
+  can_lift = held != :shovel and held != :marker
+  if can_lift and game.layout.piece_at(spot) is some(:cabin(husky)) {
     return choose(:piece(:cabin(husky)))
   }
 
-  if held != :shovel and game.layout.can_lift_siren(spot) { return choose(:siren) }
+  if can_lift and game.layout.can_lift_siren(spot) { return choose(:siren) }
   spotlight.pick_under_cursor()
   if Gesture.press(game.layout, held, spot) is some(done) { finish(done) }
 }
 
 fn finish(done: Gesture) {
+  if done.marked() is some(spot) { return maker.toggle(spot) }
   if done.draft.valley() == game.layout.valley() { return }
   if done.carried() is some(:cabin(husky)) and spotlight.picked != husky { spotlight.pick(husky) }
   game.build(done.draft)

@@ -20,6 +20,10 @@ pub fn dare_link(title: Str, terms: Str, row: Str) -> Text {
 // The label and the count on each piece in the tray.
 pub fn tray_of(tab: BrowserTab) -> List<Text> { tab.texts(css(".piece span")) }
 
+pub fn has_mark(tab: BrowserTab, column: Int, row: Int) -> Bool {
+  tab.count(css("[data-mark='{column}-{row}']")) == 1
+}
+
 // The friends' puzzles in the row, as a screen reader names them.
 pub fn dares_of(tab: BrowserTab) -> List<Text> {
   List.filled_by(

@@ -2,6 +2,7 @@
 import widgets/shortcuts { Command }
 import ./game
 import ./hand
+import ./maker
 import ./noon
 
 pub type Shortcut = siren | undo | redo | mute | let_go | help
@@ -11,7 +12,7 @@ pub const commands: List<Command<Shortcut>> = [
   Command { id: :undo, label: "Undo", keys: "mod+z" },
   Command { id: :redo, label: "Redo", keys: "mod+shift+z" },
   Command { id: :mute, label: "Mute", keys: "m" },
-  Command { id: :let_go, label: "Let go of a piece", keys: "escape" },
+  Command { id: :let_go, label: "Let go of a piece, or stop making a puzzle", keys: "escape" },
   Command { id: :help, label: "How to play", keys: "?" },
 ]
 
@@ -23,10 +24,10 @@ pub fn show_help(is_shown: Bool) { @shows_help = is_shown }
 pub fn press_anywhere(event: KeyEvent) {
   match @listener.press(event, commands) else return {
     :siren => game.sound_or_skip()
-    :undo => game.undo()
-    :redo => game.redo()
+    :undo => if not maker.is_on { game.undo() }
+    :redo => if not maker.is_on { game.redo() }
     :mute => noon.toggle_sound()
-    :let_go => hand.let_go()
+    :let_go => if maker.is_on { maker.cancel() } else { hand.let_go() }
     :help => show_help(true)
   }
 }
@@ -51,6 +52,13 @@ pub fn describe_cursor() -> Text {
   spot = hand.cursor else return ""
   kennel = hand.place.kennels.first_where(kennel => kennel.spot == spot)
   ground = if spot == hand.place.siren { "The siren" } else { hand.place.land.at(spot).label }
-  state = if hand.tool == :siren { ", moving the siren" } else { "" }
+  state = if hand.tool == :siren {
+    ", moving the siren"
+  } else if maker.is_marked(spot) {
+    ", marked"
+  } else {
+    ""
+  }
+
   "{kennel?.husky.label else ground}, row {spot.row + 1}, column {spot.column + 1}{state}"
 }

@@ -30,6 +30,10 @@
 .crowded .pieces { gap: 0.25rem }
 .crowded .piece { width: 3.2rem; padding: 0.15rem 0 0; gap: 0; font-size: 0.7rem }
 .crowded .piece :global(svg) { width: 1.7rem; height: 1.7rem }
+.friends { flex-wrap: wrap; gap: 0.25rem 0.75rem; min-height: 4.4rem }
+.friends p { color: var(--muted-foreground) }
+.friends ul { margin: 0; padding: 0 }
+.friends .piece { margin: 0; cursor: auto; touch-action: auto }
 
 @media (max-width: 860px) {
   .crowded { flex-wrap: wrap }

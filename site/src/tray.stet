@@ -3,6 +3,8 @@ import icons { Icon }
 import ./figures { Portrait }
 import ./game
 import ./hand
+import ./maker
+import ./offer
 import ./plan { Piece }
 import ./scenery { Sample }
 
@@ -69,11 +71,33 @@ view PieceButton(piece: Piece) {
     on.pointerup={hand.release(event)}
     on.pointercancel={hand.cancel(event)}
   >
-    match piece {
-      :cabin(husky) => <Portrait husky={husky}/>
-      :ground(terrain) => <Sample terrain={terrain}/>
-    }
-    <span>{piece.label()}</span>
-    if piece is :ground(_) and not game.level.is_open { <span class="left">"×{@left}"</span> }
+    <PieceFace piece={piece} count={if game.level.is_open { none } else { @left }}/>
   </button>
+}
+
+// This stands in for the player's own tray while they're making a puzzle.
+pub view FriendsTray() {
+  live puzzle = offer.puzzle_from(game.layout, maker.marked)
+  live pieces = @puzzle.pieces()
+
+  <div class="tray friends" class.crowded={@pieces.size > 8}>
+    <p>
+      "Your friend's tray" if @pieces.is_empty() { " is empty." }
+    </p>
+    <ul class="pieces" aria-label="Your friend's tray">
+      for piece in @pieces key piece {
+        <li class="piece"><PieceFace piece={piece} count={@puzzle.allowance(piece)}/></li>
+      }
+    </ul>
+  </div>
+}
+
+// Only ground shows its count.
+view PieceFace(piece: Piece, count: Int?) {
+  match piece {
+    :cabin(husky) => <Portrait husky={husky}/>
+    :ground(terrain) => <Sample terrain={terrain}/>
+  }
+  <span>{piece.label()}</span>
+  if piece is :ground(_) and count is some(left) { <span class="left">"×{left}"</span> }
 }

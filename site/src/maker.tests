@@ -1,0 +1,130 @@
+import random
+import test_tabs { BrowserTab, css, open_blank_tab, open_tab }
+import ./helpers {
+  click_spot, dare_link, drag_spot, home_of, has_mark, open_row, shared, tap_above_siren, tray_of,
+}
+import ./speaker { DeafSpeaker, Speaker }
+
+with test_tabs, Speaker = DeafSpeaker {}
+
+fn press_all(tab: BrowserTab, keys: Str) {
+  for key in keys.words() { tab.press(key) }
+}
+
+test "only an open valley can be made into a puzzle" {
+  tab = open_row("xP")
+  expect tab.is_visible("Make a puzzle")
+  tab.click("Your Own Valley")
+  expect tab.is_visible("Make a puzzle")
+  tab.click("First Light")
+  expect not tab.is_visible("Make a puzzle")
+  tab.visit(dare_link("Easy", "1-N", "xP"))
+  expect tab.texts(css("h2")) == ["Easy"] and not tab.is_visible("Make a puzzle")
+}
+
+test "a click marks a cabin or ground, but not the snow or the siren, and a drag marks nothing" {
+  set_time_limit(120s)
+  tab = open_row("xiiwP")
+  tab.click("Shovel")
+  tab.click("Make a puzzle")
+  for column in [0, 5] { click_spot(tab, column, 4) }
+  for from in [(0, 4), (1, 4), (4, 4)] { drag_spot(tab, from, (3, 3)) }
+  drag_spot(tab, (1, 4), (2, 4))
+  expect tab.count(css(".mark")) == 0 and tab.is_visible("Your friend's tray is empty.")
+  for column in [3, 1, 4, 2] { click_spot(tab, column, 4) }
+  expect tray_of(tab) == ["Pip", "Ice", "×2", "Woods", "×1"] and tab.count(css(".mark")) == 4
+  click_spot(tab, 1, 4)
+  expect tray_of(tab) == ["Pip", "Ice", "×1", "Woods", "×1"]
+  expect has_mark(tab, 2, 4) and not has_mark(tab, 1, 4)
+  expect tab.stored(:local, "progress") is none and home_of(tab, "Pip") == (4, 4)
+}
+
+test "the keyboard marks and unmarks, and is told which pieces are marked" {
+  tab = open_row("xiP")
+  tab.press_in("Make a puzzle", "enter")
+  press_all(tab, "right enter right enter right space")
+  expect tray_of(tab) == ["Pip", "Ice", "×1"]
+  expect tab.texts(css(".stage .sr-only")) == ["Pip, row 5, column 3, marked"]
+  tab.press("enter")
+  expect tray_of(tab) == ["Ice", "×1"]
+  expect tab.texts(css(".stage .sr-only")) == ["Pip, row 5, column 3"]
+  tab.press("escape")
+  expect tab.is_focused("Make a puzzle")
+}
+
+test "a tap marks a piece, and a pinch or a canceled touch doesn't" {
+  tab = open_blank_tab()
+  tab.add_touch_screen()
+  tab.visit("/")
+  tab.click("Your Own Valley")
+  tab.click("Make a puzzle")
+  tab.finger_down(css("#board"), 329.0, 198.0)
+  tab.cancel_touch()
+  tab.finger_down(css("#board"), 329.0, 198.0)
+  tab.finger_down(css("#board"), 577.0, 198.0, finger: 2)
+  tab.finger_move(css("#board"), 700.0, 198.0, finger: 2)
+  tab.finger_up(finger: 2)
+  tab.finger_up()
+  expect tray_of(tab) == []
+  tab.finger_down(css("#board"), 329.0, 198.0)
+  tab.finger_up()
+  expect tray_of(tab) == ["Maple"] and has_mark(tab, 4, 1)
+}
+
+test "Escape, Cancel and changing valleys each end it, and drop the marks" {
+  tab = open_row("xP")
+  tab.click("Make a puzzle")
+  press_all(tab, "right right enter")
+  expect has_mark(tab, 1, 4)
+  match each(0..3) {
+    0 => tab.press("escape")
+    1 => tab.click("Cancel")
+    else => for place in ["Your Own Valley", "A Friend's Valley"] { tab.click(place) }
+  }
+
+  expect not has_mark(tab, 1, 4) and tray_of(tab).size == 19
+  tab.click("Make a puzzle")
+  expect not has_mark(tab, 1, 4) and tray_of(tab) == []
+}
+
+test "no key changes the valley, its save or Undo while a puzzle is being made" {
+  set_time_limit(120s)
+  var rng = random.new(each(0..3))
+  tab = open_row("xiP")
+  for (piece, rows) in [("Nova", 1), ("Woods", 2)] {
+    tab.press_in(piece, "enter")
+    tap_above_siren(tab, rows, "enter")
+  }
+
+  tab.press("ctrl+z")
+  before = (shared(tab), tab.stored(:local, "progress"))
+  tab.press_in("Make a puzzle", "enter")
+  tab.press("up")
+  for step in ["up", "down", "right", "right", "down"] {
+    var keys = ["enter", "delete", "ctrl+z", "ctrl+shift+z", "s"]
+    rng.shuffle(edit keys)
+    for key in keys {
+      tab.press(key)
+      expect tab.stored(:local, "progress") == before.1
+    }
+
+    tab.press(step)
+  }
+
+  expect tray_of(tab) == ["Nova", "Pip", "Ice", "×1"]
+  tab.press("escape")
+  expect shared(tab) == before.0 and tab.is_enabled("Redo")
+  tab.press("ctrl+z")
+  expect home_of(tab, "Nova") is none and tab.is_disabled("Undo")
+}
+
+test "a marked piece that another tab takes away is no longer handed over" {
+  tab = open_row("xiP")
+  tab.click("Make a puzzle")
+  press_all(tab, "right right enter right enter")
+  other = open_row("xiP")
+  other.press_in("Woods", "enter")
+  other.focus(css("#board"))
+  press_all(other, "right right delete enter")
+  expect tray_of(tab) == ["Pip"] and not has_mark(tab, 1, 4)
+}
