@@ -19,7 +19,7 @@ pub view ShareButton() {
     class="ghost icon"
     aria-label="Share"
     data-tip="Share this valley"
-    on.click={@link = make_link()}
+    on.click={@link = "{page_address()}?valley={postcard.write(game.layout.valley())}"}
   >
     <Icon name={icons.share_2}/>
   </button>
@@ -36,11 +36,9 @@ pub view ShareButton() {
   }
 }
 
-fn make_link() -> Text {
-  "{window.location.origin}{window.location.pathname}?valley={postcard.write(game.layout.valley())}"
-}
+pub fn page_address() -> Text { "{window.location.origin}{window.location.pathname}" }
 
-fn copy_link(link: Str) {
+pub fn copy_link(link: Str) {
   if await Clipboard.write(link) {
     toasts.show("Copied.", kind: :success)
   } else {

@@ -1,8 +1,67 @@
-// The choices for a puzzle that's being made.
+// The choices for a puzzle that's being made, and its link or the reason that there's none.
+import unicode
+import ./chorus { dinner_time }
+import ./dare
+import ./game
+import ./level { Times }
 import ./maker
+import ./offer
+import ./share
+import ./verdict
 
 pub view Workshop() {
-  <section class="workshop" aria-label="Make a puzzle">
-    <footer><button on.click={maker.cancel()}>"Cancel"</button></footer>
+  var times: Times = 1
+  var title = ""
+  var address = share.page_address()
+
+  live judged = offer.judge(game.layout, maker.marked, @times)
+  live link: Text? = if @judged is :ready(puzzle) {
+    "{@address}?puzzle={dare.write(puzzle, @times, @title)}"
+  } else {
+    none
+  }
+
+  <section class="workshop" aria-label="The puzzle for your friend">
+    <fieldset>
+      <legend>"Every dog must sing"</legend>
+      <label>
+        <input type="radio" name="times" checked={@times == 1} on.change={@times = 1}/>
+        "Once"
+      </label>
+      <label>
+        <input type="radio" name="times" checked={@times == 2} on.change={@times = 2}/>
+        "Twice"
+      </label>
+    </fieldset>
+    <label>
+      "Title"
+      <input value={edit @title} placeholder={dare.untitled} autocomplete="off"/>
+    </label>
+    <div class="offer" role="status">
+      if unicode.grapheme_count(unicode.trim(@title)) > dare.longest_title {
+        <p class="cut">
+          "A title has up to {dare.longest_title} characters, so this one will be "
+          "“{dare.title_from(@title)}”."
+        </p>
+      }
+      match @judged {
+        :unmarked => <p>"Mark at least one piece."</p>
+        :falls_short(sung) => {
+          <p>"This valley has to win first."</p>
+          <p>{verdict.shortfall(sung, [], @times, dinner_time)}</p>
+        }
+        :wins_already => <p>"This puzzle would win with nothing built."</p>
+        :ready(_) => <p class="sr-only">"The link is ready."</p>
+      }
+    </div>
+    if @link is some(link) {
+      <label>"A link to your puzzle" <input readonly value={link}/></label>
+    }
+    <footer>
+      <button on.click={maker.cancel()}>"Cancel"</button>
+      if @link is some(link) {
+        <button class="primary" on.click={await share.copy_link(link)}>"Copy"</button>
+      }
+    </footer>
   </section>
 }

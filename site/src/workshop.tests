@@ -1,0 +1,213 @@
+// Making puzzles on the page, and solving them from their links.
+import test_tabs { BrowserTab, css, open_tab }
+import ./helpers {
+  click_spot, dares_of, drag_spot, home_of, open_row, play_through, siren_of, tally, tray_of,
+}
+import ./speaker { DeafSpeaker, Speaker }
+
+with test_tabs, Speaker = DeafSpeaker {}
+
+const link_field = "A link to your puzzle"
+const won = "The valley howls back! Every dog joined in."
+
+fn own_valley() -> BrowserTab {
+  tab = open_tab("/")
+  tab.click("Your Own Valley")
+  tab
+}
+
+fn mark(tab: BrowserTab, spots: [(Int, Int)]) {
+  for (column, row) in spots { click_spot(tab, column, row) }
+}
+
+fn link_of(tab: BrowserTab) -> Text {
+  "/?{tab.value(link_field).cut('?').1 else panic("a link has a query")}"
+}
+
+fn make(tab: BrowserTab, spots: [(Int, Int)]) -> Text {
+  tab.click("Make a puzzle")
+  mark(tab, spots)
+  link_of(tab)
+}
+
+// What the page says in place of a link.
+fn refusal(tab: BrowserTab) -> List<Text> {
+  expect not tab.is_visible(link_field) and not tab.is_visible("Copy")
+  tab.texts(css(".offer p"))
+}
+
+const lake = "xiiiiiiiiP"
+const six_ice: List<(Int, Int)> = [(1, 4), (2, 4), (3, 4), (4, 4), (5, 4), (6, 4)]
+
+test "a puzzle of Maple has one link, wherever she lived, and leaves the valley as it was" {
+  set_time_limit(120s)
+  tab = own_valley()
+  before = (helpers.shared(tab), tab.stored(:local, "progress"))
+  tab.click("Make a puzzle")
+  expect refusal(tab) == ["Mark at least one piece."]
+  mark(tab, [(0, 5), (5, 1)])
+  expect refusal(tab) == ["Mark at least one piece."]
+  mark(tab, [(4, 1)])
+  link = link_of(tab)
+  tab.click("Copy")
+  expect tab.copied() == tab.value(link_field) and tab.value(link_field).starts_with("http")
+  tab.press("escape")
+  expect tab.count(css(".home")) == 16 and tab.is_disabled("Undo")
+  expect (helpers.shared(tab), tab.stored(:local, "progress")) == before
+  drag_spot(tab, (4, 1), (4, 8))
+  expect make(tab, [(4, 8)]) == link
+}
+
+test "that puzzle has the rules of the eight, and any answer wins it" {
+  set_time_limit(120s)
+  tab = open_tab(make(own_valley(), [(4, 1)]), browser: "friend")
+  expect tab.texts(css("h2")) == ["A Friend's Puzzle"] and tray_of(tab) == ["Maple"]
+  helpers.point(tab, 4, 1)
+  expect tab.texts(css(".stage .sr-only")) == ["Snow, row 2, column 5"]
+  before = helpers.shared(tab)
+  for _ in 0..2 {
+    for fixed in [(1, 3), (2, 0), (0, 5)] { drag_spot(tab, fixed, (2, 5)) }
+    tab.click("Shovel")
+  }
+
+  expect helpers.shared(tab) == before and tab.is_disabled("Undo")
+  play_through(tab)
+  expect tally(tab) == "3 of 16 joined in"
+  click_spot(tab, 3, 1)
+  play_through(tab)
+  expect tally(tab) == "4 of 16 joined in"
+  drag_spot(tab, (3, 1), (5, 9))
+  play_through(tab)
+  expect helpers.verdict(tab) == won and not tab.is_visible("Next valley")
+  tab.click("Clear all")
+  expect home_of(tab, "Maple") is none and tab.count(css("dialog")) == 0
+}
+
+test "a puzzle can ask every dog to sing twice" {
+  set_time_limit(120s)
+  tab = own_valley()
+  once = make(tab, [(11, 8)])
+  expect tab.is_checked("Once")
+  tab.click("Twice")
+  expect link_of(tab) != once
+  tab.visit(link_of(tab))
+  expect tab.has_text(css(".story"), "every dog sings twice.")
+  click_spot(tab, 2, 5)
+  play_through(tab)
+  expect tally(tab) == "9 of 16 sang twice"
+  expect helpers.verdict(tab).ends_with(" and 5 others sang only once.")
+  drag_spot(tab, (2, 5), (10, 7))
+  play_through(tab)
+  expect helpers.verdict(tab) == "The valley howls back! Every dog sang twice."
+}
+
+test "there's no link until the valley wins and the puzzle doesn't" {
+  set_time_limit(120s)
+  tab = open_row(lake)
+  tab.click("Make a puzzle")
+  mark(tab, six_ice[..5])
+  expect refusal(tab) == ["This puzzle would win with nothing built."]
+  tab.click("Twice")
+  expect refusal(tab) == ["This valley has to win first.", "Pip sang only once."]
+  tab.click("Once")
+  mark(tab, [(6, 4)])
+  tab.visit(link_of(tab))
+  expect tray_of(tab) == ["Ice", "×6"]
+  click_spot(tab, 3, 4)
+  play_through(tab)
+  expect helpers.verdict(tab) == won and tab.is_visible("Pip's howl on beat 9")
+}
+
+test "a valley with a silent dog, or with none, has to win first" {
+  (row, reason) = each(("xrP", "Pip stayed silent."), ("xr", "Nobody lives here yet."))
+  tab = open_row(row)
+  tab.click("Make a puzzle")
+  expect refusal(tab) == ["Mark at least one piece."]
+  for key in ["right", "right", "enter"] { tab.press(key) }
+  expect refusal(tab) == ["This valley has to win first.", reason]
+}
+
+test "the title is kept as it was typed, and the tray is in order however it was marked" {
+  set_time_limit(120s)
+  tray: List<Text> = ["Bruno", "Maple", "Ghost", "Ice", "×1", "Woods", "×2", "Ridge", "×1"]
+  tab = own_valley()
+  _ = make(tab, [(0, 0), (7, 5), (2, 0), (12, 2), (7, 3), (4, 1), (3, 0), (6, 9), (12, 2)])
+  tab.type("Title", "  <b>Pip & Zoë</b> 100% 🐺 ")
+  expect tray_of(tab) == tray
+  link = link_of(tab)
+  friend = open_tab(link, browser: "friend")
+  expect friend.texts(css("h2")) == ["<b>Pip & Zoë</b> 100% 🐺"] and tray_of(friend) == tray
+  expect dares_of(friend) == ["<b>Pip & Zoë</b> 100% 🐺"] and home_of(friend, "Nova") == (12, 2)
+
+  code_size = link.size - "/?puzzle=".size
+  for lost in [1, code_size / 2] {
+    tab.visit(link[..link.size - lost])
+    expect tab.is_visible("That link is damaged, so its valley couldn't be opened.")
+    expect tab.count(css("nav button")) == 9
+  }
+}
+
+test "a title's letters aren't shortcuts, a long one is cut, and the next puzzle starts afresh" {
+  tab = open_row("xP")
+  tab.click("Make a puzzle")
+  for key in ["right", "right", "enter"] { tab.press(key) }
+  blank = link_of(tab)
+  for key in ["s", "m", "?"] { tab.press_in("Title", key) }
+  expect tab.count(css(".score, dialog")) == 0 and tab.attribute("Mute", "aria-pressed") == "false"
+  tab.type("Title", " {"🐺".repeat(30)} ")
+  thirty = link_of(tab)
+  expect thirty != blank and tab.count(css(".cut")) == 0
+  tab.type("Title", "🐺".repeat(31))
+  expect link_of(tab) == thirty and tab.has_text(css(".cut"), "“{"🐺".repeat(30)}”")
+  tab.click("Twice")
+  tab.press_in("Title", "escape")
+  tab.click("Make a puzzle")
+  for key in ["right", "right", "enter"] { tab.press(key) }
+  expect link_of(tab) == blank
+}
+
+test "a puzzle has the siren where its maker moved it" {
+  tab = own_valley()
+  drag_spot(tab, (0, 5), (14, 3))
+  tab.reload()
+  tab.visit(make(tab, [(4, 1)]))
+  expect tab.texts(css("h2")) == ["A Friend's Puzzle"] and siren_of(tab) == (14, 3)
+}
+
+test "opening, solving and forgetting puzzles leaves every other valley and prize alone" {
+  set_time_limit(120s)
+  tab = open_tab("/")
+  click_spot(tab, 7, 2)
+  play_through(tab)
+  maker_tab = open_tab("/", browser: "maker")
+  maker_tab.click("Your Own Valley")
+  maples = make(maker_tab, [(4, 1)])
+  maker_tab.visit("/?valley={"s".repeat(60)}{lake.pad_end(105, fill: 's')}")
+  pips = make(maker_tab, six_ice)
+
+  tab.click("Your Own Valley")
+  tab.click("Shovel")
+  click_spot(tab, 7, 5)
+  tab.visit(maples)
+  click_spot(tab, 5, 9)
+  play_through(tab)
+  tab.visit(pips)
+  tab.visit("/")
+  both: List<Text> = ["A Friend's Puzzle, won", "A Friend's Puzzle 2"]
+  expect dares_of(tab) == both
+  tab.visit(maples)
+  expect home_of(tab, "Maple") == (5, 9) and dares_of(tab) == both
+  tab.click("Forget this puzzle")
+  tab.press("escape")
+  expect home_of(tab, "Maple") == (5, 9) and dares_of(tab) == both
+  tab.click("Forget this puzzle")
+  tab.click("Forget it")
+  expect tab.texts(css("h2")) == ["Your Own Valley"] and tab.is_visible("First Light, won")
+  expect home_of(tab, "Ghost") is none and tab.count(css(".home")) == 15
+  tab.reload()
+  expect dares_of(tab) == ["A Friend's Puzzle"]
+  tab.click("A Friend's Puzzle")
+  expect tray_of(tab) == ["Ice", "×6"]
+  tab.visit(maples)
+  expect home_of(tab, "Maple") is none and tab.count(css(".dares .won")) == 0
+}
