@@ -8,5 +8,6 @@ b { color: var(--foreground) }
 .help > ul { margin: 0; font-size: 0.9rem }
 header { display: flex; align-items: center; justify-content: space-between }
 h2 { margin: 0; font-family: var(--font-heading); font-size: 1.5rem }
+h3 { margin: 0; font-size: 1rem }
 .roomy { width: 44rem; max-width: calc(100vw - 1.5rem) }
 .help :global(dl.shortcuts) { font-size: 0.85rem }

@@ -20,6 +20,13 @@ const rules: List<Text> = [
   "In Your Own Valley or a friend's, you can drag the siren too, or pick it up with Enter.",
 ]
 
+const puzzle_tips: List<Text> = [
+  "Build a valley that wins, press Make a puzzle, and mark the cabins and ground to hand over. "
+    + "Choose how often the dogs must sing, add a title, and copy the link. It gives no answer away.",
+  "A puzzle that you're sent stays in the row at the top, until you forget it. Any layout that wins "
+    + "counts, and Share sends yours back.",
+]
+
 pub view Legend() {
   <div class="legend">
     <p>"A dog joins in when the sound reaching it adds up to the number by its name."</p>
@@ -47,6 +54,10 @@ pub view Help(on.close) {
       <Legend/>
       <ul>
         for rule in rules { <li>{rule}</li> }
+      </ul>
+      <h3>"Puzzles for friends"</h3>
+      <ul>
+        for tip in puzzle_tips { <li>{tip}</li> }
       </ul>
       <shortcuts.Sheet commands={keys.commands}/>
     </div>

@@ -46,6 +46,7 @@ test "the help gives each ground's loss, and closes" {
   tab.press("?")
   expect tab.texts(css("dialog .legend li"))
     == ["Snow −1 a step", "Ice no loss", "Woods −3 a step", "Ridge blocks it"]
+  expect tab.has_text(css("dialog"), "drag the siren") and tab.is_visible("Puzzles for friends")
   tab.click("Close")
   expect tab.count(role(:dialog)) == 0
 }
