@@ -77,8 +77,8 @@ view Mark(spot: Spot) {
   <g class="mark" data-mark="{spot.column}-{spot.row}" transform={moved_to(spot)}>
     <path class="rim" d={picture.hexagon}/>
     <path class="ring" d={picture.hexagon}/>
-    <circle cx="17" cy="-18" r="12"/>
-    <path class="tick" d="M11 -18l4 5 8 -10"/>
+    <circle cx="-11" cy="-9" r="12"/>
+    <path class="tick" d="M-17 -9l4 5 8 -10"/>
   </g>
 }
 
