@@ -179,7 +179,7 @@ CHECKS = [
 ]
 
 
-def main():
+def main(checks):
     program = os.environ.get("CHROME_PATH") or shutil.which("chromium") or sys.exit("needs Chromium")
     files = functools.partial(Files, directory=os.environ["SITE"])
     server = http.server.ThreadingHTTPServer(("127.0.0.1", 0), files)
@@ -195,10 +195,11 @@ def main():
         with subprocess.Popen([*shell, program, *flags], **pipes) as chromium:
             try:
                 tab = Tab(chromium, f"http://127.0.0.1:{server.server_port}")
-                for check in CHECKS:
+                for check in checks:
                     check(tab)
             finally:
                 chromium.terminate()
 
 
-main()
+if __name__ == "__main__":
+    main(CHECKS)

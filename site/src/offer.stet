@@ -1,7 +1,7 @@
 // Whether a valley, with some of its pieces handed over, makes a puzzle that can be sent.
 import ./chorus { Chorus, dinner_time }
 import ./dare
-import ./grid { all_spots }
+import ./grid { Spot, all_spots }
 import ./level { Times }
 import ./outcome
 import ./plan { Placement, Plan, Site }
@@ -53,13 +53,12 @@ fn wins(puzzle: Site, placements: [Placement], times: Times) -> Bool {
   outcome.is_won(Chorus(Plan(puzzle, placements).valley()), puzzle.newcomers, times, dinner_time)
 }
 
-pub data Odds { winning: Size, free: Size }
-
-// Tries the first piece in the tray on every free spot. That takes a whole chorus for each.
-pub fn odds_of(puzzle: Site, times: Times) -> Odds {
-  piece = puzzle.pieces().first() else panic("a puzzle has a piece in its tray")
+pub fn free_spots(puzzle: Site) -> List<Spot> {
   unbuilt = Plan(puzzle, [])
-  free = all_spots.filter(spot => unbuilt.is_free(spot))
-  winning = free.count(spot => wins(puzzle, [Placement { piece, spot }], times))
-  Odds { winning, free: free.size }
+  all_spots.filter(spot => unbuilt.is_free(spot))
+}
+
+// Whether a puzzle of one piece is won by putting it here.
+pub fn wins_on(puzzle: Site, spot: Spot, times: Times) -> Bool {
+  wins(puzzle, puzzle.pieces().map(piece => Placement { piece, spot }), times)
 }

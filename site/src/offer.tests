@@ -1,6 +1,6 @@
 import random
 import ./chorus { howls_by_post }
-import ./grid { Spot, at }
+import ./grid { at }
 import ./huskies
 import ./land { Terrain }
 import ./levels
@@ -18,7 +18,8 @@ test "the spots that win are counted" {
     each((at(4, 1), 1, 13), (at(11, 8), 1, 88), (at(11, 8), 2, 42))
   :ready(puzzle) =
     judge(own_valley(), marks_on(own_valley(), [spot]), times) else panic("it should be ready")
-  expect odds_of(puzzle, times) == Odds { winning, free: 88 }
+  free = free_spots(puzzle)
+  expect (free.count(it => wins_on(puzzle, it, times)), free.size) == (winning, 88)
 }
 
 test "the first reason that applies is given" {

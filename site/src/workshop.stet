@@ -6,6 +6,7 @@ import ./game
 import ./level { Times }
 import ./maker
 import ./offer
+import ./plan { Site }
 import ./share
 import ./verdict
 
@@ -51,7 +52,10 @@ pub view Workshop() {
           <p>{verdict.shortfall(sung, [], @times, dinner_time)}</p>
         }
         :wins_already => <p>"This puzzle would win with nothing built."</p>
-        :ready(_) => <p class="sr-only">"The link is ready."</p>
+        :ready(puzzle) => {
+          <p class="sr-only">"The link is ready."</p>
+          if maker.marked.size == 1 { <SpotCount puzzle={puzzle} times={@times}/> }
+        }
       }
     </div>
     if @link is some(link) {
@@ -64,4 +68,25 @@ pub view Workshop() {
       }
     </footer>
   </section>
+}
+
+// Each spot takes a whole chorus to try, so the page gets a turn between one and the next.
+view SpotCount(puzzle: Site, times: Times) {
+  var words = ""
+
+  task count {
+    restart on puzzle, times
+
+    @words = "Counting the spots that win…"
+    free = offer.free_spots(puzzle)
+    var winning = 0
+    for spot in free {
+      await sleep(1ms)
+      if offer.wins_on(puzzle, spot, times) { winning += 1 }
+    }
+
+    @words = "{winning} of {free.size} spots win."
+  }
+
+  <p class="odds">{@words}</p>
 }

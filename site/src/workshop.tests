@@ -1,5 +1,5 @@
 // Making puzzles on the page, and solving them from their links.
-import test_tabs { BrowserTab, css, open_tab }
+import test_tabs { BrowserTab, becomes_true, css, open_tab, wait }
 import ./helpers {
   click_spot, dares_of, drag_spot, home_of, open_row, play_through, siren_of, tally, tray_of,
 }
@@ -36,6 +36,10 @@ fn refusal(tab: BrowserTab) -> List<Text> {
   tab.texts(css(".offer p"))
 }
 
+fn counts(tab: BrowserTab, words: Str) -> Bool {
+  becomes_true(30s, () => tab.texts(css(".odds")) == [words])
+}
+
 const lake = "xiiiiiiiiP"
 const six_ice: List<(Int, Int)> = [(1, 4), (2, 4), (3, 4), (4, 4), (5, 4), (6, 4)]
 
@@ -48,6 +52,7 @@ test "a puzzle of Maple has one link, wherever she lived, and leaves the valley 
   mark(tab, [(0, 5), (5, 1)])
   expect refusal(tab) == ["Mark at least one piece."]
   mark(tab, [(4, 1)])
+  expect counts(tab, "13 of 88 spots win.")
   link = link_of(tab)
   tab.click("Copy")
   expect tab.copied() == tab.value(link_field) and tab.value(link_field).starts_with("http")
@@ -87,9 +92,9 @@ test "a puzzle can ask every dog to sing twice" {
   set_time_limit(120s)
   tab = own_valley()
   once = make(tab, [(11, 8)])
-  expect tab.is_checked("Once")
+  expect tab.is_checked("Once") and counts(tab, "88 of 88 spots win.")
   tab.click("Twice")
-  expect link_of(tab) != once
+  expect counts(tab, "42 of 88 spots win.") and link_of(tab) != once
   tab.visit(link_of(tab))
   expect tab.has_text(css(".story"), "every dog sings twice.")
   click_spot(tab, 2, 5)
@@ -111,11 +116,42 @@ test "there's no link until the valley wins and the puzzle doesn't" {
   expect refusal(tab) == ["This valley has to win first.", "Pip sang only once."]
   tab.click("Once")
   mark(tab, [(6, 4)])
+  expect tab.is_visible(link_field) and tab.count(css(".odds")) == 0
   tab.visit(link_of(tab))
   expect tray_of(tab) == ["Ice", "×6"]
   click_spot(tab, 3, 4)
   play_through(tab)
   expect helpers.verdict(tab) == won and tab.is_visible("Pip's howl on beat 9")
+}
+
+test "ground is counted too, and the count follows a change that another tab makes" {
+  // The siren can't reach Pip over six spots of snow, so the ice has to be on one of those.
+  tab = open_row("xisssssP")
+  tab.click("Make a puzzle")
+  for key in ["right", "right", "enter"] { tab.press(key) }
+  expect counts(tab, "6 of 163 spots win.")
+  other = open_row("xisssssP")
+  other.press_in("Woods", "enter")
+  helpers.tap_above_siren(other, 2, "enter")
+  expect counts(tab, "6 of 162 spots win.")
+}
+
+test "the page answers while it counts, and never shows a count that's out of date" {
+  tab = open_row("xisssssP")
+  tab.click("Make a puzzle")
+  for key in ["right", "right", "enter"] { tab.press(key) }
+  wait(20ms)
+  tab.type("Title", "Thin ice")
+  expect tab.texts(css(".odds")) == ["Counting the spots that win…"] and tab.is_visible("Copy")
+  other = open_row("xisssssP")
+  other.press_in("Woods", "enter")
+  helpers.tap_above_siren(other, 2, "enter")
+  always(() => not tab.is_visible("6 of 163 spots win."), () => wait(1s))
+  expect tab.is_visible("6 of 162 spots win.")
+
+  // The title makes no difference to it.
+  tab.type("Title", "Thinner ice")
+  expect tab.is_visible("6 of 162 spots win.")
 }
 
 test "a valley with a silent dog, or with none, has to win first" {
