@@ -31,10 +31,15 @@ pub fn site_of(fixed: Valley, tray: [Piece]) -> Site {
   Site { fixed, newcomers: Husky.all.filter(husky => tray.has(:cabin(husky))), supplies }
 }
 
-// Characters are counted as a person sees them, so that none is cut in two.
+// Characters are counted as a person sees them, so that none is cut in two, and a title of
+// invisible ones is blank.
 pub fn title_from(typed: Str) -> Text {
   title = unicode.trim(unicode.first_graphemes(unicode.trim(typed), longest_title))
-  if title.is_empty() { untitled } else { title }
+  for character in title.chars {
+    if not character.is_space() and not unicode.is_default_ignorable(character) { return title }
+  }
+
+  untitled
 }
 
 // A code has the title in hex, the howls, a letter for each piece in the tray, and the valley. That

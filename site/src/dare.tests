@@ -65,7 +65,7 @@ test "the tray's order doesn't depend on the order of its pieces" (tray: [Piece]
 
 test "a title loses its outer spaces, and a blank one is replaced" {
   expect title_from("  <b>Pip & Zoë</b> 100% 🐺 ") == "<b>Pip & Zoë</b> 100% 🐺"
-  expect title_from(each("", " \t\u{a0}\u{3000}")) == "A Friend's Puzzle"
+  expect title_from(each("", " \t\u{a0}\u{3000}", "\u{200b} \u{200b}")) == "A Friend's Puzzle"
 }
 
 test "a title is cut to 30 characters, however many bytes they take" {
