@@ -116,5 +116,7 @@ view Story() {
       }
     </div>
   }
-  if game.is_dare { <button on.click={game.forget_puzzle()}>"Forget this puzzle"</button> }
+  if game.is_dare {
+    <button on.click={game.forget_puzzle()}>"Forget this puzzle"</button>
+  }
 }

@@ -26,3 +26,14 @@ test "nothing breaks when the page is used at random" {
   play_through(tab)
   tab.run_random_steps(40)
 }
+
+test "nor in a friend's puzzle, or while one is being made" {
+  set_time_limit(120s)
+  tab = open_tab(helpers.dare_link("Thin ice", "2-Niiw", "xisP"))
+  if each(false, true) {
+    for button in ["Your Own Valley", "Make a puzzle"] { tab.click(button) }
+    helpers.click_spot(tab, 4, 1)
+  }
+
+  tab.run_random_steps(40)
+}

@@ -107,3 +107,30 @@ test "that report stays through anything but building, until it's dismissed" {
   wait(1s)
   expect not tab.is_visible(fresh_start)
 }
+
+test "a save from before sirens could move opens as it did" {
+  set_time_limit(120s)
+  tab = open_blank_tab()
+  nova = `[{"piece":{"cabin":"nova"},"spot":{"column":2,"row":4}}]`
+  gift = "postcard-{link.cut('=').1 else ""}P"
+  tab.store(
+    :local,
+    "progress",
+    `{"last_level":"open","won":["ghost"],"plans":{"open":`
+      + nova
+      + `,"`
+      + gift
+      + `":`
+      + nova
+      + "}}",
+  )
+  tab.visit("/")
+  expect tab.texts(css("h2")) == ["Your Own Valley"] and not tab.is_visible(fresh_start)
+  expect tab.is_visible("Ghost, won") and tab.count(css("nav button")) == 10
+  for (place, siren) in [("Your Own Valley", (0, 5)), ("A Friend's Valley", (0, 4))] {
+    tab.click(place)
+    play_through(tab)
+    expect helpers.siren_of(tab) == siren and tab.count(css(".home")) == 1
+    expect tab.is_visible("Nova's howl on beat 2")
+  }
+}

@@ -247,3 +247,27 @@ test "opening, solving and forgetting puzzles leaves every other valley and priz
   tab.visit(maples)
   expect home_of(tab, "Maple") is none and tab.count(css(".dares .won")) == 0
 }
+
+test "the fullest tray there can be fits a phone, as it's marked and as it's solved" {
+  set_time_limit(120s)
+  ground = "{"i".repeat(146)}wr"
+  tab = open_tab("/?puzzle=41-1-BTKMJOSFANYPCWHG{ground}-x{"s".repeat(164)}")
+  tab.resize(360, 740)
+  expect tray_of(tab)[15..] == ["Ghost", "Ice", "×146", "Woods", "×1", "Ridge", "×1"]
+  expect not tab.overflows_horizontally(css("html"))
+  tray = tray_of(tab)
+  tab.visit("/?valley=xBTKMJOSFANYPCWHG{ground}")
+  tab.press_in("Make a puzzle", "enter")
+  tab.press("right")
+  for row in 0..11 {
+    for _ in 0..14 {
+      for key in ["enter", if row % 2 == 0 { "right" } else { "left" }] { tab.press(key) }
+    }
+
+    for key in ["enter", "down"] { tab.press(key) }
+  }
+
+  tab.type("Title", "W".repeat(40))
+  expect tray_of(tab) == tray and tab.count(css(".mark")) == 164
+  expect not tab.overflows_horizontally(css("html"))
+}
