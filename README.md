@@ -2,8 +2,9 @@
 
 A puzzle in a web page. You settle a snowy valley with cabins, woods, ice and ridges, and then sound
 the noon siren. The nearest huskies howl, their neighbors take it up, and you win when every dog
-has joined in. There are eight puzzles, and an open valley with all sixteen dogs. All of the sound
-is synthesized: each dog starts on the note that set it off, and slides up to its own.
+has joined in. There are eight puzzles, and an open valley with all sixteen dogs, where you can make
+puzzles for your friends. All of the sound is synthesized: each dog starts on the note that set it
+off, and slides up to its own.
 
 It's written in Stet, whose pages are experimental. It has only been tried in Chromium.
 
@@ -102,7 +103,7 @@ Making one:
 - The maker marks cabins and ground by click, tap or Enter, and unmarks them in the same way. A drag
   marks nothing. Every dog must sing once, or twice if the maker chooses.
 - A title loses its outer spaces, and is cut to 30 characters as a person would count them, so an
-  emoji or an accented letter is one. A blank one is "A Friend's Puzzle".
+  emoji or an accented letter is one. A blank or invisible one is "A Friend's Puzzle".
 - Meanwhile nothing can be built, undone or redone, but the siren can be sounded. Escape, Cancel or
   changing valleys drops the marks, the title and the choice of howls. If another tab moves a marked
   piece, it's no longer handed over.
@@ -114,8 +115,8 @@ The link:
 
 - It holds the title, the howls, the tray and what's left of the valley, and nothing about where the
   marked pieces stood.
-- One that's cut short anywhere after its "?" is called damaged. So is one with an empty tray, or
-  with a dog in it twice.
+- One that's cut short anywhere after its "?" is called damaged. So is one that the page couldn't
+  have written, such as one with an empty tray, or with a dog in it twice.
 - **A link that was made by hand may be impossible to win.** The page doesn't check that as it opens.
 
 Solving one:
@@ -160,6 +161,17 @@ The game:
   break one of those rules.
 - The valley that's built has just the level's cabins and ground, and the player's. Reading a
   level's map, or a link, is only tested.
+- The siren moves just when its valley lets it and the spot is free snow, and nothing else moves
+  with it. A puzzle's never does, whatever the save says.
+
+Puzzles for friends:
+
+- A puzzle is ready to send just when something is marked, the marked pieces win it from where they
+  stood, and it isn't won with nothing built. So it can always be won from its tray. Writing it as a
+  link, and reading that back, are only tested.
+- Saving one valley's pieces, siren or prize, or keeping or forgetting a puzzle, leaves every other
+  valley's saved pieces, siren and prize as they were. Opening a puzzle again changes nothing, and a
+  forgotten one has no pieces or prize left. That the page names the right valley is only tested.
 
 What's worked out for the page to show and play. Showing and playing it is only tested:
 
@@ -193,6 +205,12 @@ siren's loudness and length, and beat 95.
 - No tag covers another's number, and the card and the tray offer just the piece that's in hand.
 - Dragging, touch, the keyboard, Undo, saving, two tabs at once, and links. Whatever the player has
   built can be found again from a new tab.
+- A puzzle reads back from its link as it was made, and the link is the same wherever the marked
+  pieces stood. Putting those back gives the maker's whole valley. A link that's cut short is refused.
+- Marking, and that it changes nothing. The reasons for no link, the title, and the count of spots.
+  test/count.py checks that the built page stays awake while it counts.
+- The row of friends' puzzles, on a phone too, and forgetting one while another tab shows it.
+- A save from before the siren could move opens as it did.
 - A pinch or a canceled touch changes nothing, whether it starts in the valley, the tray or the
   slider. These are Chromium's emulated touches, and no real phone has been tried.
 - The questions before clearing, the word of dinner, and the notice of a save that can't be read.
@@ -208,10 +226,10 @@ It's all in site/src.
 
 | | |
 |-|-|
-| The rules | grid, land, huskies, valley, chorus, outcome, plan |
+| The rules | grid, land, huskies, valley, chorus, outcome, plan, offer |
 | Just for proofs | geometry, rounding |
-| Other plain logic | level, levels, gesture, earshot, ripples, song, postcard, progress, picture, prose |
-| State | game, noon, hand, slider, spotlight, keys |
+| Other plain logic | level, levels, gesture, earshot, ripples, song, postcard, dare, progress, picture, prose |
+| State | game, noon, hand, maker, slider, spotlight, keys |
 | Sound | speaker |
 | Views | app, and the rest |
 
