@@ -6,7 +6,12 @@ import ./plan { Piece, Plan }
 pub type Tool = piece(Piece) | shovel | siren | marker
 
 // A piece that's carried is put down afresh at each move, on the plan that lacks it.
-type Grip = carrying(piece: Piece, without: Plan) | towing(from: Spot) | laying(Terrain) | digging | marking(Spot)
+type Grip =
+  | carrying(piece: Piece, without: Plan)
+  | towing(from: Spot)
+  | laying(Terrain)
+  | digging
+  | marking(Spot)
 
 pub type Gesture { grip: Grip, last: Spot?, pub readonly draft: Plan }
 

@@ -27,7 +27,13 @@ live has_run_out =
   @chosen is some(:piece(:ground(terrain))) and game.layout.left(:ground(terrain)) == 0
 
 // With nothing chosen, a puzzle's next piece is ready to place.
-pub live tool: Tool? = if maker.is_on { :marker } else if @has_run_out { next_piece() } else { @chosen else next_piece() }
+pub live tool: Tool? = if maker.is_on {
+  :marker
+} else if @has_run_out {
+  next_piece()
+} else {
+  @chosen else next_piece()
+}
 
 // A finger that's still on its first spot may be starting a pinch, so it doesn't hide a chorus.
 live may_be_pinch = @is_finger_down and not @has_dragged and noon.latest is not none
