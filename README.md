@@ -104,17 +104,27 @@ Making one:
   marks nothing. Every dog must sing once, or twice if the maker chooses.
 - A title loses its outer spaces, and is cut to 30 characters as a person would count them, so an
   emoji or an accented letter is one. A blank or invisible one is "A Friend's Puzzle".
+- The friend gets the marked dogs, and a count each of ice, woods and ridge. A count starts at 0.
+  Marking that ground adds one, and unmarking takes one off, but never below 0. Its + adds one while
+  it's under 20, and its − takes one off. Neither changes a mark, and every marked spot is bare snow
+  in the puzzle. Ground whose count is 0 isn't in the friend's tray.
 - Meanwhile nothing can be built, undone or redone, but the siren can be sounded. Escape, Cancel or
-  changing valleys drops the marks, the title and the choice of howls. If another tab moves a marked
-  piece, it's no longer handed over.
-- There's a link unless nothing is marked, the whole valley doesn't win with that many howls, or the
-  puzzle would win with nothing built. The page gives the first of those that applies. With just one
-  piece marked, it also says how many of the puzzle's free spots win.
+  changing valleys drops the marks, the counts, the title and the choice of howls. If another tab
+  moves a marked piece, it's no longer handed over, and its count goes down as if it were unmarked.
+- There's a link unless nothing is marked, the whole valley doesn't win with that many howls, the
+  puzzle would win with nothing built, the tray is empty, or no way to win with the tray is found.
+  The page gives the first of those that applies.
+- **However stingy the counts, a puzzle gets a link only once the page has seen it won from its
+  tray.** If the marked pieces that are left don't win from where they stood, the page looks for
+  another answer. For a tray of one piece it tries every spot. A larger tray has too many layouts to
+  try, so the page can miss an answer. A maker who knows one can build it, and mark that.
+- When the friend gets just one piece, the page also says how many of the puzzle's free spots win,
+  unless one of the first three reasons applies.
 
 The link:
 
 - It holds the title, the howls, the tray and what's left of the valley, and nothing about where the
-  marked pieces stood.
+  marked pieces stood, or how the counts were reached.
 - One that's cut short anywhere after its "?" is called damaged. So is one that the page couldn't
   have written, such as one with an empty tray, or with a dog in it twice.
 - **A link that was made by hand may be impossible to win.** The page doesn't check that as it opens.
