@@ -2,7 +2,7 @@
 import codec
 import unicode
 import ./huskies { Husky }
-import ./land { Terrain }
+import ./land { Terrain, grounds }
 import ./level { Level, Times }
 import ./plan { Piece, Site }
 import ./postcard
@@ -12,7 +12,6 @@ pub const longest_title = 30
 pub const untitled = "A Friend's Puzzle"
 
 const id_prefix = "puzzle-"
-const grounds: List<Terrain> = [:ice, :woods, :ridge]
 
 // The tray is in the order of Your Own Valley's, so that it says nothing of how it was filled.
 pub fn site_of(fixed: Valley, tray: [Piece]) -> Site {

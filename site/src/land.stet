@@ -17,6 +17,9 @@ pub table Terrain | label: Str | loss: Loudness {
 
 pub Terrain is Json
 
+// What can be laid on the snow, in the order of a tray.
+pub const grounds: List<Terrain> = [:ice, :woods, :ridge]
+
 pub type Land { tiles: List<Terrain> } where tiles.size == columns * rows
 
 pub fn Land.new() -> Land {
