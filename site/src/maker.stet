@@ -1,18 +1,17 @@
-// Whether the player is making a puzzle, and which pieces they've marked to hand over.
+// Whether the player is making a puzzle, and what they've chosen to hand over.
 import ./game
 import ./grid { Spot }
 import ./hand
+import ./handover { Handover }
 import ./offer
-import ./plan { Placement }
 
 pub var is_on = false
+pub var chosen = Handover()
 
-// A mark names its piece as well as its spot, since another tab may put something else there.
-var marks: List<Placement> = []
+pub live marked = @chosen.marked(game.layout)
+pub live puzzle = offer.puzzle_from(game.layout, @chosen)
 
-pub live marked = offer.answer_in(game.layout, @marks)
-
-tested claim if @is_on { game.level.is_open } else { @marks.is_empty() }
+tested claim if @is_on { game.level.is_open } else { @chosen == Handover() }
 
 pub fn start() {
   hand.let_go()
@@ -23,7 +22,7 @@ pub fn start() {
 pub fn stop() {
   hand.let_go()
   @is_on = false
-  @marks = []
+  @chosen = Handover()
 }
 
 // The focus goes back to where it was before the start, as it would after a dialog.
@@ -32,9 +31,6 @@ pub fn cancel() {
   Window.focus("make-puzzle")
 }
 
-pub fn toggle(spot: Spot) {
-  mark = Placement { piece: game.layout.piece_at(spot) else return, spot }
-  if @marks.has(mark) { @marks.retain(other => other != mark) } else { @marks.push(mark) }
-}
+pub fn toggle(spot: Spot) { @chosen.toggle(game.layout, spot) }
 
 pub fn is_marked(spot: Spot) -> Bool { @marked.any(mark => mark.spot == spot) }

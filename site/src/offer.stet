@@ -2,50 +2,72 @@
 import ./chorus { Chorus, dinner_time }
 import ./dare
 import ./grid { Spot, all_spots }
+import ./handover { Handover }
+import ./huskies { Husky }
+import ./land { grounds }
 import ./level { Times }
 import ./outcome
 import ./plan { Placement, Plan, Site }
 
-// `falls_short` has the chorus that the whole valley sings.
-pub type Offer = unmarked | falls_short(Chorus) | wins_already | ready(Site)
+// `falls_short` has the chorus that the whole valley sings. An `unsolved` puzzle has too little
+// ground for the maker's own answer, and no other is known.
+pub type Offer =
+  | unmarked
+  | falls_short(Chorus)
+  | wins_already
+  | empty_tray
+  | unsolved(Site)
+  | ready(Site)
 
-// The marks whose pieces still stand where they were marked. These are the maker's own answer.
-pub fn answer_in(layout: Plan, marks: [Placement]) -> List<Placement> {
-  claim every placement: Placement {
-    result.has(placement) == (layout.placed.has(placement) and marks.has(placement))
+// What the friend gets. The marked spots are bare, and all else is fixed.
+pub fn puzzle_from(layout: Plan, chosen: Handover) -> Site {
+  claim every terrain in grounds {
+    result.allowance(:ground(terrain)) == chosen.count(layout, terrain)
   }
 
-  layout.placed.filter(placement => marks.has(placement))
+  claim every husky: Husky {
+    result.newcomers.has(husky) == chosen.marked(layout).any(mark => mark.piece == :cabin(husky))
+  }
+
+  unmarked = layout.placed.filter(placement => not chosen.marks.has(placement))
+  dare.site_of(plan.build(layout.site.fixed, unmarked), chosen.tray(layout))
 }
 
-// What the friend gets. The marked pieces are in the tray, and all else is fixed.
-pub fn puzzle_from(layout: Plan, marks: [Placement]) -> Site {
-  fixed = plan.build(layout.site.fixed, layout.placed.filter(placement => not marks.has(placement)))
-  dare.site_of(fixed, answer_in(layout, marks).map(placement => placement.piece))
-}
-
-pub fn judge(layout: Plan, marks: [Placement], times: Times) -> Offer {
-  spec marked = answer_in(layout, marks)
-  spec handed = puzzle_from(layout, marks)
+pub fn judge(layout: Plan, chosen: Handover, times: Times) -> Offer {
+  spec marked = chosen.marked(layout)
+  spec handed = puzzle_from(layout, chosen)
+  spec is_whole_won = wins(puzzle_from(layout, Handover(chosen.marks)), marked, times)
+  spec has_work = not marked.is_empty() and is_whole_won and not wins(handed, [], times)
   claim match result {
     :unmarked => marked.is_empty()
-    :falls_short(_) => not marked.is_empty() and not wins(handed, marked, times)
-    :wins_already =>
-      not marked.is_empty() and wins(handed, marked, times) and wins(handed, [], times)
-    :ready(puzzle) => not marked.is_empty() and puzzle == handed
+    :falls_short(_) => not marked.is_empty() and not is_whole_won
+    :wins_already => not marked.is_empty() and is_whole_won and wins(handed, [], times)
+    :empty_tray => has_work and handed.pieces().is_empty()
+    :unsolved(puzzle) => has_work
+      and puzzle == handed
+      and not handed.pieces().is_empty()
+      and not wins(handed, marked, times)
+    :ready(puzzle) => has_work and puzzle == handed and not handed.pieces().is_empty()
   }
 
   // A friend is never sent a puzzle that they can't win, or one that leaves them nothing to do.
   claim if result is :ready(puzzle) { wins(puzzle, marked, times) and not wins(puzzle, [], times) }
 
-  answer = answer_in(layout, marks)
+  answer = chosen.marked(layout)
   if answer.is_empty() { return :unmarked }
 
-  // The whole valley is built as the friend would have to build it, from the tray.
-  puzzle = puzzle_from(layout, marks)
-  if not wins(puzzle, answer, times) { return :falls_short(Chorus(layout.valley())) }
+  // The whole valley is built as a friend would have to build it, from a tray of all that's marked.
+  as_marked = puzzle_from(layout, Handover(chosen.marks))
+  if not wins(as_marked, answer, times) { return :falls_short(Chorus(layout.valley())) }
+
+  puzzle = puzzle_from(layout, chosen)
   if wins(puzzle, [], times) { return :wins_already }
-  :ready(puzzle)
+  if puzzle.pieces().is_empty() { return :empty_tray }
+  if puzzle == as_marked or wins(puzzle, answer, times) {
+    :ready(puzzle)
+  } else {
+    :unsolved(puzzle)
+  }
 }
 
 // Whether a friend who places these pieces, so far as the tray and the snow allow, gets the prize.

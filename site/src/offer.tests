@@ -16,29 +16,81 @@ fn marks_on(layout: Plan, spots: [Spot]) -> List<Placement> {
 test "the spots that win are counted" {
   (spot, times, winning): (Spot, Times, Size) =
     each((at(4, 1), 1, 13), (at(11, 8), 1, 88), (at(11, 8), 2, 42))
-  :ready(puzzle) =
-    judge(own_valley(), marks_on(own_valley(), [spot]), times) else panic("it should be ready")
+  :ready(puzzle) = judge(own_valley(), Handover(marks_on(own_valley(), [spot])), times)
+    else panic("it should be ready")
   free = free_spots(puzzle)
   expect (free.count(it => wins_on(puzzle, it, times)), free.size) == (winning, 88)
 }
 
-test "the first reason that applies is given" {
+fn the_lake() -> Plan {
   sent = postcard.read("{"s".repeat(60)}xiiiiiiiiP{"s".repeat(95)}") else panic("it's readable")
-  lake = sent.first_plan()
-  expect judge(lake, [], 2) == :unmarked
-  expect judge(lake, lake.placed[..5], 1) == :wins_already
-  expect judge(lake, lake.placed[..5], 2) is :falls_short(_)
-  expect judge(lake, lake.placed[..6], 1) is :ready(_)
+  sent.first_plan()
+}
+
+// These marks, with the buttons pressed until there's this much ice, woods and ridge.
+fn with_counts(layout: Plan, marks: [Placement], counts: [Int]) -> Handover {
+  var chosen = Handover(marks)
+  for i, terrain in grounds {
+    while chosen.count(layout, terrain) > counts[i] { chosen.nudge(layout, terrain, :less) }
+    while chosen.count(layout, terrain) < counts[i] { chosen.nudge(layout, terrain, :more) }
+  }
+
+  chosen
+}
+
+test "the first reason that applies is given" {
+  lake = the_lake()
+  expect judge(lake, Handover(), 2) == :unmarked
+  expect judge(lake, Handover(lake.placed[..5]), 1) == :wins_already
+  expect judge(lake, Handover(lake.placed[..5]), 2) is :falls_short(_)
+  expect judge(lake, Handover(lake.placed[..6]), 1) is :ready(_)
 
   // Without her the valley is empty, which wins nothing.
-  expect judge(lake, lake.placed[8..], 1) is :ready(_)
+  expect judge(lake, Handover(lake.placed[8..]), 1) is :ready(_)
+}
+
+// Pip needs three of the lake's eight spots to be ice.
+test "the counts don't change the first three reasons, and too little ground is never ready" {
+  lake = the_lake()
+  (five, seven) = (lake.placed[..5], lake.placed[..7])
+  any_counts = each([0, 0, 0], [1, 0, 0], [20, 20, 20])
+  expect judge(lake, with_counts(lake, [], any_counts), 1) == :unmarked
+  expect judge(lake, with_counts(lake, five, any_counts), 2) is :falls_short(_)
+  expect judge(lake, with_counts(lake, five, any_counts), 1) == :wins_already
+  expect judge(lake, with_counts(lake, seven, [0, 0, 0]), 1) == :empty_tray
+  expect judge(lake, with_counts(lake, seven, [1, 0, 0]), 1) is :unsolved(_)
+  expect judge(lake, with_counts(lake, seven, [1, 20, 20]), 1) is :unsolved(_)
+  expect judge(lake, with_counts(lake, seven, [2, 0, 0]), 1) is :ready(_)
+}
+
+test "a link opens with just the counts, the marked dogs, and bare snow where the marks were" (
+  picks: [Bool],
+  ice: u8,
+  woods: u8,
+  ridge: u8,
+) {
+  layout = own_valley()
+  marks = layout.placed.filter(it => picks.get(it.spot.index() % max(picks.size, 1)) == true)
+  counts = [ice, woods, ridge].map(count => max(0, Int(count) % 26 - 5))
+  dogs = marks.map(mark => mark.piece).filter(piece => piece is :cabin(_))
+  code = dare.write(puzzle_from(layout, with_counts(layout, marks, counts)), 1, "")
+  if dogs.is_empty() and counts == [0, 0, 0] { return }
+  opened = (dare.read(code) else panic("it should be readable")).first_plan()
+  for i, terrain in grounds {
+    expect opened.left(:ground(terrain)) == counts[i]
+    expect opened.site.pieces().has(:ground(terrain)) == (counts[i] > 0)
+  }
+
+  expect opened.site.newcomers == Husky.all.filter(husky => dogs.has(:cabin(husky)))
+  expect opened.site.piece_count() == dogs.size + counts.sum()
+  expect layout.placed.all(it => opened.is_free(it.spot) == marks.has(it))
 }
 
 test "a mark whose piece has gone hands nothing over" {
   marks = marks_on(own_valley(), [at(4, 1)])
   var changed = own_valley()
   changed.clear(at(4, 1))
-  expect changed.place(:ground(:ice), at(4, 1)) and judge(changed, marks, 1) == :unmarked
+  expect changed.place(:ground(:ice), at(4, 1)) and judge(changed, Handover(marks), 1) == :unmarked
 }
 
 test "the marked pieces, put back, make the whole valley" (
@@ -48,7 +100,7 @@ test "the marked pieces, put back, make the whole valley" (
 ) {
   layout = levels.open_valley.plan(placements, siren: siren)
   marks = layout.placed.filter(it => picks.get(it.spot.index() % max(picks.size, 1)) == true)
-  solved = Plan(puzzle_from(layout, marks), marks)
+  solved = Plan(puzzle_from(layout, Handover(marks)), marks)
   expect solved.placed == marks and solved.valley() == layout.valley()
   expect solved.site.pieces().all(piece => solved.left(piece) == 0)
 }
@@ -62,8 +114,8 @@ test "where the marked pieces stood makes no difference to the link" (seed: u8) 
   rng.shuffle(edit spots)
   moved = List.filled_by(count, i => Placement { ..marks[i], spot: spots[i] })
   other = levels.open_valley.plan(moved + rest)
-  expect dare.write(puzzle_from(other, moved), 1, "")
-    == dare.write(puzzle_from(own_valley(), marks), 1, "")
+  expect dare.write(puzzle_from(other, Handover(moved)), 1, "")
+    == dare.write(puzzle_from(own_valley(), Handover(marks)), 1, "")
 }
 
 // This uses the plain model of a chorus, and none of the code that judges one.
@@ -89,7 +141,7 @@ test "a link is offered just for a valley that wins, and opens a puzzle that nee
     rest = levels.open_valley.plan(placed.filter(it => not marks.has(it)), siren: spots[164])
     (is_whole_won, is_rest_won) =
       (all_sing(layout.valley(), dogs.size, times), all_sing(rest.valley(), dogs.size, times))
-    match judge(layout, marks, times) {
+    match judge(layout, Handover(marks), times) {
       :unmarked => expect marks.is_empty()
       :falls_short(sung) => {
         expect not marks.is_empty() and not is_whole_won and sung.valley == layout.valley()
@@ -99,6 +151,7 @@ test "a link is offered just for a valley that wins, and opens a puzzle that nee
         expect not marks.is_empty() and is_whole_won and is_rest_won
         seen.add("already")
       }
+      :empty_tray | :unsolved(_) => panic("the tray has all that's marked")
       :ready(puzzle) => {
         expect is_whole_won and not is_rest_won
         opened = dare.read(dare.write(puzzle, times, "")) else panic("it should be readable")

@@ -44,6 +44,8 @@ pub fn Site.pieces(self) -> List<Piece> {
   @newcomers.map(husky => Piece.cabin(husky)) + @supplies.map(supply => Piece.ground(supply.0))
 }
 
+pub fn Site.piece_count(self) -> Int { @pieces().sum(piece => Int(@allowance(piece))) }
+
 spec fn is_taken(fixed: Valley, spot: Spot) -> Bool {
   fixed.land.at(spot) is :ice | :woods | :ridge
     or spot == fixed.siren

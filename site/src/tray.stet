@@ -4,7 +4,6 @@ import ./figures { Portrait }
 import ./game
 import ./hand
 import ./maker
-import ./offer
 import ./plan { Piece }
 import ./scenery { Sample }
 
@@ -77,8 +76,7 @@ view PieceButton(piece: Piece) {
 
 // This stands in for the player's own tray while they're making a puzzle.
 pub view FriendsTray() {
-  live puzzle = offer.puzzle_from(game.layout, maker.marked)
-  live pieces = @puzzle.pieces()
+  live pieces = maker.puzzle.pieces()
 
   <div class="tray friends" class.crowded={@pieces.size > 8}>
     <p>
@@ -86,7 +84,7 @@ pub view FriendsTray() {
     </p>
     <ul class="pieces" aria-label="Your friend's tray">
       for piece in @pieces key piece {
-        <li class="piece"><PieceFace piece={piece} count={@puzzle.allowance(piece)}/></li>
+        <li class="piece"><PieceFace piece={piece} count={maker.puzzle.allowance(piece)}/></li>
       }
     </ul>
   </div>

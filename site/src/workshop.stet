@@ -15,7 +15,7 @@ pub view Workshop() {
   var title = ""
   var address = share.page_address()
 
-  live judged = offer.judge(game.layout, maker.marked, @times)
+  live judged = offer.judge(game.layout, maker.chosen, @times)
   live link: Text? = if @judged is :ready(puzzle) {
     "{@address}?puzzle={dare.write(puzzle, @times, @title)}"
   } else {
@@ -52,10 +52,12 @@ pub view Workshop() {
           <p>{verdict.shortfall(sung, [], @times, dinner_time)}</p>
         }
         :wins_already => <p>"This puzzle would win with nothing built."</p>
-        :ready(puzzle) => {
-          <p class="sr-only">"The link is ready."</p>
-          if maker.marked.size == 1 { <SpotCount puzzle={puzzle} times={@times}/> }
-        }
+        :empty_tray => <p>"Give your friend at least one piece."</p>
+        :unsolved(_) => <p>"No way to win with this tray was found. Try giving more ground."</p>
+        :ready(_) => <p class="sr-only">"The link is ready."</p>
+      }
+      if @judged is :ready(_) | :unsolved(_) and maker.puzzle.piece_count() == 1 {
+        <SpotCount puzzle={maker.puzzle} times={@times}/>
       }
     </div>
     if @link is some(link) {
