@@ -17,8 +17,15 @@ pub fn dare_link(title: Str, terms: Str, row: Str) -> Text {
   "/?puzzle={codec.hex(title)}-{terms}-{"s".repeat(60)}{row.pad_end(105, fill: 's')}"
 }
 
-// The label and the count on each piece in the tray.
-pub fn tray_of(tab: BrowserTab) -> List<Text> { tab.texts(css(".piece span")) }
+// The label and the count on each piece in the tray, but for ground that a maker has left at 0.
+pub fn tray_of(tab: BrowserTab) -> List<Text> { tab.texts(css(".piece:not(.none) span")) }
+
+// The counts of ice, woods and ridge that a maker is shown.
+pub fn supplies_of(tab: BrowserTab) -> Text { tab.texts(css(".supply .left")).join(" ") }
+
+pub fn click_times(tab: BrowserTab, label: Str, times: Int) {
+  for _ in 0..times { tab.click(label) }
+}
 
 pub fn has_mark(tab: BrowserTab, column: Int, row: Int) -> Bool {
   tab.count(css("[data-mark='{column}-{row}']")) == 1

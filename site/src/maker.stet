@@ -2,7 +2,8 @@
 import ./game
 import ./grid { Spot }
 import ./hand
-import ./handover { Handover }
+import ./handover { Handover, Nudge }
+import ./land { Terrain }
 import ./offer
 
 pub var is_on = false
@@ -32,5 +33,7 @@ pub fn cancel() {
 }
 
 pub fn toggle(spot: Spot) { @chosen.toggle(game.layout, spot) }
+
+pub fn nudge(terrain: Terrain, way: Nudge) { @chosen.nudge(game.layout, terrain, way) }
 
 pub fn is_marked(spot: Spot) -> Bool { @marked.any(mark => mark.spot == spot) }

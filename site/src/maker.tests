@@ -1,7 +1,8 @@
 import random
 import test_tabs { BrowserTab, css, open_blank_tab, open_tab }
 import ./helpers {
-  click_spot, dare_link, drag_spot, home_of, has_mark, open_row, shared, tap_above_siren, tray_of,
+  click_spot, dare_link, drag_spot, home_of, has_mark, open_row, shared, supplies_of,
+  tap_above_siren, tray_of,
 }
 import ./speaker { DeafSpeaker, Speaker }
 
@@ -71,11 +72,12 @@ test "a tap marks a piece, and a pinch or a canceled touch doesn't" {
   expect tray_of(tab) == ["Maple"] and has_mark(tab, 4, 1)
 }
 
-test "Escape, Cancel and changing valleys each end it, and drop the marks" {
+test "Escape, Cancel and changing valleys each end it, and drop the marks and the counts" {
   tab = open_row("xP")
   tab.click("Make a puzzle")
   press_all(tab, "right right enter")
-  expect has_mark(tab, 1, 4)
+  tab.press_in("More ridge", "enter")
+  expect has_mark(tab, 1, 4) and supplies_of(tab) == "×0 ×0 ×1"
   match each(0..3) {
     0 => tab.press("escape")
     1 => tab.click("Cancel")
@@ -84,7 +86,7 @@ test "Escape, Cancel and changing valleys each end it, and drop the marks" {
 
   expect not has_mark(tab, 1, 4) and tray_of(tab).size == 19
   tab.click("Make a puzzle")
-  expect not has_mark(tab, 1, 4) and tray_of(tab) == []
+  expect not has_mark(tab, 1, 4) and tray_of(tab) == [] and supplies_of(tab) == "×0 ×0 ×0"
 }
 
 test "no key changes the valley, its save or Undo while a puzzle is being made" {
@@ -112,6 +114,8 @@ test "no key changes the valley, its save or Undo while a puzzle is being made" 
   }
 
   expect tray_of(tab) == ["Nova", "Pip", "Ice", "×1"]
+  for button in ["More woods", "Less ice", "More ridge"] { tab.press_in(button, "enter") }
+  expect supplies_of(tab) == "×0 ×1 ×1" and tab.stored(:local, "progress") == before.1
   tab.press("escape")
   expect shared(tab) == before.0 and tab.is_enabled("Redo")
   tab.press("ctrl+z")
@@ -127,4 +131,53 @@ test "a marked piece that another tab takes away is no longer handed over" {
   other.focus(css("#board"))
   press_all(other, "right right delete enter")
   expect tray_of(tab) == ["Pip"] and not has_mark(tab, 1, 4)
+}
+
+test "a count that's been changed goes down too when another tab takes a marked piece away" {
+  tab = open_row("xiP")
+  tab.click("Make a puzzle")
+  press_all(tab, "right right enter right enter")
+  for button in ["More ice", "More ice", "More woods"] { tab.press_in(button, "enter") }
+  other = open_row("xiP")
+  other.focus(css("#board"))
+  press_all(other, "right right delete")
+  expect supplies_of(tab) == "×2 ×1 ×0"
+  other.press("ctrl+z")
+  expect supplies_of(tab) == "×3 ×1 ×0" and has_mark(tab, 1, 4)
+}
+
+test "the keyboard changes a count, and carries on from a button that has just been disabled" {
+  tab = open_row("xiP")
+
+  // The click moves this test to Chromium, which has its own rules for the focus.
+  click_spot(tab, 9, 9)
+  tab.press_in("Make a puzzle", "enter")
+  press_all(tab, "tab enter space tab enter")
+  expect supplies_of(tab) == "×2 ×1 ×0"
+  press_all(tab, "shift+tab enter enter")
+  expect supplies_of(tab) == "×2 ×0 ×0" and tab.is_disabled("Less woods")
+  tab.press("tab")
+  expect tab.is_focused("More woods")
+  press_all(tab, "enter shift+tab space escape")
+  expect tab.is_focused("Make a puzzle")
+}
+
+test "on a phone, each count is between its buttons, which take a tap and stay where they are" {
+  set_time_limit(120s)
+  tab = open_blank_tab()
+  tab.add_touch_screen()
+  tab.resize(each(320, 390), 900)
+  tab.visit("/")
+  for button in ["Your Own Valley", "Make a puzzle"] { tab.tap(button) }
+  for i, ground in ["ice", "woods", "ridge"] {
+    (less, more) = (tab.bounding_box("Less {ground}"), tab.bounding_box("More {ground}"))
+    count = tab.bounding_box(css(".supply:nth-child({i + 1}) .left"))
+    expect less.x + less.width <= count.x and count.x + count.width <= more.x and less.y == more.y
+    expect less.width >= 24.0 and less.height >= 44.0
+    for _ in 0..i + 2 { tab.tap("More {ground}") }
+    tab.tap("Less {ground}")
+    expect tab.bounding_box("More {ground}") == more
+  }
+
+  expect supplies_of(tab) == "×1 ×2 ×3" and not tab.overflows_horizontally(css("html"))
 }

@@ -30,10 +30,19 @@
 .crowded .pieces { gap: 0.25rem }
 .crowded .piece { width: 3.2rem; padding: 0.15rem 0 0; gap: 0; font-size: 0.7rem }
 .crowded .piece :global(svg) { width: 1.7rem; height: 1.7rem }
-.friends { flex-wrap: wrap; gap: 0.25rem 0.75rem; min-height: 4.4rem }
+
+/* The heading has a line to itself, so that no button moves when its words change. */
+.friends { display: grid; align-content: start; gap: 0.25rem }
 .friends p { color: var(--muted-foreground) }
 .friends ul { margin: 0; padding: 0 }
 .friends .piece { margin: 0; cursor: auto; touch-action: auto }
+
+.supply { display: flex; margin: 0; border-radius: 12px; background: var(--card) }
+.supply button { flex: none; width: 2.25rem; min-width: 0; height: auto; padding: 0; font-size: 1.25rem; touch-action: manipulation }
+.supply .piece { flex: auto; width: 2.75rem; padding: 0.15rem 0 0; gap: 0; border-inline: 0; line-height: 1.25 }
+.supply .piece :global(svg) { width: 1.7rem; height: 1.7rem }
+.supply .left { position: static; padding: 0; background: none; font-size: 1rem }
+.none :global(svg) { opacity: 0.4 }
 
 @media (max-width: 860px) {
   .crowded { flex-wrap: wrap }
@@ -41,4 +50,13 @@
   .crowded .tools { display: flex }
   .tray { gap: 0.25rem }
   .tools { display: grid; grid-template-columns: auto auto }
+}
+
+/* On a phone, the three counts share a row under the dogs. */
+@media (max-width: 480px) {
+  .friends .pieces { display: grid; grid-template-columns: repeat(6, minmax(0, 1fr)); gap: 0.25rem }
+  .friends .piece { width: auto; min-width: 0 }
+  .supply { grid-column: span 2 }
+  .supply button { width: 30% }
+  .piece + .supply { grid-column: 1 / span 2 }
 }

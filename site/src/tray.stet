@@ -3,6 +3,8 @@ import icons { Icon }
 import ./figures { Portrait }
 import ./game
 import ./hand
+import ./handover { Nudge }
+import ./land { Terrain, grounds }
 import ./maker
 import ./plan { Piece }
 import ./scenery { Sample }
@@ -76,18 +78,40 @@ view PieceButton(piece: Piece) {
 
 // This stands in for the player's own tray while they're making a puzzle.
 pub view FriendsTray() {
-  live pieces = maker.puzzle.pieces()
-
-  <div class="tray friends" class.crowded={@pieces.size > 8}>
+  <div class="tray friends" class.crowded={maker.puzzle.newcomers.size > 5}>
     <p>
-      "Your friend's tray" if @pieces.is_empty() { " is empty." }
+      "Your friend's tray" if maker.puzzle.pieces().is_empty() { " is empty." }
     </p>
     <ul class="pieces" aria-label="Your friend's tray">
-      for piece in @pieces key piece {
-        <li class="piece"><PieceFace piece={piece} count={maker.puzzle.allowance(piece)}/></li>
+      for husky in maker.puzzle.newcomers key husky {
+        <li class="piece"><PieceFace piece={:cabin(husky)} count={none}/></li>
       }
+      for terrain in grounds key terrain { <Supply terrain={terrain}/> }
     </ul>
   </div>
+}
+
+view Supply(terrain: Terrain) {
+  live count = maker.puzzle.allowance(:ground(terrain))
+
+  <li class="supply">
+    <NudgeButton terrain={terrain} way={:less} count={@count}/>
+    <div class="piece" class.none={@count == 0} aria-live="polite" aria-atomic="true">
+      <PieceFace piece={:ground(terrain)} count={@count}/>
+    </div>
+    <NudgeButton terrain={terrain} way={:more} count={@count}/>
+  </li>
+}
+
+view NudgeButton(terrain: Terrain, way: Nudge, count: Size) {
+  <button
+    class="ghost icon"
+    aria-label="{way.label} {terrain.name}"
+    disabled={not way.is_allowed(count)}
+    on.click={maker.nudge(terrain, way)}
+  >
+    if way == :less { "−" } else { "+" }
+  </button>
 }
 
 // Only ground shows its count.

@@ -1,7 +1,8 @@
 // Making puzzles on the page, and solving them from their links.
 import test_tabs { BrowserTab, becomes_true, css, open_tab, wait }
 import ./helpers {
-  click_spot, dares_of, drag_spot, home_of, open_row, play_through, siren_of, tally, tray_of,
+  click_spot, click_times, dares_of, drag_spot, home_of, open_row, play_through, siren_of,
+  supplies_of, tally, tray_of,
 }
 import ./speaker { DeafSpeaker, Speaker }
 
@@ -270,4 +271,120 @@ test "the fullest tray there can be fits a phone, as it's marked and as it's sol
   tab.type("Title", "W".repeat(40))
   expect tray_of(tab) == tray and tab.count(css(".mark")) == 164
   expect not tab.overflows_horizontally(css("html"))
+}
+
+fn is_bare(tab: BrowserTab, spot: (Int, Int)) -> Bool {
+  helpers.point(tab, spot.0, spot.1)
+  tab.texts(css(".stage .sr-only")) == ["Snow, row {spot.1 + 1}, column {spot.0 + 1}"]
+}
+
+test "a decoy goes in the friend's tray, and taking it out again gives the first link" {
+  set_time_limit(120s)
+  tab = own_valley()
+  tab.click("Make a puzzle")
+  expect tab.texts(css(".supply span")) == ["Ice", "×0", "Woods", "×0", "Ridge", "×0"]
+  for ground in ["ice", "woods", "ridge"] {
+    expect tab.is_disabled("Less {ground}") and tab.is_enabled("More {ground}")
+  }
+
+  mark(tab, [(4, 1)])
+  expect counts(tab, "13 of 88 spots win.")
+  alone = link_of(tab)
+  click_times(tab, "More woods", 2)
+  decoyed = link_of(tab)
+  expect decoyed != alone and supplies_of(tab) == "×0 ×2 ×0" and tab.count(css(".odds")) == 0
+  click_times(tab, "Less woods", 2)
+  expect counts(tab, "13 of 88 spots win.") and link_of(tab) == alone
+
+  tab.visit(decoyed)
+  expect tab.texts(css(".piece span")) == ["Maple", "Woods", "×2"]
+  click_spot(tab, 5, 9)
+  play_through(tab)
+  expect helpers.verdict(tab) == won and tray_of(tab) == ["Maple", "Woods", "×2"]
+}
+
+test "one ice for six marks is the same puzzle as one mark in a lake that's been shoveled" {
+  set_time_limit(120s)
+  tab = open_row(lake)
+  _ = make(tab, six_ice)
+  expect supplies_of(tab) == "×6 ×0 ×0"
+  click_times(tab, "Less ice", 5)
+  expect tab.count(css(".mark")) == 6 and counts(tab, "6 of 161 spots win.")
+  link = link_of(tab)
+  tab.click("Cancel")
+  tab.click("Shovel")
+  for column in [1, 2, 4, 5, 6] { click_spot(tab, column, 4) }
+  expect make(tab, [(3, 4)]) == link
+
+  tab.visit(link)
+  expect tab.texts(css(".piece span")) == ["Ice", "×1"] and not is_bare(tab, (7, 4))
+  for spot in six_ice { expect is_bare(tab, spot) }
+  click_spot(tab, 3, 4)
+  play_through(tab)
+  expect helpers.verdict(tab) == won and tab.is_visible("Pip's howl on beat 9")
+}
+
+test "ground that's marked and not given leaves a bare spot, and its count never goes below 0" {
+  set_time_limit(120s)
+  tab = own_valley()
+  _ = make(tab, [(4, 1), (0, 0)])
+  tab.click("Less ridge")
+  expect counts(tab, "13 of 89 spots win.")
+  friend = open_tab(link_of(tab), browser: "friend")
+  expect friend.texts(css(".piece span")) == ["Maple"] and is_bare(friend, (0, 0))
+  mark(tab, [(0, 0)])
+  expect supplies_of(tab) == "×0 ×0 ×0" and counts(tab, "13 of 88 spots win.")
+  mark(tab, [(0, 0)])
+  expect supplies_of(tab) == "×0 ×0 ×1" and tab.count(css(".odds")) == 0
+}
+
+test "a count outlasts its marks, and only marking takes it past 20" {
+  set_time_limit(120s)
+  tab = own_valley()
+  tab.click("Make a puzzle")
+  mark(tab, [(2, 0)])
+  click_times(tab, "More woods", 2)
+  mark(tab, [(3, 0)])
+  expect supplies_of(tab) == "×0 ×4 ×0"
+  mark(tab, [(2, 0), (3, 0)])
+  expect supplies_of(tab) == "×0 ×2 ×0" and refusal(tab) == ["Mark at least one piece."]
+  click_times(tab, "More woods", 18)
+  expect supplies_of(tab) == "×0 ×20 ×0" and tab.is_disabled("More woods")
+  mark(tab, [(2, 0)])
+  expect supplies_of(tab) == "×0 ×21 ×0" and tab.is_disabled("More woods")
+  mark(tab, [(4, 1)])
+  tab.visit(link_of(tab))
+  expect tray_of(tab) == ["Maple", "Woods", "×21"]
+}
+
+test "more ground doesn't help a puzzle that wins with nothing built, and Escape drops the counts" {
+  set_time_limit(120s)
+  tab = open_row(lake)
+  before = helpers.shared(tab)
+  tab.click("Make a puzzle")
+  mark(tab, six_ice[..5])
+  tab.click("More ice")
+  expect supplies_of(tab) == "×6 ×0 ×0"
+  expect refusal(tab) == ["This puzzle would win with nothing built."]
+  tab.press("escape")
+  expect helpers.shared(tab) == before and tab.is_disabled("Undo")
+  expect tab.stored(:local, "progress") is none
+  tab.click("Make a puzzle")
+  expect supplies_of(tab) == "×0 ×0 ×0"
+}
+
+test "there's no link while the tray has too little to win with, or nothing" {
+  set_time_limit(120s)
+  no_way = "No way to win with this tray was found. Try giving more ground."
+  tab = open_row(lake)
+  _ = make(tab, six_ice + [(7, 4)])
+  click_times(tab, "Less ice", 5)
+  two_ice = link_of(tab)
+  tab.click("Less ice")
+  expect counts(tab, "0 of 162 spots win.") and refusal(tab) == [no_way, "0 of 162 spots win."]
+  tab.click("Less ice")
+  expect refusal(tab) == ["Give your friend at least one piece."]
+  expect tab.is_visible("Your friend's tray is empty.")
+  click_times(tab, "More ice", 2)
+  expect link_of(tab) == two_ice
 }
