@@ -70,6 +70,26 @@ pub fn judge(layout: Plan, chosen: Handover, times: Times) -> Offer {
   }
 }
 
+// An unsolved puzzle is ready once any layout, wherever that came from, is seen to win it.
+pub fn reconsider(first: Offer, proposal: [Placement], times: Times) -> Offer {
+  claim if first is :unsolved(puzzle) {
+    result == if wins(puzzle, proposal, times) { :ready(puzzle) } else { first }
+  } else {
+    result == first
+  }
+
+  if first is :unsolved(puzzle) and wins(puzzle, proposal, times) { :ready(puzzle) } else { first }
+}
+
+// Whatever is proposed, a friend gets just what the maker chose, can win with it, and has to build.
+pub proof fn every_link_can_be_won(layout: Plan, chosen: Handover, proposal: [Placement], times: Times) {
+  claim if reconsider(judge(layout, chosen, times), proposal, times) is :ready(puzzle) {
+    puzzle == puzzle_from(layout, chosen)
+      and (wins(puzzle, chosen.marked(layout), times) or wins(puzzle, proposal, times))
+      and not wins(puzzle, [], times)
+  }
+}
+
 // Whether a friend who places these pieces, so far as the tray and the snow allow, gets the prize.
 fn wins(puzzle: Site, placements: [Placement], times: Times) -> Bool {
   outcome.is_won(Chorus(Plan(puzzle, placements).valley()), puzzle.newcomers, times, dinner_time)

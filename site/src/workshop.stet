@@ -6,7 +6,8 @@ import ./game
 import ./level { Times }
 import ./maker
 import ./offer
-import ./plan { Site }
+import ./plan { Placement, Site }
+import ./search
 import ./share
 import ./verdict
 
@@ -15,11 +16,31 @@ pub view Workshop() {
   var title = ""
   var address = share.page_address()
 
-  live judged = offer.judge(game.layout, maker.chosen, @times)
+  // This is none until the search for another answer has ended.
+  var proposal: List<Placement>? = none
+
+  live at_first = offer.judge(game.layout, maker.chosen, @times)
+  live judged = if @proposal is some(layout) {
+    offer.reconsider(@at_first, layout, @times)
+  } else {
+    @at_first
+  }
+
   live link: Text? = if @judged is :ready(puzzle) {
     "{@address}?puzzle={dare.write(puzzle, @times, @title)}"
   } else {
     none
+  }
+
+  task look_for_answer {
+    restart on @at_first, maker.marked, @times
+
+    @proposal = none
+    :unsolved(puzzle) = @at_first else return
+
+    // The search takes every turn that it can get, so the new count is drawn before it begins.
+    await sleep(20ms)
+    @proposal = await search.best_layout(puzzle, maker.marked, @times)
   }
 
   <section class="workshop" aria-label="The puzzle for your friend">
@@ -53,6 +74,7 @@ pub view Workshop() {
         }
         :wins_already => <p>"This puzzle would win with nothing built."</p>
         :empty_tray => <p>"Give your friend at least one piece."</p>
+        :unsolved(_) if @proposal is none => <p>"Looking for a way to win with this tray…"</p>
         :unsolved(_) => <p>"No way to win with this tray was found. Try giving more ground."</p>
         :ready(_) => <p class="sr-only">"The link is ready."</p>
       }

@@ -9,6 +9,8 @@ import ./speaker { DeafSpeaker, Speaker }
 with test_tabs, Speaker = DeafSpeaker {}
 
 const link_field = "A link to your puzzle"
+const looking = "Looking for a way to win with this tray…"
+const no_way = "No way to win with this tray was found. Try giving more ground."
 const won = "The valley howls back! Every dog joined in."
 
 fn own_valley() -> BrowserTab {
@@ -375,16 +377,52 @@ test "more ground doesn't help a puzzle that wins with nothing built, and Escape
 
 test "there's no link while the tray has too little to win with, or nothing" {
   set_time_limit(120s)
-  no_way = "No way to win with this tray was found. Try giving more ground."
   tab = open_row(lake)
   _ = make(tab, six_ice + [(7, 4)])
   click_times(tab, "Less ice", 5)
   two_ice = link_of(tab)
   tab.click("Less ice")
-  expect counts(tab, "0 of 162 spots win.") and refusal(tab) == [no_way, "0 of 162 spots win."]
+  expect refusal(tab) == [looking, "Counting the spots that win…"]
+  always(() => not tab.is_visible("Copy"), () => wait(1s))
+  expect refusal(tab) == [no_way, "0 of 162 spots win."]
   tab.click("Less ice")
   expect refusal(tab) == ["Give your friend at least one piece."]
   expect tab.is_visible("Your friend's tray is empty.")
   click_times(tab, "More ice", 2)
   expect link_of(tab) == two_ice
+}
+
+// With under three ice, Pip has to live nearer than the maker had her.
+test "a link comes once another answer is found, and goes when the tray changes" {
+  set_time_limit(120s)
+  tab = open_row(lake)
+  _ = make(tab, six_ice + [(7, 4), (8, 4), (9, 4)])
+  click_times(tab, "Less ice", 6)
+  expect refusal(tab) == [looking]
+  expect becomes_true(30s, () => tab.is_visible("Copy"))
+  two_ice = link_of(tab)
+  tab.click("Less ice")
+  expect refusal(tab) == [looking]
+  expect becomes_true(30s, () => tab.is_visible("Copy")) and link_of(tab) != two_ice
+
+  tab.visit(link_of(tab))
+  expect tray_of(tab) == ["Pip", "Ice", "×1"]
+  click_spot(tab, 3, 4)
+  play_through(tab)
+  expect helpers.verdict(tab) == won
+}
+
+test "a search that's overtaken by a change gives no link to a puzzle that can't be won" {
+  // The first ice is behind the siren, so it's only the second that carries it to Pip.
+  tab = open_row("ixisssssP")
+  tab.click("Make a puzzle")
+  for key in ["left", "left", "enter", "right", "right", "enter"] { tab.press(key) }
+  tab.press_in("Less ice", "enter")
+  expect tab.is_visible(looking)
+  expect counts(tab, "6 of 163 spots win.") and tab.is_visible("Copy")
+  tab.press_in("More woods", "enter")
+  expect refusal(tab) == [looking]
+  tab.press_in("Less ice", "enter")
+  always(() => not tab.is_visible("Copy"), () => wait(1s))
+  expect refusal(tab) == [no_way, "0 of 163 spots win."]
 }
