@@ -23,6 +23,8 @@ const rules: List<Text> = [
 const puzzle_tips: List<Text> = [
   "Build a valley that wins, press Make a puzzle, and mark the cabins and ground to hand over. "
     + "Choose how often the dogs must sing, add a title, and copy the link. It gives no answer away.",
+  "Use − and + in your friend's tray to give less ice, woods or ridge than you marked, or more as "
+    + "a decoy.",
   "A puzzle that you're sent stays in the row at the top, until you forget it. Any layout that wins "
     + "counts, and Share sends yours back.",
 ]

@@ -181,3 +181,9 @@ test "on a phone, each count is between its buttons, which take a tap and stay w
 
   expect supplies_of(tab) == "×1 ×2 ×3" and not tab.overflows_horizontally(css("html"))
 }
+
+test "How to play mentions the counts" {
+  tab = open_tab("/")
+  tab.click("How to play")
+  expect tab.has_text(css(".help"), "Use − and + in your friend's tray to give less ice, woods or")
+}
