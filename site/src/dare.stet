@@ -21,6 +21,8 @@ pub fn site_of(fixed: Valley, tray: [Piece]) -> Site {
     result.allowance(:ground(terrain)) == tray.count(piece => piece == :ground(terrain))
   }
 
+  claim every supply in result.supplies { supply.1 > 0 }
+
   var supplies = List<(Terrain, Size)>()
   for terrain in grounds {
     count = tray.count(piece => piece == :ground(terrain))

@@ -1,5 +1,6 @@
 // What a puzzle's maker has chosen to hand over: the marked pieces, and a count of each ground.
 import ./grid { Spot }
+import ./huskies { Husky }
 import ./land { Terrain, grounds }
 import ./plan { Piece, Placement, Plan }
 
@@ -10,7 +11,16 @@ const plus_limit = 20
 // a count is kept as its difference from the number of marked pieces that still stand.
 pub type Handover { pub readonly marks: List<Placement>, differences: Map<Terrain, Int> }
 
-pub fn Handover.new(marks: [Placement] = []) -> Handover { Handover { marks, differences: Map() } }
+pub fn Handover.new(marks: [Placement] = []) -> Handover {
+  claim every layout: Plan {
+    every terrain: Terrain {
+      result.count(layout, terrain)
+        == layout.placed.count(it => it.piece == :ground(terrain) and marks.has(it))
+    }
+  }
+
+  Handover { marks, differences: Map() }
+}
 
 // The marks whose pieces still stand where they were marked. These are the maker's own answer.
 pub fn Handover.marked(self, layout: Plan) -> List<Placement> {
@@ -91,6 +101,14 @@ pub fn Handover.nudge(edit self, layout: Plan, terrain: Terrain, nudge: Nudge) {
 
 // Every piece that the friend gets.
 pub fn Handover.tray(self, layout: Plan) -> List<Piece> {
+  claim every terrain in grounds {
+    result.count(piece => piece == :ground(terrain)) == @count(layout, terrain)
+  }
+
+  claim every husky: Husky {
+    result.has(:cabin(husky)) == @marked(layout).any(mark => mark.piece == :cabin(husky))
+  }
+
   var tray = @marked(layout).map(mark => mark.piece).filter(piece => piece is :cabin(_))
   for terrain in grounds { tray.grow_by(@count(layout, terrain), :ground(terrain)) }
   tray

@@ -82,7 +82,12 @@ pub fn reconsider(first: Offer, proposal: [Placement], times: Times) -> Offer {
 }
 
 // Whatever is proposed, a friend gets just what the maker chose, can win with it, and has to build.
-pub proof fn every_link_can_be_won(layout: Plan, chosen: Handover, proposal: [Placement], times: Times) {
+pub proof fn every_link_can_be_won(
+  layout: Plan,
+  chosen: Handover,
+  proposal: [Placement],
+  times: Times,
+) {
   claim if reconsider(judge(layout, chosen, times), proposal, times) is :ready(puzzle) {
     puzzle == puzzle_from(layout, chosen)
       and (wins(puzzle, chosen.marked(layout), times) or wins(puzzle, proposal, times))
