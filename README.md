@@ -24,7 +24,8 @@ It's written in Stet, whose pages are experimental. It has only been tried in Ch
 - Your valleys are kept in the browser, and Share makes a link to one. A friend's valley that you've
   changed stays in the row at the top, until you put it back as it was sent.
 - **Make a puzzle**, in Your Own Valley or a friend's, hands some of its pieces over to a friend, who
-  has to find places for them. A puzzle that you've been sent stays in the row until you forget it.
+  has to find places for them. Use − and + to give less ground than you marked, or a decoy. A puzzle
+  that you've been sent stays in the row until you forget it.
 - Press ? for the keys. The cursor's outline is drawn over everything but the tags' numbers.
 
 ## The rules
@@ -117,7 +118,8 @@ Making one:
 - **However stingy the counts, a puzzle gets a link only once the page has seen it won from its
   tray.** If the marked pieces that are left don't win from where they stood, the page looks for
   another answer. For a tray of one piece it tries every spot. A larger tray has too many layouts to
-  try, so the page can miss an answer. A maker who knows one can build it, and mark that.
+  try, so it leaves out marked ground that isn't needed, and then moves one piece at a time. That can
+  miss an answer. A maker who knows one can build it, and mark that.
 - When the friend gets just one piece, the page also says how many of the puzzle's free spots win,
   unless one of the first three reasons applies.
 
@@ -176,9 +178,16 @@ The game:
 
 Puzzles for friends:
 
-- A puzzle is ready to send just when something is marked, the marked pieces win it from where they
-  stood, and it isn't won with nothing built. So it can always be won from its tray. Writing it as a
-  link, and reading that back, are only tested.
+- A puzzle is ready to send just when something is marked, the whole valley wins, the puzzle isn't
+  won with nothing built, and its tray isn't empty and wins it. The layouts that are tried for that
+  are the marked pieces where they stood, so far as the tray goes, and the one that the search
+  proposes. So it can always be won from its tray. That the search finds an answer is only tested,
+  and so are writing a puzzle as a link and reading that back.
+- The puzzle's tray has just the marked dogs, and as much of each ground as its count. Ground whose
+  count is 0 isn't in it. That the page shows those counts, and that marked spots are bare, are only
+  tested.
+- Each count starts at 0. While the valley stays the same, marking, unmarking, − and + change it
+  just as the rules above say, and leave the other counts alone. − and + change no mark.
 - Saving one valley's pieces, siren or prize, or keeping or forgetting a puzzle, leaves every other
   valley's saved pieces, siren and prize as they were. Opening a puzzle again changes nothing, and a
   forgotten one has no pieces or prize left. That the page names the right valley is only tested.
@@ -218,7 +227,11 @@ siren's loudness and length, and beat 95.
 - A puzzle reads back from its link as it was made, and the link is the same wherever the marked
   pieces stood. Putting those back gives the maker's whole valley. A link that's cut short is refused.
 - Marking, and that it changes nothing. The reasons for no link, the title, and the count of spots.
-  test/count.py checks that the built page stays awake while it counts.
+  test/count.py checks that the built page stays awake while it counts, and while it searches.
+- The − and + by mouse, touch and keyboard, and on a phone. They leave the valley, its save and Undo
+  alone, the link is the same however the counts were reached, and the counts go with the marks.
+- The search finds an answer for a tray of one piece just when the plainer simulation has one. For
+  larger trays, it's tested on a few examples.
 - The row of friends' puzzles, on a phone too, and forgetting one while another tab shows it.
 - A save from before the siren could move opens as it did.
 - A pinch or a canceled touch changes nothing, whether it starts in the valley, the tray or the
@@ -236,9 +249,9 @@ It's all in site/src.
 
 | | |
 |-|-|
-| The rules | grid, land, huskies, valley, chorus, outcome, plan, offer |
+| The rules | grid, land, huskies, valley, chorus, outcome, plan, handover, offer |
 | Just for proofs | geometry, rounding |
-| Other plain logic | level, levels, gesture, earshot, ripples, song, postcard, dare, progress, picture, prose |
+| Other plain logic | level, levels, gesture, earshot, ripples, song, postcard, dare, search, progress, picture, prose |
 | State | game, noon, hand, maker, slider, spotlight, keys |
 | Sound | speaker |
 | Views | app, and the rest |
