@@ -142,13 +142,17 @@ Solving one:
 
 ### Proved, for every valley
 
+The proofs are about the rules, and stop short of the page. It's only tested that the page reads
+maps, links and saves correctly, applies each rule to the right valley and beat, and shows, plays
+and saves the answer.
+
 How sound travels:
 
 - A distance is the fewest steps from hexagon to hexagon.
-- A line is straight. Divided into that many equal steps, it crosses the spot that each step lands
-  in. Where steps land on an edge, it leans the same way for all of them.
-- A sound loses just what the rules above say, on the easier side. None gets across a line that has
-  a ridge on it whichever way it leans.
+- A sound's line is straight. It's divided into that many equal steps, and crosses the spot that
+  each lands in. Where steps land between two spots, it takes the same side for all of them.
+- A sound loses just what the rules above say, on the easier side. None gets through if both sides
+  have a ridge.
 - A howl, or the siren, arrives after exactly as many beats as the distance, and for as long as it
   lasted. No howl is heard on the beat that it starts.
 
@@ -159,46 +163,48 @@ The chorus:
 - A dog never starts again until its whole howl and its full rest are over.
 - Every howl names the siren or an earlier howl, and following those always ends at the siren. The
   one that it names is the loudest that was reaching the dog as it started. Of any that tie, it's
-  the earliest in the chorus. The order of dogs who start on one beat is only tested.
+  the one that began first. Which is named if they also began together is only tested.
 - A shy dog never starts unless dogs from two different cabins are reaching it at once.
-- Working out a chorus always ends, and never panics.
+- A chorus ends on just the beat that the rules above give. Working it out always finishes, and
+  never panics.
 
 The game:
 
 - A level is won just when it has a dog, and every dog has sung as often as the level asks. In a
-  puzzle that includes every newcomer, so none can be left in the tray. That the page asks this of
-  the right chorus and beat, and saves the prize, is only tested.
+  puzzle that includes every newcomer, so none can be left in the tray.
 - The player's pieces stand on bare snow, one to a spot, and never exceed the supply. That holds for
   pieces from storage or a link too. Once those have been read, a piece is refused only if it would
   break one of those rules.
-- The valley that's built has just the level's cabins and ground, and the player's. Reading a
-  level's map, or a link, is only tested.
+- The valley that's built has just the level's cabins and ground, and the player's.
 - The siren moves just when its valley lets it and the spot is free snow, and nothing else moves
   with it. A puzzle's never does, whatever the save says.
 
 Puzzles for friends:
 
-- A puzzle is ready to send just when something is marked, the whole valley wins, the puzzle isn't
-  won with nothing built, and its tray isn't empty and wins it. The layouts that are tried for that
-  are the marked pieces where they stood, so far as the tray goes, and the one that the search
-  proposes. So it can always be won from its tray. That the search finds an answer is only tested,
-  and so are writing a puzzle as a link and reading that back.
+- Every puzzle is checked by playing it: it has to win with pieces from its tray, and not win with
+  nothing built. Only one that passes is ready to send. That the check plays by the same rules as
+  the friend's game is only tested.
+- A puzzle is refused only for the five reasons above, and for the first that applies. The last
+  means that no answer was found, so a puzzle that could be won may still be refused.
 - The puzzle's tray has just the marked dogs, and as much of each ground as its count. Ground whose
-  count is 0 isn't in it. That the page shows those counts, and that marked spots are bare, are only
-  tested.
+  count is 0 isn't in it. That marked spots are bare, and the rest of the valley is as the maker had
+  it, is only tested.
 - Each count starts at 0. While the valley stays the same, marking, unmarking, − and + change it
   just as the rules above say, and leave the other counts alone. − and + change no mark.
+
+The save, when one tab changes it at a time:
+
 - Saving one valley's pieces, siren or prize, or keeping or forgetting a puzzle, leaves every other
-  valley's saved pieces, siren and prize as they were. Opening a puzzle again changes nothing, and a
-  forgotten one has no pieces or prize left. That the page names the right valley is only tested.
+  valley's as they were. Two tabs that save at the same moment can lose one of the changes.
+- Opening a puzzle again keeps its pieces and prize, and a forgotten one has neither left.
 
-What's worked out for the page to show and play. Showing and playing it is only tested:
+Tags, cards and sounds:
 
-- The figure on a tag is always less than the dog's threshold, on every beat. From beat 96 there's
-  none, but for a silent dog's final one.
-- A silent dog's final figure is the most that it heard up to beat 95. Unless that's 0, it's also
-  the figure on some earlier beat.
-- A chorus ends on just the beat that the rules above give.
+- A tag such as "2/3" never says that a quiet dog hears enough to join. From beat 96 tags show only
+  thresholds, except a silent dog's on the final beat. That the 2 is what the dog hears while the
+  chorus plays is only tested.
+- On the final beat, a silent dog's tag shows the most that it heard up to beat 95. Unless that's 0,
+  the slider can go back to a beat when the tag showed it.
 - A dog's lists of whom it hears and reaches leave nobody out, and each loudness and delay in them
   is what a chorus would deliver. Whether it's marked as enough is only tested.
 - Each howl gets one sound, on the beat that it starts, in its dog's voice and for its count of
