@@ -1,9 +1,9 @@
 // Steps and questions that the page tests share.
 import codec
 import math
-import test_tabs { BrowserTab, css, open_tab, wait }
+import test_tabs { BoundingBox, BrowserTab, css, open_blank_tab, open_tab, wait }
 import ./grid { all_spots }
-import ./picture
+import ./picture { Point }
 
 // Opens a friend's valley that's all snow, but for this stretch of row 4. It has a link's letters:
 // x for the siren, s for snow, i for ice, and a capital for a dog.
@@ -69,10 +69,14 @@ pub fn pose(tab: BrowserTab, dog: Str) -> Text {
 
 pub fn tag(tab: BrowserTab, dog: Str) -> Text { tab.texts(css("[data-tag={dog}] .figure"))[0] }
 
+// The middle of a spot, in the picture's own units.
+pub fn middle(column: Int, row: Int) -> Point {
+  Point { x: F64(50 + 62 * column + 31 * (row % 2)), y: F64(150 + 48 * row) }
+}
+
 // Moves the pointer to the middle of a spot.
 pub fn point(tab: BrowserTab, column: Int, row: Int) {
-  x = 50 + 62 * column + 31 * (row % 2)
-  tab.point_at(css("#board"), F64(x), F64(150 + 48 * row))
+  tab.point_at(css("#board"), middle(column, row).x, middle(column, row).y)
 }
 
 pub fn click_spot(tab: BrowserTab, column: Int, row: Int) {
@@ -140,8 +144,55 @@ fn numbers_in(tab: BrowserTab, selector: Str, attribute: Str) -> List<F64> {
 }
 
 fn drawn_at(x: F64, y: F64) -> (Int, Int) {
-  spot = picture.spot_near(picture.Point { x, y }) else panic("it should be in the valley")
+  spot = picture.spot_near(Point { x, y }) else panic("it should be in the valley")
   (spot.column, spot.row)
 }
 
 pub fn verdict(tab: BrowserTab) -> Text { tab.texts(css(".verdict p")).join("") }
+
+// A window, and the mouse or the finger that's used in it.
+pub data Device { tab: BrowserTab, is_touch: Bool }
+
+// Each size has a browser of its own, with nothing saved. The narrow ones have touch screens.
+pub fn open_device(size: (Int, Int), address: Str = "/") -> Device {
+  tab = open_blank_tab(browser: "{size.0} by {size.1}")
+  is_touch = size.0 < 1200
+  if is_touch { tab.add_touch_screen() }
+  tab.resize(size.0, size.1)
+  tab.visit(address)
+  Device { tab, is_touch }
+}
+
+pub fn Device.press(self, at: Point) {
+  if @is_touch { return @tab.finger_down(css("#board"), at.x, at.y) }
+  @move(at)
+  @tab.pointer_down()
+}
+
+pub fn Device.move(self, to: Point) {
+  if @is_touch { return @tab.finger_move(css("#board"), to.x, to.y) }
+  @tab.point_at(css("#board"), to.x, to.y)
+}
+
+pub fn Device.release(self) {
+  if @is_touch { @tab.finger_up() } else { @tab.pointer_up() }
+}
+
+// How far one of the screen's pixels reaches in the picture.
+pub fn Device.pixel(self) -> F64 { picture.width / valley_box(@tab).width }
+
+pub fn valley_box(tab: BrowserTab) -> BoundingBox { tab.bounding_box(css("#board")) }
+
+// Scrolls down by this many pixels, or as far as the page goes.
+pub fn scroll(tab: BrowserTab, pixels: F64) {
+  tab.scroll_by(css("#board"), 0.0, pixels)
+  wait(100ms)
+}
+
+// Each spot that differs from an earlier link, with the letter that it has now.
+pub fn changes_since(tab: BrowserTab, link: Str) -> List<(Int, Int, Text)> {
+  (before, now) = (link[link.size - all_spots.size..], shared(tab)[link.size - all_spots.size..])
+  all_spots
+    .filter(spot => before[spot.index()] != now[spot.index()])
+    .map(spot => (Int(spot.column), Int(spot.row), Text(now[spot.index()..spot.index() + 1])))
+}
