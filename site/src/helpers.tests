@@ -163,15 +163,32 @@ pub fn open_device(size: (Int, Int), address: Str = "/") -> Device {
   Device { tab, is_touch }
 }
 
+// A step scrolls the whole of its target into view, so these aim at the page and not the valley.
+fn Device.on_page(self, at: Point) -> Point {
+  (valley, body) = (valley_box(@tab), @tab.bounding_box(css("body")))
+  scale = valley.width / picture.width
+  Point { x: valley.x - body.x + at.x * scale, y: valley.y - body.y + at.y * scale }
+}
+
 pub fn Device.press(self, at: Point) {
-  if @is_touch { return @tab.finger_down(css("#board"), at.x, at.y) }
-  @move(at)
+  if @is_touch {
+    Point { x, y } = @on_page(at)
+    @tab.finger_down(css("body"), x, y)
+  } else {
+    @move(at)
+    @tab.pointer_down()
+  }
+}
+
+pub fn Device.press_in_tray(self, piece: Str) {
+  if @is_touch { return @tab.finger_down(piece, 20.0, 20.0) }
+  @tab.hover(piece)
   @tab.pointer_down()
 }
 
 pub fn Device.move(self, to: Point) {
-  if @is_touch { return @tab.finger_move(css("#board"), to.x, to.y) }
-  @tab.point_at(css("#board"), to.x, to.y)
+  Point { x, y } = @on_page(to)
+  if @is_touch { @tab.finger_move(css("body"), x, y) } else { @tab.point_at(css("body"), x, y) }
 }
 
 pub fn Device.release(self) {

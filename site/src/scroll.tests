@@ -1,6 +1,10 @@
 // The valley's place on the screen, as the page is scrolled and as it changes.
+import random
 import test_tabs { css }
-import ./helpers { changes_since, middle, open_device, play_through, scroll, shared, valley_box }
+import ./grid { all_spots }
+import ./helpers {
+  Device, changes_since, middle, open_device, play_through, scroll, shared, valley_box,
+}
 import ./picture { Point }
 import ./speaker { DeafSpeaker, Speaker }
 
@@ -57,4 +61,46 @@ test "a shaky click that ends a chorus on a scrolled desktop takes just one piec
   desktop.release()
   expect valley_box(tab) == place
   expect changes_since(tab, link) == [(6, 7, "s")]
+}
+
+// The middles of the spots that are in the window.
+fn spots_in_sight(device: Device, window_height: Int) -> List<Point> {
+  (top, pixel) = (valley_box(device.tab).y, device.pixel())
+  all_spots
+    .map(spot => middle(spot.column, spot.row))
+    .filter(at => 2.0 < top + at.y / pixel < F64(window_height) - 2.0)
+}
+
+test "nothing that a pointer does in the valley, or from the tray, moves the valley" {
+  set_time_limit(120s)
+  size = each((390, 844), (820, 1106), (932, 430), (1280, 720), (1366, 650))
+  var rng = random.new(size.0)
+  device = open_device(size)
+  tab = device.tab
+  tab.click("Your Own Valley")
+  for button in ["Shovel", "Ice", "Nova", "Woods", "Make a puzzle"] {
+    tab.click(button)
+    play_through(tab)
+    if rng.below(2) == 0 { tab.click(css("[data-lane=Juniper] button:first-of-type")) }
+
+    // The page goes as far down as it can with the valley's last rows in sight.
+    scroll(tab, -5000.0)
+    scroll(tab, valley_box(tab).y + valley_box(tab).height * 0.6)
+    place = valley_box(tab)
+    spots = spots_in_sight(device, size.1)
+    if button == "Woods" {
+      device.press_in_tray("Bruno")
+    } else {
+      device.press(spots[rng.below(spots.size)])
+    }
+
+    for _ in 0..3 {
+      expect valley_box(tab) == place
+      device.move(spots[rng.below(spots.size)])
+    }
+
+    expect valley_box(tab) == place
+    device.release()
+    expect valley_box(tab) == place
+  }
 }
