@@ -57,6 +57,8 @@ The brief leaves these open, so they were decided here.
   it and again where it should go. That's one step to undo, and it's saved and shared. Dragged over
   something, it stays on the last free spot, and dragged out of the valley, it goes back. The shovel
   and Clear all leave it, and "Put it back as it was sent" returns it. In a puzzle it's fixed.
+- Nothing that a pointer does in the valley or the tray moves the valley on screen. If a chorus or a
+  card goes from a scrolled page, its room stays empty until the player scrolls back.
 - If any part of the save can't be read, the page opens with "Your saved game couldn't be read, so
   this is a fresh start." That stays until it's dismissed, or the player places or moves a piece or
   the siren. The old text is kept under "progress.unread".
@@ -242,6 +244,8 @@ siren's loudness and length, and beat 95.
 - A save from before the siren could move opens as it did.
 - A pinch or a canceled touch changes nothing, whether it starts in the valley, the tray or the
   slider. These are Chromium's emulated touches, and no real phone has been tried.
+- The valley stays where it is on a scrolled page, and test/steady.py checks that it does when a
+  scrollbar comes or goes.
 - The questions before clearing, the word of dinner, and the notice of a save that can't be read.
 - Nothing but the tags' numbers is drawn over the cursor. Its colors were checked only by eye.
 - The pitch, the length and the beat of each sound that's sent to the speaker.
@@ -258,7 +262,7 @@ It's all in site/src.
 | The rules | grid, land, huskies, valley, chorus, outcome, plan, handover, offer |
 | Just for proofs | geometry, rounding |
 | Other plain logic | level, levels, gesture, earshot, ripples, song, postcard, dare, search, progress, picture, prose |
-| State | game, noon, hand, maker, slider, spotlight, keys |
+| State | game, noon, hand, maker, slider, spotlight, keys, scroll |
 | Sound | speaker |
 | Views | app, and the rest |
 

@@ -20,3 +20,8 @@
 }
 
 p, details, label { margin: 0 }
+
+/* Here the valley runs from edge to edge, so it would change size if a scrollbar came or went. */
+@media (max-width: 860px) {
+  :root { overflow-y: scroll }
+}

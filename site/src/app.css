@@ -1,4 +1,9 @@
-.page { max-width: 1640px; margin-inline: auto; padding: 0 1.25rem 1rem }
+/* A scrollbar takes its room from the padding, so that the valley stays put as one comes and goes. */
+.page {
+  --side: max(1.25rem, (100vw - 1600px) / 2);
+  --scrollbar: calc(100vw - 100%);
+  padding: 0 calc(var(--side) - var(--scrollbar)) 1rem var(--side);
+}
 
 header { display: flex; align-items: center; flex-wrap: wrap; gap: 0.4rem 1.5rem; padding-block: 0.7rem }
 h1 { font-size: 1.45rem; font-style: italic; letter-spacing: 0 }

@@ -13,6 +13,7 @@ import ./keys
 import ./maker
 import ./noon
 import ./score { Score }
+import ./scroll
 import ./share { ShareButton }
 import ./slider
 import ./speaker { Speaker, WebSpeaker }
@@ -38,7 +39,12 @@ fn notice_pinch(event: BasicEvent) {
 }
 
 view Page() {
-  <div class="page" on.keydown={keys.press_anywhere(event)} on.touchmove={notice_pinch(event)}>
+  <div
+    class="page"
+    style.min-height="{scroll.least_height}px"
+    on.keydown={keys.press_anywhere(event)}
+    on.touchmove={notice_pinch(event)}
+  >
     <header>
       <h1>"The Valley Howls Back"</h1>
       <Trail/>
@@ -75,7 +81,7 @@ view Page() {
           <Story/>
         }
       </section>
-      <div class="field">
+      <div class="field" on.pointerdown={scroll.hold()}>
         <div class="stage">
           <Board/>
           <Weather

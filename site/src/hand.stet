@@ -7,6 +7,7 @@ import ./maker
 import ./noon
 import ./picture { Point }
 import ./plan { Piece }
+import ./scroll
 import ./spotlight
 
 var chosen: Tool? = none
@@ -79,6 +80,7 @@ fn spot_under(event: PointerEvent) -> Spot? {
 }
 
 fn follow(event: PointerEvent) {
+  scroll.hold()
   @pointer_id = event.id
   @is_finger_down = event.touch
   @has_dragged = false
@@ -104,6 +106,7 @@ pub fn move(event: PointerEvent) {
   if @gesture is not none and event.id != @pointer_id { return }
   target = spot_under(event)
   if target == @cursor { return }
+  scroll.hold()
   @cursor = target
   @has_dragged = true
   if edit @gesture is some(active) { active.move_to(target) }

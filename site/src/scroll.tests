@@ -1,6 +1,6 @@
 // The valley's place on the screen, as the page is scrolled and as it changes.
 import random
-import test_tabs { css }
+import test_tabs { BrowserTab, css }
 import ./grid { all_spots }
 import ./helpers {
   Device, changes_since, middle, open_device, play_through, scroll, shared, valley_box,
@@ -79,8 +79,8 @@ test "nothing that a pointer does in the valley, or from the tray, moves the val
   tab = device.tab
   tab.click("Your Own Valley")
   for button in ["Shovel", "Ice", "Nova", "Woods", "Make a puzzle"] {
-    tab.click(button)
     play_through(tab)
+    tab.click(button)
     if rng.below(2) == 0 { tab.click(css("[data-lane=Juniper] button:first-of-type")) }
 
     // The page goes as far down as it can with the valley's last rows in sight.
@@ -103,4 +103,24 @@ test "nothing that a pointer does in the valley, or from the tray, moves the val
     device.release()
     expect valley_box(tab) == place
   }
+}
+
+test "the room that held the valley still goes as the page is scrolled back, or for another valley" {
+  set_time_limit(120s)
+  phone = open_device((390, 844))
+  tab = phone.tab
+  tab.click("Your Own Valley")
+  play_through(tab)
+  tab.click("Shovel")
+  scroll(tab, 5000.0)
+  phone.press(middle(3, 9))
+  phone.release()
+  expect spare_room(tab) > 100.0
+  if each(true, false) { scroll(tab, -5000.0) } else { tab.fire_event("First Light", "click") }
+  expect spare_room(tab) == 16.0
+}
+
+fn spare_room(tab: BrowserTab) -> F64 {
+  (page, main) = (tab.bounding_box(css(".page")), tab.bounding_box(css("main")))
+  page.y + page.height - (main.y + main.height)
 }
