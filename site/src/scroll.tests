@@ -1,9 +1,9 @@
 // The valley's place on the screen, as the page is scrolled and as it changes.
 import random
-import test_tabs { BrowserTab, css }
+import test_tabs { BoundingBox, BrowserTab, css }
 import ./grid { all_spots }
 import ./helpers {
-  Device, changes_since, middle, open_device, play_through, scroll, shared, valley_box,
+  Device, changes_since, home_of, middle, open_device, play_through, scroll, shared, valley_box,
 }
 import ./picture { Point }
 import ./speaker { DeafSpeaker, Speaker }
@@ -123,4 +123,49 @@ test "the room that held the valley still goes as the page is scrolled back, or 
 fn spare_room(tab: BrowserTab) -> F64 {
   (page, main) = (tab.bounding_box(css(".page")), tab.bounding_box(css("main")))
   page.y + page.height - (main.y + main.height)
+}
+
+// Swipes up or down the screen with one finger, this far from its left edge.
+fn swipe(tab: BrowserTab, x: F64, from: F64, to: F64) {
+  top = tab.bounding_box(css("body")).y
+  tab.finger_down(css("body"), x, from - top)
+  tab.finger_move(css("body"), x, to - top)
+  tab.finger_up()
+}
+
+fn is_in_window(box: BoundingBox, height: Int) -> Bool {
+  box.y >= 0.0 and box.y + box.height <= F64(height)
+}
+
+// Swipes a few times at most, each by half of the window.
+fn swipes_to(tab: BrowserTab, target: Str, x: F64, height: Int) -> Bool {
+  (upper, lower) = (F64(height) * 0.25, F64(height) * 0.75)
+  for _ in 0..8 {
+    box = tab.bounding_box(target)
+    if is_in_window(box, height) { return true }
+    if box.y < 0.0 { swipe(tab, x, upper, lower) } else { swipe(tab, x, lower, upper) }
+  }
+
+  false
+}
+
+test "on a sideways phone the valley fits, and swipes beside it scroll and build nothing" {
+  set_time_limit(120s)
+  size = each((844, 390), (740, 360), (667, 375))
+  phone = open_device(size)
+  tab = phone.tab
+  tab.click("Your Own Valley")
+  scroll(tab, -5000.0)
+  scroll(tab, valley_box(tab).y - 1.0)
+  expect is_in_window(valley_box(tab), size.1)
+  for target in [css(".tray"), "Sound the siren", css("nav")] {
+    expect swipes_to(tab, target, 22.0, size.1)
+  }
+
+  expect tab.is_disabled("Undo")
+  scroll(tab, valley_box(tab).y)
+  phone.press(middle(4, 1))
+  phone.move(middle(5, 1))
+  phone.release()
+  expect home_of(tab, "Maple") == (5, 1)
 }
