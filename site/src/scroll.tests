@@ -169,3 +169,50 @@ test "on a sideways phone the valley fits, and swipes beside it scroll and build
   phone.release()
   expect home_of(tab, "Maple") == (5, 1)
 }
+
+// Whether a fingertip fits somewhere in the window, clear of all that a swipe would drag.
+fn has_room_to_swipe(window: BoundingBox, draggable: [BoundingBox]) -> Bool {
+  for down in 0..=((window.height - 44.0).to_int() else panic("a window has a height")) by 4 {
+    for x in [0.0, window.width - 44.0] {
+      tip = BoundingBox { x, y: window.y + F64(down), width: 44.0, height: 44.0 }
+      if not draggable.any(box => box.overlaps(tip)) { return true }
+    }
+  }
+
+  false
+}
+
+test "on any touch screen, however it's scrolled, one finger has somewhere to swipe" {
+  set_time_limit(120s)
+  tab = open_device((390, 844)).tab
+  tab.click(each("First Light", "Your Own Valley"))
+  var rng = random.new(2)
+  var sizes: List<(Int, Int)> = [(320, 454), (360, 360), (568, 280), (860, 580), (932, 330)]
+  for _ in 0..40 { sizes.push((320 + rng.below(800), 280 + rng.below(500))) }
+  for (across, down) in sizes {
+    tab.resize(across, down)
+    (width, height) = (F64(across), F64(down))
+    valley = valley_box(tab)
+    draggable = tab.bounding_boxes(css("#board, button.piece"))
+    for scrolled in -50..400 by 10 {
+      window = BoundingBox { x: 0.0, y: valley.y + F64(scrolled), width, height }
+      expect has_room_to_swipe(window, draggable)
+    }
+
+    if width > height {
+      expect valley.height <= height and width - valley.width >= 88.0
+    }
+  }
+}
+
+test "an upright phone's valley is as wide as its screen, and a desktop's as its window allows" {
+  (size, width) = each(
+    ((320, 454), 320.0),
+    ((390, 844), 390.0),
+    ((820, 1106), 820.0),
+    ((1280, 720), 788.0),
+    ((1366, 768), 859.0),
+    ((1280, 500), 544.0),
+  )
+  expect valley_box(open_device(size).tab).width.round() == width
+}
