@@ -59,6 +59,8 @@ The brief leaves these open, so they were decided here.
   and Clear all leave it, and "Put it back as it was sent" returns it. In a puzzle it's fixed.
 - Nothing that a pointer does in the valley or the tray moves the valley on screen. If a chorus or a
   card goes from a scrolled page, its room stays empty until the player scrolls back.
+- On a touch screen that's held sideways, and in any window up to 440 pixels high, the whole valley
+  fits the height. There are at least 44 pixels beside it and the tray, where one finger scrolls.
 - If any part of the save can't be read, the page opens with "Your saved game couldn't be read, so
   this is a fresh start." That stays until it's dismissed, or the player places or moves a piece or
   the siren. The old text is kept under "progress.unread".
@@ -246,6 +248,8 @@ siren's loudness and length, and beat 95.
   slider. These are Chromium's emulated touches, and no real phone has been tried.
 - The valley stays where it is on a scrolled page, and test/steady.py checks that it does when a
   scrollbar comes or goes.
+- One finger has somewhere to scroll on 45 sizes of touch screen. That's without a pinch's zoom: if
+  the valley has been zoomed to fill the screen, it takes two fingers to leave it.
 - The questions before clearing, the word of dinner, and the notice of a save that can't be read.
 - Nothing but the tags' numbers is drawn over the cursor. Its colors were checked only by eye.
 - The pitch, the length and the beat of each sound that's sent to the speaker.

@@ -36,3 +36,10 @@ aside { grid-area: aside; display: grid; align-content: start; grid-template-col
   main { grid-template: "story" "field" "aside" / minmax(0, 1fr) }
   .stage { margin-inline: -0.75rem; border-radius: 0 }
 }
+
+/* A finger drags in the valley and the tray, so on a low screen it needs room beside them to scroll.
+   Unlike dvh, svh stays the same as a phone's toolbar slides away. */
+@media (max-height: 440px), (orientation: landscape) and (any-pointer: coarse) {
+  .field { justify-self: center; width: min(100%, 100vw - 2 * 48px, (100svh - 1rem) * 1000 / 680) }
+  .stage { margin-inline: 0; border-radius: 16px }
+}
