@@ -195,6 +195,27 @@ pub fn Device.release(self) {
   if @is_touch { @tab.finger_up() } else { @tab.pointer_up() }
 }
 
+pub fn Device.click(self, at: Point) {
+  @press(at)
+  @release()
+}
+
+pub fn Device.drag(self, from: Point, to: Point) {
+  @press(from)
+  @move(to)
+  @release()
+}
+
+// A point of something in the valley, by how far across it and down it that is, from 0 to 1.
+pub fn Device.part_of(self, selector: Str, across: F64 = 0.5, down: F64 = 0.5) -> Point {
+  (box, valley) = (@tab.bounding_box(css(selector)), valley_box(@tab))
+  pixel = picture.width / valley.width
+  Point {
+    x: (box.x + box.width * across - valley.x) * pixel,
+    y: (box.y + box.height * down - valley.y) * pixel,
+  }
+}
+
 // How far one of the screen's pixels reaches in the picture.
 pub fn Device.pixel(self) -> F64 { picture.width / valley_box(@tab).width }
 
