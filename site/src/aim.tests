@@ -1,7 +1,9 @@
 // What a press lands on, where drawings reach over other spots.
-import test_tabs { css }
+import random
+import test_tabs { BoundingBox, BrowserTab, css, open_tab }
 import ./helpers {
-  Device, changes_since, has_mark, home_of, middle, open_device, play_through, shared,
+  Device, changes_since, has_mark, home_of, middle, open_device, play_through, point, shared,
+  valley_box,
 }
 import ./huskies { Husky }
 import ./picture { Point }
@@ -56,4 +58,85 @@ test "a dog can be picked up or shoveled by its number, and a shaky click there 
   tab.click("Shovel")
   device.click(number_of(device, "Ghost"))
   expect changes_since(tab, link) == [(4, 1, "s"), (3, 5, "M"), (7, 5, "s")]
+}
+
+// What the page tells a screen reader that the pointer is on.
+fn pointed_at(tab: BrowserTab) -> Text { tab.texts(css(".stage [aria-live]")).join("") }
+
+// The dogs are crowded into three rows, where they stay silent and their numbers grow wide.
+test "all of a tag counts as its dog, and the middle of every spot as that spot" {
+  set_time_limit(120s)
+  width = each(320, 601, 1366)
+  var rng = random.new(width)
+  var letters = Husky.all.map(husky => Text(husky.label[..1])) + List.filled(29, Text("s"))
+  rng.shuffle(edit letters)
+  tab = open_tab("/?valley=x{"r".repeat(104)}{letters.join("")}{"s".repeat(15)}")
+  tab.resize(width, 900)
+  play_through(tab)
+  for row in 7..=10 {
+    for column in 0..15 {
+      point(tab, column, row)
+      expect pointed_at(tab).ends_with("row {row + 1}, column {column + 1}")
+    }
+  }
+
+  valley = valley_box(tab)
+  pixel = picture.width / valley.width
+  tags = tab.bounding_boxes(css(".tag"))
+  dogs = letters.filter_map(letter => Husky.all.first_where(dog => dog.label.starts_with(letter)))
+  for tag in tags {
+    for (across, down) in [(0.1, 0.5), (0.9, 0.5), (0.5, 0.15), (0.5, 0.85)] {
+      tip = BoundingBox {
+        x: tag.x + tag.width * across,
+        y: tag.y + tag.height * down,
+        width: 0.01,
+        height: 0.01,
+      }
+
+      on_top = tags.find_last_where(other => other.overlaps(tip)) else panic("it's on a tag")
+      tab.point_at(css("#board"), (tip.x - valley.x) * pixel, (tip.y - valley.y) * pixel)
+      expect pointed_at(tab).starts_with(dogs[on_top].label)
+    }
+  }
+}
+
+// Ghost is at (7, 4), with ice on every other spot but the siren's.
+const lake = "/?valley=x{"i".repeat(66)}G{"i".repeat(97)}"
+
+test "a stroke that began on a tag takes its dog, and then just the ground that it goes over" {
+  set_time_limit(120s)
+  device = open_device(each(phone, desktop), lake)
+  device.tab.click("Shovel")
+  for (column, way) in [(12, 1), (2, -1)] {
+    device.drag(device.part_of(".tag", 0.5, 0.8), middle(column, 5))
+    taken = changes_since(device.tab, lake)
+    expect taken.filter(change => change.1 != 5) == [(7, 4, "s")]
+    for step in 0..4 { expect taken.has((column - way * step, 5, "s")) }
+    device.tab.click("Undo")
+  }
+}
+
+test "a drag that began elsewhere, or has left its tag, goes by the spot under the pointer" {
+  set_time_limit(120s)
+  device = open_device(each(phone, desktop), lake)
+  tab = device.tab
+
+  // This is on Ghost's tag, over (7, 5).
+  over_ice = device.part_of(".tag", 0.8, 0.8)
+  tab.click("Shovel")
+  device.drag(middle(8, 5), over_ice)
+  expect changes_since(tab, lake) == [(7, 5, "s"), (8, 5, "s")]
+
+  tab.click("Shovel")
+  device.press_in_tray("Nova")
+  device.move(over_ice)
+  device.release()
+  expect home_of(tab, "Nova") == (7, 5)
+
+  tab.click("Undo")
+  device.press(over_ice)
+  device.move(middle(8, 5))
+  device.move(over_ice)
+  device.release()
+  expect home_of(tab, "Ghost") == (7, 5)
 }
