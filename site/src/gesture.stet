@@ -80,6 +80,12 @@ pub fn Gesture.move_to(edit self, target: Spot?) {
   @last = target
 }
 
+// Like `move_to`, but nothing is laid or dug on the way.
+pub fn Gesture.jump_to(edit self, target: Spot?) {
+  @last = none
+  @move_to(target)
+}
+
 // A quick pointer jumps over spots, so this fills them in.
 fn stroke(from: Spot?, to: Spot?) -> List<Spot> {
   last = to else return []

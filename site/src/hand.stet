@@ -1,15 +1,20 @@
 // What the player is holding, and what their pointer is doing to the valley.
-import page
+import ./aim { Handle }
 import ./game
 import ./gesture { Gesture, Tool }
 import ./grid { Spot, spot_at }
 import ./maker
 import ./noon
-import ./picture { Point }
+import ./picture
 import ./plan { Piece }
 import ./scroll
 import ./spotlight
 
+// A handle counts as its piece's spot while the pointer hovers, and in a press that began on it and
+// hasn't left.
+type Pointer = hovering | holding(Handle) | dragging
+
+var pointer = Pointer.hovering
 var chosen: Tool? = none
 var gesture: Gesture? = none
 
@@ -20,7 +25,7 @@ var is_finger_down = false
 // A drag from the tray ends with a click on the button where it began, which has to be ignored.
 var has_dragged = false
 
-// The spot under the pointer, or the one that the arrow keys have moved to.
+// The spot that the pointer is aimed at, or the one that the arrow keys have moved to.
 pub var cursor: Spot? = none
 
 // Undo or Redo may use up the last of the ground that's chosen.
@@ -70,17 +75,11 @@ pub fn let_go() {
   abandon()
 }
 
-fn spot_under(event: PointerEvent) -> Spot? {
-  box = try page.rect("#board")
-  scale = picture.width / box.width
-  picture.spot_near(Point {
-    x: (event.client_x - box.x) * scale,
-    y: (event.client_y - box.y) * scale,
-  })
-}
+fn spot_under(event: PointerEvent) -> Spot? { picture.spot_near(aim.point_of(event)) }
 
 fn follow(event: PointerEvent) {
   scroll.hold()
+  @pointer = :dragging
   @pointer_id = event.id
   @is_finger_down = event.touch
   @has_dragged = false
@@ -89,7 +88,9 @@ fn follow(event: PointerEvent) {
 pub fn press(event: PointerEvent) {
   if event.button != 0 or @gesture is not none { return }
   follow(event)
-  @cursor = spot_under(event)
+  handle = aim.handle_under(event, @place)
+  if handle is some(held) { @pointer = :holding(held) }
+  @cursor = handle?.spot else spot_under(event)
   @gesture = Gesture.press(game.layout, @tool, @cursor else return)
   end_stale_chorus()
   if not @is_finger_down { spotlight.pick_under_cursor() }
@@ -104,17 +105,33 @@ pub fn press_in_tray(event: PointerEvent, piece: Piece) {
 
 pub fn move(event: PointerEvent) {
   if @gesture is not none and event.id != @pointer_id { return }
-  target = spot_under(event)
+  if edit @pointer is :holding(handle) {
+    edge = handle.follow(aim.point_of(event)) else return
+    @pointer = :dragging
+
+    // The pointer never crossed the spots between the piece and its handle's edge.
+    move_cursor(picture.spot_near(edge), is_jump: true)
+  }
+
+  hovered = if @pointer is :hovering { aim.handle_under(event, @place) } else { none }
+  move_cursor(hovered?.spot else spot_under(event))
+}
+
+fn move_cursor(target: Spot?, is_jump: Bool = false) {
   if target == @cursor { return }
   scroll.hold()
   @cursor = target
   @has_dragged = true
-  if edit @gesture is some(active) { active.move_to(target) }
+  if edit @gesture is some(active) {
+    if is_jump { active.jump_to(target) } else { active.move_to(target) }
+  }
+
   end_stale_chorus()
 }
 
 pub fn release(event: PointerEvent) {
   if event.id != @pointer_id { return }
+  @pointer = :hovering
 
   // A touch can't be canceled now, so it does what a mouse would have done as it was pressed.
   if @is_finger_down {
@@ -132,6 +149,7 @@ pub fn cancel(event: PointerEvent) {
 }
 
 pub fn forget_press() {
+  @pointer = :hovering
   @pointer_id = none
   @is_finger_down = false
   @gesture = none

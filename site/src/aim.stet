@@ -1,0 +1,49 @@
+// What the pointer is on.
+import browser
+import page
+import ./grid { Spot }
+import ./picture { Point }
+import ./valley { Valley }
+
+// A tag is drawn over other spots, but it's a handle for the piece on `spot`. The corners are those
+// of the place where it was drawn, which a press may change. The pointer was last seen at `held`.
+pub type Handle { pub readonly spot: Spot, top_left: Point, bottom_right: Point, held: Point }
+
+pub fn point_of(event: PointerEvent) -> Point { in_picture(event.client_x, event.client_y) }
+
+// The style sheet decides how a tag is drawn, so the browser is asked which is on top.
+pub fn handle_under(event: PointerEvent, place: Valley) -> Handle? {
+  shapes = document.elements_from_point(event.client_x, event.client_y)
+  shape = try shapes.first_where(shape => shape.matches(".tag rect"))
+  tag = try shape.closest(".tag")
+  dog = tag.get_attribute("data-tag")
+  kennel = try place.kennels.first_where(kennel => dog == kennel.husky.label)
+  box = tag.get_bounding_client_rect()
+  Handle {
+    spot: kennel.spot,
+    top_left: in_picture(box.left, box.top),
+    bottom_right: in_picture(box.right, box.bottom),
+    held: point_of(event),
+  }
+}
+
+// Follows the pointer in a straight line, and returns where that leaves the handle, if it does.
+pub fn Handle.follow(edit self, to: Point) -> Point? {
+  across = share_within(@held.x, to.x, @top_left.x, @bottom_right.x)
+  down = share_within(@held.y, to.y, @top_left.y, @bottom_right.y)
+  share = min(across, down)
+  @held = Point { x: @held.x + (to.x - @held.x) * share, y: @held.y + (to.y - @held.y) * share }
+  if share < 1.0 { @held } else { none }
+}
+
+// How much of a move is made before it passes `low` or `high`, from 0 to 1.
+fn share_within(from: F64, to: F64, low: F64, high: F64) -> F64 {
+  if to == from { 1.0 } else { ((to.clamp(low, high) - from) / (to - from)).clamp(0.0, 1.0) }
+}
+
+// Where a point of the window is in the picture.
+fn in_picture(x: F64, y: F64) -> Point {
+  box = page.rect("#board") else panic("the valley is always drawn")
+  scale = picture.width / box.width
+  Point { x: (x - box.x) * scale, y: (y - box.y) * scale }
+}
