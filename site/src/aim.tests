@@ -3,7 +3,7 @@ import random
 import test_tabs { BoundingBox, BrowserTab, css, open_tab }
 import ./helpers {
   Device, changes_since, has_mark, home_of, middle, open_device, play_through, point, shared,
-  valley_box,
+  siren_of, valley_box,
 }
 import ./huskies { Husky }
 import ./picture { Point }
@@ -139,4 +139,32 @@ test "a drag that began elsewhere, or has left its tag, goes by the spot under t
   device.move(over_ice)
   device.release()
   expect home_of(tab, "Ghost") == (7, 5)
+}
+
+fn horn(device: Device, across: F64) -> Point { device.part_of("#siren .horns", across, 0.55) }
+
+test "the siren can be dragged by either horn, even with ice in hand" {
+  set_time_limit(120s)
+  device = open_device(each(phone, desktop))
+  tab = device.tab
+  tab.click("Your Own Valley")
+  link = shared(tab)
+  tab.click("Ice")
+  for across in [0.1, 0.9] {
+    device.drag(horn(device, across), middle(3, 5))
+    expect changes_since(tab, link) == [(0, 5, "s"), (3, 5, "x")]
+    tab.click("Undo")
+    expect shared(tab) == link and tab.is_disabled("Undo")
+  }
+}
+
+test "a press or a drag on the horns of a puzzle's siren does nothing" {
+  set_time_limit(120s)
+  device = open_device(each(phone, desktop))
+  for across in [0.1, 0.9] {
+    device.click(horn(device, across))
+    device.drag(horn(device, across), middle(3, 5))
+    expect siren_of(device.tab) == (1, 6) and home_of(device.tab, "Freya") is none
+    expect device.tab.is_disabled("Undo")
+  }
 }
