@@ -168,3 +168,38 @@ test "a press or a drag on the horns of a puzzle's siren does nothing" {
     expect device.tab.is_disabled("Undo")
   }
 }
+
+// The siren is at (7, 4), and this dog is behind its left horn, at (6, 3).
+fn siren_behind(dog: Str) -> Text {
+  "/?valley={"s".repeat(51)}{dog}{"s".repeat(15)}x{"s".repeat(97)}"
+}
+
+test "all of the siren's head counts as the siren, so a shaky click on it moves nothing" {
+  set_time_limit(120s)
+  device = open_device(each(phone, desktop), siren_behind("s"))
+  tab = device.tab
+  tab.click("Ice")
+  var rng = random.new(5)
+  for _ in 0..8 {
+    at = device.part_of("#siren .horns", 0.1 + 0.75 * rng.float(), 0.1 + 0.8 * rng.float())
+    device.press(at)
+    device.move(Point { ..at, x: at.x + device.pixel() })
+    expect pointed_at(tab) == "The siren, row 5, column 8"
+    device.release()
+  }
+
+  expect tab.is_disabled("Undo")
+  for (column, row) in [(6, 3), (7, 3)] { device.click(middle(column, row)) }
+  expect changes_since(tab, siren_behind("s")) == [(6, 3, "i"), (7, 3, "i")]
+}
+
+test "a tag or a dog that's drawn over the siren's head takes the press, but its glow doesn't" {
+  tab = open_tab(siren_behind("B"))
+  siren = middle(7, 4)
+  for (x, y, name) in [
+    (-12.0, -25.0, "Bruno"), (-16.0, -39.0, "Bruno"), (2.0, -36.0, "The siren"),
+  ] {
+    tab.point_at(css("#board"), siren.x + x, siren.y + y)
+    expect pointed_at(tab).starts_with(name)
+  }
+}
