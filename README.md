@@ -57,9 +57,11 @@ The brief leaves these open, so they were decided here.
   it and again where it should go. That's one step to undo, and it's saved and shared. Dragged over
   something, it stays on the last free spot, and dragged out of the valley, it goes back. The shovel
   and Clear all leave it, and "Put it back as it was sent" returns it. In a puzzle it's fixed.
-- A tag counts as its dog's cabin, and where tags overlap, the top one does. The middle of a spot is
-  never covered. A press that begins on a tag stays on that dog's spot until the pointer leaves the
-  place where the tag was drawn. After that, and in any other drag, the spot under the pointer counts.
+- A tag counts as its dog's cabin, and the siren's head as the siren. Where they overlap, the top one
+  counts. A part of the head that's hidden by a cabin or a dog doesn't, and the middle of a spot is
+  never covered. A press that begins on a tag or the head stays on that piece's spot until the pointer
+  leaves the place where it was drawn. After that, and in any other drag, the spot under the pointer
+  counts.
 - Nothing that a pointer does in the valley or the tray moves the valley on screen. If a chorus or a
   card goes from a scrolled page, its room stays empty until the player scrolls back.
 - On a touch screen that's held sideways, and in any window up to 440 pixels high, the whole valley
@@ -249,8 +251,8 @@ siren's loudness and length, and beat 95.
 - A save from before the siren could move opens as it did.
 - A pinch or a canceled touch changes nothing, whether it starts in the valley, the tray or the
   slider. These are Chromium's emulated touches, and no real phone has been tried.
-- What a press lands on: each edge of each tag, the middles of the spots round them, and drags that
-  leave a tag or cross one.
+- What a press lands on: each edge of each tag, the siren's head, the middles of the spots round
+  them, and drags that leave a tag or cross one.
 - The valley stays where it is on a scrolled page, and test/steady.py checks that it does when a
   scrollbar comes or goes.
 - One finger has somewhere to scroll on 45 sizes of touch screen. That's without a pinch's zoom: if

@@ -5,22 +5,29 @@ import ./grid { Spot }
 import ./picture { Point }
 import ./valley { Valley }
 
-// A tag is drawn over other spots, but it's a handle for the piece on `spot`. The corners are those
-// of the place where it was drawn, which a press may change. The pointer was last seen at `held`.
+// A tag, or the siren's head, is drawn over other spots, but it's a handle for the piece on `spot`.
+// The corners are those of the place where it was drawn, and the pointer was last seen at `held`.
 pub type Handle { pub readonly spot: Spot, top_left: Point, bottom_right: Point, held: Point }
 
 pub fn point_of(event: PointerEvent) -> Point { in_picture(event.client_x, event.client_y) }
 
-// The style sheet decides how a tag is drawn, so the browser is asked which is on top.
+// These hide what's behind them, unlike a glow, a shadow, an arrow or the cursor.
+const solid_shapes = ".tag rect, #siren .horns *, .home path, .home rect, .home .dog *"
+
+// The style sheet decides how a handle is drawn, so the browser is asked what's on top.
 pub fn handle_under(event: PointerEvent, place: Valley) -> Handle? {
   shapes = document.elements_from_point(event.client_x, event.client_y)
-  shape = try shapes.first_where(shape => shape.matches(".tag rect"))
-  tag = try shape.closest(".tag")
-  dog = tag.get_attribute("data-tag")
-  kennel = try place.kennels.first_where(kennel => dog == kennel.husky.label)
-  box = tag.get_bounding_client_rect()
+  on_top = try shapes.first_where(shape => shape.matches(solid_shapes))
+  drawing = try on_top.closest(".tag, .horns")
+  spot = if drawing.get_attribute("data-tag") is some(dog) {
+    try place.kennels.first_where(kennel => kennel.husky.label == dog)?.spot
+  } else {
+    place.siren
+  }
+
+  box = drawing.get_bounding_client_rect()
   Handle {
-    spot: kennel.spot,
+    spot,
     top_left: in_picture(box.left, box.top),
     bottom_right: in_picture(box.right, box.bottom),
     held: point_of(event),

@@ -143,6 +143,8 @@ pub view Siren(is_sounding: Bool) {
       d="M-12 15 -4 -26M12 15 4 -26M-10 6 7 -9 -5 -22M10 6 -7 -9 5 -22"
     />
     <g class="horns">
+      // A press between the horns and the cap is on the head too.
+      <rect x="-22.5" y="-43" width="45" height="22.5" fill="transparent"/>
       <path fill="#e5484d" d="M-21 -41 -5 -35H5L21 -41V-22L5 -28H-5L-21 -22Z"/>
       <path stroke="#9c2430" stroke-width="3" stroke-linecap="round" d="M-21 -41v19M21 -41v19"/>
       <rect x="-6" y="-39" width="12" height="15" rx="3" fill="#b92f3a"/>
