@@ -1,4 +1,5 @@
 // Opening friends' puzzles, and their places in the row.
+import random
 import test_tabs { BrowserTab, css, open_blank_tab, open_tab, wait }
 import ./helpers {
   dare_link, dares_of, home_of, play_through, shared, tally, tap_above_siren, tray_of, verdict,
@@ -152,4 +153,85 @@ test "when two tabs are asked to forget one puzzle, the second doesn't forget an
   forget(open_tab(easy_link("Easy")))
   tab.click("Forget it")
   expect dares_of(tab) == [] and home_of(tab, "Nova") == (0, 4)
+}
+
+fn everything_stored(tab: BrowserTab) -> Map<Text, Text?> {
+  Map.of(tab.stored_keys(:local), key => (key, tab.stored(:local, key)))
+}
+
+// Each tab has a browser of its own, so none has seen what the others saved since `before`. Now
+// they all hear of it, and where several wrote under one key, the last of them wins.
+fn exchange_saves(tabs: [BrowserTab], before: Map<Text, Text?>) {
+  var saves = Map<Text, Text?>()
+  for tab in tabs {
+    for key in before.keys() + tab.stored_keys(:local) {
+      text = tab.stored(:local, key)
+      if text != (before.get(key) else none) { saves[key] = text }
+    }
+  }
+
+  for tab in tabs {
+    for key, text in saves { tab.store(:local, key, text) }
+  }
+}
+
+test "whatever tabs save at the same moment, a puzzle keeps its place until it's forgotten" {
+  set_time_limit(120s)
+  var rng = random.new(each(0..3)), row = List<Text>()
+  var tabs = List.filled_by(3, i => open_tab("/", browser: "{i}"))
+  for round in 0..6 {
+    before = everything_stored(tabs[0])
+    var opened = List<Text>(), shown = List<(BrowserTab, List<Text>, Text)>()
+    for i, tab in tabs {
+      if round == 0 or rng.below(2) == 0 {
+        opened.push("{9 - round}.{i}")
+        tab.visit(easy_link("{9 - round}.{i}"))
+      } else {
+        tab.press_in(row[rng.below(row.size)], "enter")
+        tap_above_siren(tab, 1 + rng.below(3), "enter")
+      }
+
+      shown.push((tab, tab.texts(css("h2")), tab.address()))
+    }
+
+    rng.shuffle(edit tabs)
+    exchange_saves(tabs, before)
+    now = dares_of(tabs[0])
+    expect now.sorted() == (row + opened).sorted() and now[..row.size] == row
+    for (tab, title, address) in shown {
+      expect (tab.texts(css("h2")), tab.address(), dares_of(tab)) == (title, address, now)
+    }
+
+    row = now
+  }
+
+  for title in row[..3] {
+    before = everything_stored(tabs[0])
+    for tab in tabs[..2] { tab.press_in(title, "enter") }
+    tabs[0].reload()
+    forget(tabs[0])
+    exchange_saves(tabs.reversed(), before)
+    expect tabs[1].texts(css("h2")) == ["Your Own Valley"]
+  }
+
+  for tab in tabs { expect dares_of(tab) == row[3..] }
+}
+
+test "puzzles in an older save keep their places, pieces and prizes, and can be forgotten" {
+  tab = open_blank_tab()
+  ids = ["Two", "One"].map(title => "puzzle-{easy_link(title).cut('=').1 else ""}")
+  nova = `[{"piece":{"cabin":"nova"},"spot":{"column":0,"row":3}}]`
+  plans = "\{\"{ids[0]}\":{nova},\"{ids[1]}\":[]}"
+  tab.store(
+    :local,
+    "progress",
+    "\{\"last_level\":\"{ids[0]}\",\"won\":[\"{ids[0]}\"],\"plans\":{plans}}",
+  )
+  tab.visit("/")
+  expect tab.texts(css("h2")) == ["Two"] and home_of(tab, "Nova") == (0, 3)
+  for title in ["New", "Two"] { tab.visit(easy_link(title)) }
+  expect dares_of(tab) == ["Two, won", "One", "New"]
+  forget(tab)
+  tab.reload()
+  expect dares_of(tab) == ["One", "New"]
 }
