@@ -68,8 +68,12 @@ The brief leaves these open, so they were decided here.
   fits the height. There are at least 44 pixels beside it and the tray, where one finger scrolls.
 - If any part of the save can't be read, the page opens with "Your saved game couldn't be read, so
   this is a fresh start." That stays until it's dismissed, or the player places or moves a piece or
-  the siren. The old text is kept under "progress.unread".
+  the siren. The old text is kept under "progress.unread". Friends' puzzles stay in the row if they
+  have receipts, which are kept apart from the save, under "opened/".
 - A browser that's killed may lose the last minute of moves.
+- **Two tabs that save within a few milliseconds can lose one of the changes:** a move, a prize or the
+  choice of valley. Opening a puzzle's link counts as a save. The puzzle itself is never lost that
+  way, but one that's being forgotten at that moment can come back, and has to be forgotten again.
 
 Each puzzle offers exactly these pieces, and asks for this many howls from every dog.
 
@@ -146,6 +150,8 @@ Solving one:
   Your Own Valley's. Share sends it as it stands, as a friend's valley.
 - Once opened, it's in the row under its title, with its pieces and its prize. Those that share a
   title are numbered. One that's chosen from the row is still on show after a reload.
+- Links that open at the same moment each keep their tab and their address, and all join the row, in
+  the same order in every tab.
 - "Forget this puzzle" asks first, removes it with its pieces and prize, and goes to Your Own Valley.
   So does any other tab that's showing it.
 
@@ -204,7 +210,7 @@ Puzzles for friends:
 The save, when one tab changes it at a time:
 
 - Saving one valley's pieces, siren or prize, or keeping or forgetting a puzzle, leaves every other
-  valley's as they were. Two tabs that save at the same moment can lose one of the changes.
+  valley's as they were.
 - Opening a puzzle again keeps its pieces and prize, and a forgotten one has neither left.
 
 Tags, cards and sounds:
@@ -248,7 +254,8 @@ siren's loudness and length, and beat 95.
 - The search finds an answer for a tray of one piece just when the plainer simulation has one. For
   larger trays, it's tested on a few examples.
 - The row of friends' puzzles, on a phone too, and forgetting one while another tab shows it.
-- A save from before the siren could move opens as it did.
+- No puzzle leaves the row when tabs save at the same moment. test/tabs.py tries that in real tabs.
+- Older saves open as they did: from before the siren could move, and before puzzles had receipts.
 - A pinch or a canceled touch changes nothing, whether it starts in the valley, the tray or the
   slider. These are Chromium's emulated touches, and no real phone has been tried.
 - What a press lands on: each edge of each tag, the siren's head, the middles of the spots round
@@ -273,7 +280,7 @@ It's all in site/src.
 | The rules | grid, land, huskies, valley, chorus, outcome, plan, handover, offer |
 | Just for proofs | geometry, rounding |
 | Other plain logic | level, levels, gesture, earshot, ripples, song, postcard, dare, search, progress, picture, prose |
-| State | game, noon, hand, aim, maker, slider, spotlight, keys, scroll |
+| State | game, noon, hand, aim, maker, slider, spotlight, keys, scroll, receipts |
 | Sound | speaker |
 | Views | app, and the rest |
 

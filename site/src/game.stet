@@ -14,8 +14,13 @@ import ./outcome
 import ./plan { Plan }
 import ./postcard
 import ./progress { Progress }
+import ./receipts
 
 live saved = storage.slot("progress", Progress {}, on.outside_change: follow_other_tab())
+
+// The puzzles that have receipts.
+var opened = receipts.ids()
+live other_receipts = storage.watch(receipts.prefix, on.outside_change: follow_other_tab())
 
 // This outlasts the unreadable save, which is replaced as soon as the player changes valleys.
 var is_fresh_start = @saved.is_unreadable
@@ -24,7 +29,7 @@ var is_fresh_start = @saved.is_unreadable
 pub var received =
   postcard.read(router.query("valley") else "") else dare.read(router.query("puzzle") else "")
 
-pub var level = @received else @saved.value.last_played()
+pub var level = @received else @saved.value.last_played(@opened)
 pub live layout = @saved.value.plan_of(@level)
 var history = History<Plan>.new()
 
@@ -34,7 +39,7 @@ var last_seen = @layout
 pub live won = @saved.value.won
 pub live gifts = find_gifts()
 pub live is_gift = postcard.from_id(@level.id) is not none
-pub live dares = @saved.value.dares()
+pub live dares = @saved.value.dares(@opened)
 pub live is_dare = dare.from_id(@level.id) is not none
 pub live next_level = levels.after(@level.id)
 pub live can_undo = @history.can_undo()
@@ -69,7 +74,13 @@ task record_win {
 
 task keep_received_puzzle {
   puzzle = @received else return
-  if not puzzle.is_open { @saved.change(it => it.welcome(puzzle.id)) }
+  if puzzle.is_open { return }
+  if not @dares.has(puzzle) {
+    receipts.add(puzzle.id)
+    @opened = receipts.ids()
+  }
+
+  @saved.change(it => it.welcome(puzzle.id))
 }
 
 task report_unreadable_save {
@@ -111,7 +122,8 @@ pub fn visit(place: Level) {
 // Undo would otherwise erase what another tab has built, and a move or a reload would bring back a
 // puzzle that it has forgotten.
 fn follow_other_tab() {
-  if @is_dare and not @saved.value.plans.has(@level.id) { return visit(levels.open_valley) }
+  @opened = receipts.ids()
+  if @is_dare and not @dares.has(@level) { return visit(levels.open_valley) }
   if @layout != @last_seen { start_afresh() }
 }
 
@@ -165,6 +177,10 @@ pub action forget_puzzle() {
   detail = "It will leave the row, with your pieces and any prize. Its link will still work."
   if await agrees("Forget this puzzle?", detail, "Forget it") {
     visit(levels.open_valley)
+
+    // The receipt goes first, or a tab that has just won the puzzle would award its prize again.
+    receipts.remove(id)
+    @opened = receipts.ids()
     @saved.change(it => it.forget(id))
   }
 }

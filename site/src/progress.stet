@@ -6,7 +6,7 @@ import ./level { Level }
 import ./levels
 import ./plan { Placement, Plan }
 
-// Levels are named by their ids. A friend's puzzle has a plan from the moment that it's opened.
+// Levels are named by their ids. A friend's puzzle is given a plan as soon as it's opened.
 pub data Progress {
   last_level: Text = "",
   plans: Map<Text, List<Placement>> = Map(),
@@ -22,11 +22,21 @@ pub fn Progress.plan_of(self, place: Level) -> Plan {
   place.plan(@plans.get(place.id) else place.first_placements(), siren: @sirens.get(place.id))
 }
 
-// The friends' puzzles, in the order that they were opened.
-pub fn Progress.dares(self) -> List<Level> { @plans.keys().filter_map(id => dare.from_id(id)) }
+// The levels that have a plan or a receipt. Another tab's save can take a new puzzle's plan away,
+// and an older save's puzzles have no receipts.
+pub fn Progress.known_ids(self, receipts: [Text]) -> List<Text> {
+  claim every id: Text { result.has(id) == (receipts.has(id) or @plans.has(id)) }
 
-pub fn Progress.last_played(self) -> Level {
-  @dares().first_where(puzzle => puzzle.id == @last_level) else levels.find(@last_level)
+  @plans.keys().filter(id => not receipts.has(id)) + receipts
+}
+
+// The friends' puzzles, in the order that they were opened.
+pub fn Progress.dares(self, receipts: [Text]) -> List<Level> {
+  @known_ids(receipts).filter_map(id => dare.from_id(id))
+}
+
+pub fn Progress.last_played(self, receipts: [Text]) -> Level {
+  @dares(receipts).first_where(puzzle => puzzle.id == @last_level) else levels.find(@last_level)
 }
 
 pub fn Progress.welcome(edit self, id: Str) {
