@@ -38,8 +38,9 @@ aside { grid-area: aside; display: grid; align-content: start; grid-template-col
 }
 
 /* A finger drags in the valley and the tray, so on a low screen it needs room beside them to scroll.
+   That's more than 44px, since a browser gives a touch to the valley if the fingertip grazes it.
    Unlike dvh, svh stays the same as a phone's toolbar slides away. */
 @media (max-height: 440px), (orientation: landscape) and (any-pointer: coarse) {
-  .field { justify-self: center; width: min(100%, 100vw - 2 * 48px, (100svh - 1rem) * 1000 / 680) }
+  .field { justify-self: center; width: min(100%, 100vw - 2 * 60px, (100svh - 1rem) * 1000 / 680) }
   .stage { margin-inline: 0; border-radius: 16px }
 }

@@ -81,6 +81,7 @@ view Page() {
           <Story/>
         }
       </section>
+      // Undo and the tray's other buttons can shorten the page too.
       <div class="field" on.pointerdown={scroll.hold()}>
         <div class="stage">
           <Board/>
