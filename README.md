@@ -57,23 +57,23 @@ The brief leaves these open, so they were decided here.
   it and again where it should go. That's one step to undo, and it's saved and shared. Dragged over
   something, it stays on the last free spot, and dragged out of the valley, it goes back. The shovel
   and Clear all leave it, and "Put it back as it was sent" returns it. In a puzzle it's fixed.
-- A tag counts as its dog's cabin, and the siren's head as the siren. Where they overlap, the top one
-  counts. A part of the head that's hidden by a cabin or a dog doesn't, and the middle of a spot is
-  never covered. A press that begins on a tag or the head stays on that piece's spot until the pointer
-  leaves the place where it was drawn. After that, and in any other drag, the spot under the pointer
-  counts.
+- A tag counts as its dog's cabin, and the siren's head as the siren, except where another tag, a
+  cabin or a dog is drawn over it. Neither covers the middle of a spot. A press that begins on one
+  stays on that piece's spot until the pointer leaves the place where it was drawn. After that, and
+  in any other drag, the spot under the pointer counts.
 - Nothing that a pointer does in the valley or the tray moves the valley on screen. If a chorus or a
   card goes from a scrolled page, its room stays empty until the player scrolls back.
 - On a touch screen that's held sideways, and in any window up to 440 pixels high, the whole valley
   fits the height. There are at least 44 pixels beside it and the tray, where one finger scrolls.
 - If any part of the save can't be read, the page opens with "Your saved game couldn't be read, so
   this is a fresh start." That stays until it's dismissed, or the player places or moves a piece or
-  the siren. The old text is kept under "progress.unread". Friends' puzzles stay in the row if they
-  have receipts, which are kept apart from the save, under "opened/".
+  the siren. The old text is kept under "progress.unread". Friends' puzzles that have receipts stay
+  in the row, without their pieces or prizes.
 - A browser that's killed may lose the last minute of moves.
-- **Two tabs that save within a few milliseconds can lose one of the changes:** a move, a prize or the
-  choice of valley. Opening a puzzle's link counts as a save. The puzzle itself is never lost that
-  way, but one that's being forgotten at that moment can come back, and has to be forgotten again.
+- **Two tabs that save within a few milliseconds can lose one of the changes:** a move, a prize or
+  the choice of valley. Opening a puzzle's link counts as a save. The puzzle itself isn't lost that
+  way, since it also gets a receipt of its own, under "opened/". But one that's being forgotten at
+  that moment can come back, and has to be forgotten again.
 
 Each puzzle offers exactly these pieces, and asks for this many howls from every dog.
 
