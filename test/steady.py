@@ -3,7 +3,7 @@
 import sys
 
 sys.dont_write_bytecode = True
-import listen
+import driver
 
 FRAME = "new Promise(done => requestAnimationFrame(() => requestAnimationFrame(done)))"
 VALLEY = "document.querySelector('#board').getBoundingClientRect().toJSON()"
@@ -11,9 +11,10 @@ VALLEY = "document.querySelector('#board').getBoundingClientRect().toJSON()"
 
 def after_a_chorus(tab, width, height):
     tab.call("Emulation.setDeviceMetricsOverride", width=width, height=height, deviceScaleFactor=1, mobile=False)
-    tab.open("x")
+    tab.open_valley("x")
     for button in ["Your Own Valley", "Shovel", "Sound the siren", "Skip to the end"]:
-        tab.run(f"press('{button}'); {FRAME}")
+        tab.press(button)
+        tab.run(FRAME)
 
 
 def mouse(tab, kind, valley, column, row):
@@ -39,4 +40,4 @@ def a_scrollbar_that_comes_or_goes_leaves_the_valley_alone(tab):
         assert lengths[0] > height, (width, height, lengths)
 
 
-listen.main([a_scrollbar_that_comes_or_goes_leaves_the_valley_alone])
+driver.run_checks([a_scrollbar_that_comes_or_goes_leaves_the_valley_alone])

@@ -4,7 +4,7 @@ import sys
 import time
 
 sys.dont_write_bytecode = True
-import listen
+import driver
 
 TITLES = ["P0", "P1", "P2"]
 
@@ -20,62 +20,50 @@ def link(title):
     return f"?puzzle={title.encode().hex()}-1-P-{'s' * 60}x{'s' * 104}"
 
 
-def open_together(tab, context, queries):
-    """Gives a session for each new tab. `tab` talks to whichever is put in its `session`."""
-    tab.session = {}
-    targets = [tab.call("Target.createTarget", url=f"{tab.origin}/{query}", **context) for query in queries]
-    return [tab.call("Target.attachToTarget", flatten=True, **target) for target in targets]
-
-
-def expect(tab, sessions, shown, row):
+def expect(tabs, shown, row):
     """Waits for each tab to have its title and its query from `shown`, and this row."""
     deadline = time.monotonic() + 20
-    for session, (title, query) in zip(sessions, shown):
-        tab.session = session
+    for tab, (title, query) in zip(tabs, shown):
         while (seen := tab.run(ON_SHOW)) != [title, query, row]:
             assert time.monotonic() < deadline, (title, row, seen)
             time.sleep(0.05)
 
 
-def press(tab, label):
-    tab.run(f"{listen.RECORDER}; press({label!r})")
-
-
-def open_three(tab):
-    tab.session = {}
-    context = tab.call("Target.createBrowserContext")
-    sessions = open_together(tab, context, map(link, TITLES))
+def open_three(browser):
+    """Gives a context with nothing saved before, and its tabs: the three puzzles, and one with no link."""
+    context = browser.call("Target.createBrowserContext")
+    tabs = browser.open_together(map(link, TITLES), context)
     shown = [(title, link(title)) for title in TITLES]
-    expect(tab, sessions, shown, TITLES)
-    sessions += open_together(tab, context, [""])
-    expect(tab, sessions, shown + [("First Light", "")], TITLES)
-    return context, sessions
+    expect(tabs, shown, TITLES)
+    tabs += browser.open_together([""], context)
+    expect(tabs, shown + [("First Light", "")], TITLES)
+    return context, tabs
 
 
-def puzzles_that_open_together_keep_their_tabs_and_are_all_in_the_row(tab):
+def puzzles_that_open_together_keep_their_tabs_and_are_all_in_the_row(browser):
     for _ in range(10):
-        context, _ = open_three(tab)
-        tab.session = {}
-        tab.call("Target.disposeBrowserContext", **context)
+        context, _ = open_three(browser)
+        browser.call("Target.disposeBrowserContext", **context)
 
 
-def and_one_that_is_forgotten_leaves_every_tab_until_it_is_opened_again(tab):
-    context, sessions = open_three(tab)
-    press(tab, "P1")
-    press(tab, "Forget this puzzle")
-    tab.wait_for("dialog[open]")
-    press(tab, "Forget it")
+def and_one_that_is_forgotten_leaves_every_tab_until_it_is_opened_again(browser):
+    context, tabs = open_three(browser)
+    last = tabs[-1]
+    last.press("P1")
+    last.press("Forget this puzzle")
+    last.wait_for("dialog[open]")
+    last.press("Forget it")
     shown = [("P0", link("P0")), ("Your Own Valley", ""), ("P2", link("P2")), ("Your Own Valley", "")]
-    expect(tab, sessions, shown, ["P0", "P2"])
-    for tab.session in sessions:
+    expect(tabs, shown, ["P0", "P2"])
+    for tab in tabs:
         tab.run("document.querySelector('h2').innerText = 'Reloading'")
         tab.call("Page.reload")
-    expect(tab, sessions, shown, ["P0", "P2"])
-    sessions += open_together(tab, context, [link("P1")])
-    expect(tab, sessions, shown + [("P1", link("P1"))], TITLES)
+    expect(tabs, shown, ["P0", "P2"])
+    tabs += browser.open_together([link("P1")], context)
+    expect(tabs, shown + [("P1", link("P1"))], TITLES)
 
 
-listen.main([
+driver.run_checks([
     puzzles_that_open_together_keep_their_tabs_and_are_all_in_the_row,
     and_one_that_is_forgotten_leaves_every_tab_until_it_is_opened_again,
-])
+], set_up=lambda browser: browser)
