@@ -1,20 +1,13 @@
 // What a press lands on, where drawings reach over other spots.
 import random
 import test_tabs { BoundingBox, BrowserTab, css, open_tab }
-import ./helpers {
-  Device, changes_since, has_mark, home_of, middle, open_device, play_through, point, shared,
-  siren_of, valley_box,
-}
+import ./device { desktop, middle, mouse, open_device, phone, valley_box }
+import ./helpers { changes_since, has_mark, home_of, play_through, shared, siren_of }
 import ./huskies { Husky }
 import ./picture { Point }
 import ./speaker { DeafSpeaker, Speaker }
 
 with test_tabs, Speaker = DeafSpeaker {}
-
-const phone = (390, 844)
-const desktop = (1366, 768)
-
-fn number_of(device: Device, dog: Str) -> Point { device.part_of("[data-tag={dog}] .figure") }
 
 test "a press on a dog's name or number shows that dog, and one on the spot in front builds there" {
   set_time_limit(120s)
@@ -23,7 +16,7 @@ test "a press on a dog's name or number shows that dog, and one on the spot in f
   play_through(tab)
   device.click(device.part_of("[data-tag=Nova] .name text"))
   expect tab.texts(css(".trace li")) == ["Siren", "Juniper 2", "Nova 5"]
-  device.click(number_of(device, "Aspen"))
+  device.click(device.number_of("Aspen"))
   expect tab.texts(css(".dog-card h3")) == ["Aspen"]
   expect tab.count(css(".score")) == 1 and home_of(tab, "Freya") is none
   device.click(middle(3, 3))
@@ -36,7 +29,7 @@ test "a press on each dog's number marks its cabin, and no ground" {
   tab = device.tab
   for button in ["Your Own Valley", "Make a puzzle"] { tab.click(button) }
   for husky in Husky.all {
-    device.click(number_of(device, husky.label))
+    device.click(device.number_of(husky.label))
     (column, row) = home_of(tab, husky.label) else panic("every dog lives here")
     expect has_mark(tab, column, row)
   }
@@ -50,13 +43,13 @@ test "a dog can be picked up or shoveled by its number, and a shaky click there 
   tab = device.tab
   tab.click("Your Own Valley")
   link = shared(tab)
-  number = number_of(device, "Maple")
+  number = device.number_of("Maple")
   device.drag(number, Point { ..number, x: number.x + device.pixel() })
   expect home_of(tab, "Maple") == (4, 1) and tab.is_disabled("Undo")
   device.drag(number, middle(3, 5))
   expect changes_since(tab, link) == [(4, 1, "s"), (3, 5, "M")]
   tab.click("Shovel")
-  device.click(number_of(device, "Ghost"))
+  device.click(device.number_of("Ghost"))
   expect changes_since(tab, link) == [(4, 1, "s"), (3, 5, "M"), (7, 5, "s")]
 }
 
@@ -75,7 +68,7 @@ test "all of a tag counts as its dog, and the middle of every spot as that spot"
   play_through(tab)
   for row in 7..=10 {
     for column in 0..15 {
-      point(tab, column, row)
+      mouse(tab).move(middle(column, row))
       expect pointed_at(tab).ends_with("row {row + 1}, column {column + 1}")
     }
   }
@@ -94,7 +87,7 @@ test "all of a tag counts as its dog, and the middle of every spot as that spot"
       }
 
       on_top = tags.find_last_where(other => other.overlaps(tip)) else panic("it's on a tag")
-      tab.point_at(css("#board"), (tip.x - valley.x) * pixel, (tip.y - valley.y) * pixel)
+      mouse(tab).move(Point { x: (tip.x - valley.x) * pixel, y: (tip.y - valley.y) * pixel })
       expect pointed_at(tab).starts_with(dogs[on_top].label)
     }
   }
@@ -141,8 +134,6 @@ test "a drag that began elsewhere, or has left its tag, goes by the spot under t
   expect home_of(tab, "Ghost") == (7, 5)
 }
 
-fn horn(device: Device, across: F64) -> Point { device.part_of("#siren .horns", across, 0.55) }
-
 test "the siren can be dragged by either horn, even with ice in hand" {
   set_time_limit(120s)
   device = open_device(each(phone, desktop))
@@ -151,7 +142,7 @@ test "the siren can be dragged by either horn, even with ice in hand" {
   link = shared(tab)
   tab.click("Ice")
   for across in [0.1, 0.9] {
-    device.drag(horn(device, across), middle(3, 5))
+    device.drag(device.horn(across), middle(3, 5))
     expect changes_since(tab, link) == [(0, 5, "s"), (3, 5, "x")]
     tab.click("Undo")
     expect shared(tab) == link and tab.is_disabled("Undo")
@@ -162,8 +153,8 @@ test "a press or a drag on the horns of a puzzle's siren does nothing" {
   set_time_limit(120s)
   device = open_device(each(phone, desktop))
   for across in [0.1, 0.9] {
-    device.click(horn(device, across))
-    device.drag(horn(device, across), middle(3, 5))
+    device.click(device.horn(across))
+    device.drag(device.horn(across), middle(3, 5))
     expect siren_of(device.tab) == (1, 6) and home_of(device.tab, "Freya") is none
     expect device.tab.is_disabled("Undo")
   }
@@ -199,7 +190,7 @@ test "a tag or a dog that's drawn over the siren's head takes the press, but its
   for (x, y, name) in [
     (-12.0, -25.0, "Bruno"), (-16.0, -39.0, "Bruno"), (2.0, -36.0, "The siren"),
   ] {
-    tab.point_at(css("#board"), siren.x + x, siren.y + y)
+    mouse(tab).move(Point { x: siren.x + x, y: siren.y + y })
     expect pointed_at(tab).starts_with(name)
   }
 }

@@ -1,5 +1,6 @@
 import test_tabs { css, open_tab, wait }
-import ./helpers { clear_all, click_spot, home_of, play_through, play_until, tally, verdict }
+import ./device { middle, mouse }
+import ./helpers { clear_all, home_of, play_through, play_until, tally, verdict }
 import ./speaker { DeafSpeaker, Speaker }
 
 with test_tabs, Speaker = DeafSpeaker {}
@@ -11,7 +12,7 @@ test "every puzzle can be won on the page, and leads to the next" {
     expect tab.texts(css("h2")) == [puzzle.title]
     for (piece, spot) in levels.solution(puzzle.id) {
       if tab.attribute(piece.label(), "aria-pressed") != "true" { tab.click(piece.label()) }
-      click_spot(tab, spot.column, spot.row)
+      mouse(tab).click(middle(spot.column, spot.row))
     }
 
     play_through(tab)
@@ -28,7 +29,7 @@ test "every puzzle can be won on the page, and leads to the next" {
 test "the prize comes on the beat when the last dog joins, and is kept" {
   set_time_limit(120s)
   tab = open_tab("/")
-  click_spot(tab, 7, 2)
+  mouse(tab).click(middle(7, 2))
   play_until(tab, 26)
   expect (tally(tab), verdict(tab)) == ("7 of 8 joined in", "")
   expect not tab.is_visible("First Light, won")
@@ -55,9 +56,9 @@ test "a chorus that falls short says who was left out" {
 test "a puzzle isn't won while a newcomer is in the tray, though every housed dog sings" {
   tab = open_tab("/")
   tab.click("Ghost")
-  click_spot(tab, 6, 9)
+  mouse(tab).click(middle(6, 9))
   tab.click("Nova")
-  click_spot(tab, 6, 1)
+  mouse(tab).click(middle(6, 1))
   expect (home_of(tab, "Tundra"), home_of(tab, "Nova")) == (some((6, 9)), some((6, 1)))
   play_through(tab)
   expect (tally(tab), verdict(tab)) == ("9 of 10 joined in", "Otto had no cabin.")
@@ -69,7 +70,7 @@ test "in an open valley just the dogs who live there count, and no prize is kept
   tab.click("Your Own Valley")
   clear_all(tab)
   tab.click("Pip")
-  click_spot(tab, 1, 5)
+  mouse(tab).click(middle(1, 5))
   play_through(tab)
   expect tally(tab) == "1 of 1 joined in"
   expect verdict(tab) == "The valley howls back! Every dog joined in."
@@ -78,7 +79,7 @@ test "in an open valley just the dogs who live there count, and no prize is kept
 
 test "leaving a valley stops its chorus, keeps its pieces and wins nothing" {
   tab = open_tab("/")
-  click_spot(tab, 7, 2)
+  mouse(tab).click(middle(7, 2))
   play_until(tab, 3)
   tab.click("Deep Woods")
   wait(1m)
@@ -105,11 +106,11 @@ test "an open valley that's cleared stays clear, and can be brought back by Undo
 
 test "another tab's move ends this tab's chorus and its Undo, but a move elsewhere doesn't" {
   tab = open_tab("/")
-  click_spot(tab, 7, 2)
+  mouse(tab).click(middle(7, 2))
   play_through(tab)
   other = open_tab("/")
   other.click("Deep Woods")
-  click_spot(other, 6, 2)
+  mouse(other).click(middle(6, 2))
   expect tally(tab) == "8 of 8 joined in" and tab.is_enabled("Undo")
   other.click("First Light, won")
   other.click("Clear all")
@@ -147,7 +148,7 @@ test "the game can be played when its save is damaged, and there's no room for a
   tab.store(:local, "progress", "\{ not JSON")
   tab.reload()
   tab.set_storage_full(true)
-  click_spot(tab, 7, 2)
+  mouse(tab).click(middle(7, 2))
   play_through(tab)
   expect tally(tab) == "8 of 8 joined in"
 }

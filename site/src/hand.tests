@@ -1,12 +1,14 @@
-import test_tabs { BrowserTab, css, open_blank_tab, open_tab, wait }
-import ./helpers { clear_all, click_spot, home_of, play_through, play_until, point, pose, tally }
+import test_tabs { BrowserTab, css, open_tab, wait }
+import ./device { finger, middle, mouse, open_touch_tab }
+import ./helpers { clear_all, home_of, play_through, play_until, pose, tally }
+import ./picture { Point }
 import ./speaker { DeafSpeaker, Speaker }
 
 with test_tabs, Speaker = DeafSpeaker {}
 
 test "a click on the snow builds Freya's cabin, and the chorus goes all the way round" {
   tab = open_tab("/")
-  click_spot(tab, 7, 2)
+  mouse(tab).click(middle(7, 2))
   expect home_of(tab, "Freya") == (7, 2)
   play_through(tab)
   expect tally(tab) == "8 of 8 joined in"
@@ -14,29 +16,25 @@ test "a click on the snow builds Freya's cabin, and the chorus goes all the way 
 
 test "a cabin can't be built on a ridge or a neighbor, and a neighbor can't be dragged" {
   tab = open_tab("/")
-  click_spot(tab, 7, 4)
-  point(tab, 4, 2)
-  tab.pointer_down()
-  point(tab, 5, 1)
-  tab.pointer_up()
+  mouse(tab).click(middle(7, 4))
+  mouse(tab).drag(middle(4, 2), middle(5, 1))
   expect home_of(tab, "Freya") is none and home_of(tab, "Nova") == (4, 2)
   expect tab.is_disabled("Undo")
 }
 
 test "a drag from the tray, a drag across the snow and the shovel are one step each" {
   tab = open_tab("/")
-  tab.hover("Freya")
-  tab.pointer_down()
-  point(tab, 5, 1)
-  point(tab, 6, 1)
-  tab.pointer_up()
+  mouse(tab).press_in_tray("Freya")
+  mouse(tab).move(middle(5, 1))
+  mouse(tab).move(middle(6, 1))
+  mouse(tab).release()
   expect tab.attribute("Freya", "aria-pressed") == "false"
-  tab.pointer_down()
-  point(tab, 7, 1)
-  point(tab, 8, 1)
-  tab.pointer_up()
+  mouse(tab).press(middle(6, 1))
+  mouse(tab).move(middle(7, 1))
+  mouse(tab).move(middle(8, 1))
+  mouse(tab).release()
   tab.click("Shovel")
-  click_spot(tab, 8, 1)
+  mouse(tab).click(middle(8, 1))
   expect home_of(tab, "Freya") is none
   for spot in [some((8, 1)), some((6, 1)), none] {
     tab.click("Undo")
@@ -49,38 +47,29 @@ test "a drag from the tray, a drag across the snow and the shovel are one step e
 
 test "a dog who's chosen in the tray moves house" {
   tab = open_tab("/")
-  click_spot(tab, 7, 2)
+  mouse(tab).click(middle(7, 2))
   tab.click("Freya")
-  click_spot(tab, 8, 0)
-  click_spot(tab, 9, 0)
+  mouse(tab).click(middle(8, 0))
+  mouse(tab).click(middle(9, 0))
   expect home_of(tab, "Freya") == (8, 0)
 }
 
 test "moving a cabin ends the chorus, but a click on it doesn't" {
   tab = open_tab("/")
-  click_spot(tab, 7, 2)
+  mouse(tab).click(middle(7, 2))
   play_until(tab, 3)
-  click_spot(tab, 7, 2)
+  mouse(tab).click(middle(7, 2))
   expect pose(tab, "Juniper") == "howling"
-  tab.pointer_down()
-  point(tab, 7, 1)
-  tab.pointer_up()
+  mouse(tab).drag(middle(7, 2), middle(7, 1))
   wait(5s)
   expect (pose(tab, "Juniper"), tally(tab)) == ("waiting", "0 of 8 joined in")
 }
 
-fn open_touch_tab() -> BrowserTab {
-  tab = open_blank_tab()
-  tab.add_touch_screen()
-  tab.visit("/")
-  tab
-}
-
 test "a second finger can't take a drag over, and a touch that's canceled builds nothing" {
   tab = open_touch_tab()
-  tab.finger_down(css("#board"), 484.0, 246.0)
-  tab.finger_down(css("#board"), 484.0, 150.0, finger: 2)
-  tab.finger_up(finger: 2)
+  finger(tab).press(middle(7, 2))
+  finger(tab, number: 2).press(middle(7, 0))
+  finger(tab, number: 2).release()
   expect home_of(tab, "Freya") == (7, 2)
   tab.cancel_touch()
   expect home_of(tab, "Freya") is none and tab.is_disabled("Undo")
@@ -88,47 +77,51 @@ test "a second finger can't take a drag over, and a touch that's canceled builds
 
 test "a pinch is left to the browser to zoom, and builds nothing" {
   tab = open_touch_tab()
-  tab.finger_down(css("#board"), 484.0, 246.0)
-  tab.finger_down(css("#board"), 484.0, 150.0, finger: 2)
-  tab.finger_move(css("#board"), 546.0, 150.0, finger: 2)
-  tab.finger_up(finger: 2)
-  tab.finger_up()
+  finger(tab).press(middle(7, 2))
+  finger(tab, number: 2).press(middle(7, 0))
+  finger(tab, number: 2).move(middle(8, 0))
+  finger(tab, number: 2).release()
+  finger(tab).release()
   expect home_of(tab, "Freya") is none and tab.is_disabled("Undo")
 }
 
 test "a pinch on free snow leaves the chorus on show, and a tap there builds and clears it" {
   tab = open_touch_tab()
   play_through(tab)
-  tab.finger_down(css("#board"), 484.0, 246.0)
+  finger(tab).press(middle(7, 2))
   expect tally(tab) == "2 of 8 joined in"
-  tab.finger_down(css("#board"), 484.0, 150.0, finger: 2)
-  tab.finger_move(css("#board"), 546.0, 150.0, finger: 2)
-  tab.finger_up(finger: 2)
-  tab.finger_up()
+  finger(tab, number: 2).press(middle(7, 0))
+  finger(tab, number: 2).move(middle(8, 0))
+  finger(tab, number: 2).release()
+  finger(tab).release()
   expect home_of(tab, "Freya") is none and tab.is_disabled("Undo")
   expect tab.texts(css(".beat")) == ["Beat 11"] and tally(tab) == "2 of 8 joined in"
 
-  tab.finger_down(css("#board"), 484.0, 246.0)
-  tab.finger_up()
+  finger(tab).click(middle(7, 2))
   expect home_of(tab, "Freya") == (7, 2)
   expect tab.count(css(".score")) == 0 and tally(tab) == "0 of 8 joined in"
 }
 
 type Mishap = canceled | pinch | drag_then_canceled | drag_then_pinch
 
-// The first finger lands on a point of the target, and the second on free snow in Ghost.
-fn slip(tab: BrowserTab, mishap: Mishap, target: Str, x: F64, y: F64) {
-  tab.finger_down(target, x, y)
-  if mishap is :drag_then_canceled | :drag_then_pinch {
-    tab.finger_move(css("#board"), 391.0, 198.0)
+type Start = valley(Point) | tray(Text) | slider
+
+// The first finger lands at the start, and the second on free snow in Ghost.
+fn slip(tab: BrowserTab, mishap: Mishap, start: Start) {
+  (first, second) = (finger(tab), finger(tab, number: 2))
+  match start {
+    :valley(at) => first.press(at)
+    :tray(piece) => first.press_in_tray(piece)
+    :slider => tab.finger_down("Beat", 200.0, 10.0)
   }
 
+  if mishap is :drag_then_canceled | :drag_then_pinch { first.move(middle(5, 1)) }
   if mishap is :canceled | :drag_then_canceled { return tab.cancel_touch() }
-  tab.finger_down(css("#board"), 763.0, 486.0, finger: 2)
-  tab.finger_move(css("#board"), 825.0, 486.0, finger: 2)
-  tab.finger_move(css("#board"), 329.0, 198.0)
-  tab.finger_up(finger: 2)
-  tab.finger_up()
+  second.press(middle(11, 7))
+  second.move(middle(12, 7))
+  first.move(middle(4, 1))
+  second.release()
+  first.release()
 }
 
 test "a pinch or a canceled touch changes nothing, wherever it starts and whatever is in hand" {
@@ -137,23 +130,22 @@ test "a pinch or a canceled touch changes nothing, wherever it starts and whatev
   (held, is_playing) = each(("Nova", true), ("Ice", false), ("Shovel", false))
   tab = open_touch_tab()
   tab.click("Ghost")
-  click_spot(tab, 6, 9)
+  mouse(tab).click(middle(6, 9))
   play_until(tab, 8)
   if not is_playing { tab.type("Beat", "7") }
   tab.click(held)
   tab.click("Freya's howl on beat 3")
   save = tab.stored(:local, "progress")
 
-  // These are free snow, the player's cabin, a neighbor's, a ridge, the tray and the slider.
-  board = css("#board")
-  starts = [
-    (board, 453.0, 198.0), (board, 453.0, 582.0), (board, 174.0, 246.0), (board, 298.0, 342.0),
-    ("Tundra", 20.0, 20.0), ("Ice", 20.0, 20.0), ("Beat", 200.0, 10.0),
+  // The spots are free snow, the player's cabin, a neighbor's and a ridge.
+  starts: List<Start> = [
+    :valley(middle(6, 1)), :valley(middle(6, 9)), :valley(middle(2, 2)), :valley(middle(4, 4)),
+    :tray("Tundra"), :tray("Ice"), :slider,
   ]
 
-  for (target, x, y) in starts {
+  for start in starts {
     before = (tab.screen(), tab.value("Beat"))
-    slip(tab, mishap, target, x, y)
+    slip(tab, mishap, start)
     expect (tab.screen(), tab.value("Beat")) == before
     expect tab.stored(:local, "progress") == save
   }
@@ -165,10 +157,10 @@ test "a pinch or a canceled touch changes nothing, wherever it starts and whatev
 test "a finger's drag is shown without the chorus, and ends it when it's lifted" {
   tab = open_touch_tab()
   play_until(tab, 3)
-  tab.finger_down(css("#board"), 484.0, 246.0)
-  tab.finger_move(css("#board"), 453.0, 198.0)
+  finger(tab).press(middle(7, 2))
+  finger(tab).move(middle(6, 1))
   expect (home_of(tab, "Freya"), pose(tab, "Juniper")) == (some((6, 1)), "waiting")
-  tab.finger_up()
+  finger(tab).release()
   tab.click("Undo")
   expect tab.count(css(".score")) == 0 and tab.is_visible("Sound the siren")
 }
@@ -176,12 +168,11 @@ test "a finger's drag is shown without the chorus, and ends it when it's lifted"
 test "one finger can trace a dog and move the slider, and so can a key after a canceled touch" {
   tab = open_touch_tab()
   play_through(tab)
-  tab.finger_down(css("#board"), 298.0, 246.0)
-  tab.finger_up()
+  finger(tab).click(middle(4, 2))
   expect tab.texts(css(".trace li")) == ["Siren", "Juniper 2", "Nova 5"]
   tab.finger_down("Beat", 100.0, 10.0)
   tab.finger_move("Beat", 0.0, 10.0)
-  tab.finger_up()
+  finger(tab).release()
   tab.finger_down("Beat", 100.0, 10.0)
   tab.cancel_touch()
   tab.press_in("Beat", "right")
@@ -191,10 +182,10 @@ test "one finger can trace a dog and move the slider, and so can a key after a c
 test "a click on the older of two cabins changes nothing" {
   tab = open_tab("/")
   tab.click("Deep Woods")
-  click_spot(tab, 6, 2)
-  click_spot(tab, 12, 4)
+  mouse(tab).click(middle(6, 2))
+  mouse(tab).click(middle(12, 4))
   play_through(tab)
-  click_spot(tab, 6, 2)
+  mouse(tab).click(middle(6, 2))
   expect tally(tab) == "8 of 8 joined in"
   tab.click("Undo")
   expect home_of(tab, "Nova") is none
@@ -204,11 +195,10 @@ test "a stroke plants woods until they run out, and the tray counts them down" {
   tab = open_tab("/")
   tab.click("Too Soon")
   before = tab.count(css("#board .woods"))
-  point(tab, 3, 6)
-  tab.pointer_down()
+  mouse(tab).press(middle(3, 6))
   expect tab.texts(css(".left")) == ["×1"]
-  point(tab, 5, 6)
-  tab.pointer_up()
+  mouse(tab).move(middle(5, 6))
+  mouse(tab).release()
   expect tab.count(css("#board .woods")) == before + 2
   expect tab.texts(css(".left")) == ["×0"] and tab.is_disabled("Woods")
 }
@@ -227,8 +217,8 @@ test "a right click builds nothing" {
 test "the card doesn't offer a cabin that a click wouldn't build" {
   tab = open_tab("/")
   tab.click("Deep Woods")
-  click_spot(tab, 6, 2)
-  click_spot(tab, 12, 4)
+  mouse(tab).click(middle(6, 2))
+  mouse(tab).click(middle(12, 4))
   tab.click("Clear all")
   expect tab.texts(css(".advice")) == ["Nova has no cabin yet."]
   tab.click("Nova")
@@ -238,8 +228,8 @@ test "the card doesn't offer a cabin that a click wouldn't build" {
 test "when Redo uses up the piece that's chosen, the next one is ready to place" {
   tab = open_tab("/")
   tab.click("The Valley Howls Back")
-  click_spot(tab, 11, 4)
+  mouse(tab).click(middle(11, 4))
   for button in ["Undo", "Woods", "Redo"] { tab.click(button) }
-  click_spot(tab, 11, 5)
+  mouse(tab).click(middle(11, 5))
   expect tab.texts(css(".left")) == ["×0", "×0"]
 }

@@ -1,7 +1,7 @@
 // Steps and questions that the page tests share.
 import codec
 import math
-import test_tabs { BoundingBox, BrowserTab, css, open_blank_tab, open_tab, wait }
+import test_tabs { BrowserTab, css, open_tab, wait }
 import ./grid { all_spots }
 import ./picture { Point }
 
@@ -69,29 +69,6 @@ pub fn pose(tab: BrowserTab, dog: Str) -> Text {
 
 pub fn tag(tab: BrowserTab, dog: Str) -> Text { tab.texts(css("[data-tag={dog}] .figure"))[0] }
 
-// The middle of a spot, in the picture's own units.
-pub fn middle(column: Int, row: Int) -> Point {
-  Point { x: F64(50 + 62 * column + 31 * (row % 2)), y: F64(150 + 48 * row) }
-}
-
-// Moves the pointer to the middle of a spot.
-pub fn point(tab: BrowserTab, column: Int, row: Int) {
-  tab.point_at(css("#board"), middle(column, row).x, middle(column, row).y)
-}
-
-pub fn click_spot(tab: BrowserTab, column: Int, row: Int) {
-  point(tab, column, row)
-  tab.pointer_down()
-  tab.pointer_up()
-}
-
-pub fn drag_spot(tab: BrowserTab, from: (Int, Int), to: (Int, Int)) {
-  point(tab, from.0, from.1)
-  tab.pointer_down()
-  point(tab, to.0, to.1)
-  tab.pointer_up()
-}
-
 // The address in Share's link, from its "?" on.
 pub fn shared(tab: BrowserTab) -> Text {
   tab.click("Share")
@@ -149,77 +126,6 @@ fn drawn_at(x: F64, y: F64) -> (Int, Int) {
 }
 
 pub fn verdict(tab: BrowserTab) -> Text { tab.texts(css(".verdict p")).join("") }
-
-// A window, and the mouse or the finger that's used in it.
-pub data Device { tab: BrowserTab, is_touch: Bool }
-
-// Each size has a browser of its own, with nothing saved. The narrow ones have touch screens.
-pub fn open_device(size: (Int, Int), address: Str = "/") -> Device {
-  tab = open_blank_tab(browser: "{size.0} by {size.1}")
-  is_touch = size.0 < 1200
-  if is_touch { tab.add_touch_screen() }
-  tab.resize(size.0, size.1)
-  tab.visit(address)
-  Device { tab, is_touch }
-}
-
-// A step scrolls the whole of its target into view, so these aim at the page and not the valley.
-fn Device.on_page(self, at: Point) -> Point {
-  (valley, body) = (valley_box(@tab), @tab.bounding_box(css("body")))
-  scale = valley.width / picture.width
-  Point { x: valley.x - body.x + at.x * scale, y: valley.y - body.y + at.y * scale }
-}
-
-pub fn Device.press(self, at: Point) {
-  if @is_touch {
-    Point { x, y } = @on_page(at)
-    @tab.finger_down(css("body"), x, y)
-  } else {
-    @move(at)
-    @tab.pointer_down()
-  }
-}
-
-pub fn Device.press_in_tray(self, piece: Str) {
-  if @is_touch { return @tab.finger_down(piece, 20.0, 20.0) }
-  @tab.hover(piece)
-  @tab.pointer_down()
-}
-
-pub fn Device.move(self, to: Point) {
-  Point { x, y } = @on_page(to)
-  if @is_touch { @tab.finger_move(css("body"), x, y) } else { @tab.point_at(css("body"), x, y) }
-}
-
-pub fn Device.release(self) {
-  if @is_touch { @tab.finger_up() } else { @tab.pointer_up() }
-}
-
-pub fn Device.click(self, at: Point) {
-  @press(at)
-  @release()
-}
-
-pub fn Device.drag(self, from: Point, to: Point) {
-  @press(from)
-  @move(to)
-  @release()
-}
-
-// A point of something in the valley, by how far across it and down it that is, from 0 to 1.
-pub fn Device.part_of(self, selector: Str, across: F64 = 0.5, down: F64 = 0.5) -> Point {
-  (box, valley) = (@tab.bounding_box(css(selector)), valley_box(@tab))
-  pixel = picture.width / valley.width
-  Point {
-    x: (box.x + box.width * across - valley.x) * pixel,
-    y: (box.y + box.height * down - valley.y) * pixel,
-  }
-}
-
-// How far one of the screen's pixels reaches in the picture.
-pub fn Device.pixel(self) -> F64 { picture.width / valley_box(@tab).width }
-
-pub fn valley_box(tab: BrowserTab) -> BoundingBox { tab.bounding_box(css("#board")) }
 
 // Scrolls down by this many pixels, or as far as the page goes.
 pub fn scroll(tab: BrowserTab, pixels: F64) {

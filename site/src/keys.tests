@@ -1,5 +1,6 @@
 import test_tabs { BrowserTab, css, open_tab, role, wait }
-import ./helpers { click_spot, home_of, open_row, play_through, point, tally, tap_above_siren }
+import ./device { middle, mouse }
+import ./helpers { home_of, open_row, play_through, tally, tap_above_siren }
 import ./speaker { DeafSpeaker, Speaker }
 
 with test_tabs, Speaker = DeafSpeaker {}
@@ -31,13 +32,13 @@ test "a valley can be won by keyboard alone" {
 
 test "Escape, the siren and Undo each abandon a drag" {
   tab = open_tab("/")
-  click_spot(tab, 7, 2)
-  tab.pointer_down()
-  point(tab, 7, 0)
+  mouse(tab).click(middle(7, 2))
+  mouse(tab).press(middle(7, 2))
+  mouse(tab).move(middle(7, 0))
   key = each("escape", "s", "ctrl+z")
   tab.press(key)
-  point(tab, 8, 0)
-  tab.pointer_up()
+  mouse(tab).move(middle(8, 0))
+  mouse(tab).release()
   expect home_of(tab, "Freya") == if key == "ctrl+z" { none } else { some((7, 2)) }
 }
 

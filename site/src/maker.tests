@@ -1,8 +1,8 @@
 import random
-import test_tabs { BrowserTab, css, open_blank_tab, open_tab }
+import test_tabs { BrowserTab, css, open_tab }
+import ./device { finger, middle, mouse, open_touch_tab }
 import ./helpers {
-  click_spot, dare_link, drag_spot, home_of, has_mark, open_row, shared, supplies_of,
-  tap_above_siren, tray_of,
+  dare_link, has_mark, home_of, open_row, shared, supplies_of, tap_above_siren, tray_of,
 }
 import ./speaker { DeafSpeaker, Speaker }
 
@@ -28,13 +28,13 @@ test "a click marks a cabin or ground, but not the snow or the siren, and a drag
   tab = open_row("xiiwP")
   tab.click("Shovel")
   tab.click("Make a puzzle")
-  for column in [0, 5] { click_spot(tab, column, 4) }
-  for from in [(0, 4), (1, 4), (4, 4)] { drag_spot(tab, from, (3, 3)) }
-  drag_spot(tab, (1, 4), (2, 4))
+  for column in [0, 5] { mouse(tab).click(middle(column, 4)) }
+  for column in [0, 1, 4] { mouse(tab).drag(middle(column, 4), middle(3, 3)) }
+  mouse(tab).drag(middle(1, 4), middle(2, 4))
   expect tab.count(css(".mark")) == 0 and tab.is_visible("Your friend's tray is empty.")
-  for column in [3, 1, 4, 2] { click_spot(tab, column, 4) }
+  for column in [3, 1, 4, 2] { mouse(tab).click(middle(column, 4)) }
   expect tray_of(tab) == ["Pip", "Ice", "×2", "Woods", "×1"] and tab.count(css(".mark")) == 4
-  click_spot(tab, 1, 4)
+  mouse(tab).click(middle(1, 4))
   expect tray_of(tab) == ["Pip", "Ice", "×1", "Woods", "×1"]
   expect has_mark(tab, 2, 4) and not has_mark(tab, 1, 4)
   expect tab.stored(:local, "progress") is none and home_of(tab, "Pip") == (4, 4)
@@ -54,21 +54,18 @@ test "the keyboard marks and unmarks, and is told which pieces are marked" {
 }
 
 test "a tap marks a piece, and a pinch or a canceled touch doesn't" {
-  tab = open_blank_tab()
-  tab.add_touch_screen()
-  tab.visit("/")
+  tab = open_touch_tab()
   tab.click("Your Own Valley")
   tab.click("Make a puzzle")
-  tab.finger_down(css("#board"), 329.0, 198.0)
+  finger(tab).press(middle(4, 1))
   tab.cancel_touch()
-  tab.finger_down(css("#board"), 329.0, 198.0)
-  tab.finger_down(css("#board"), 577.0, 198.0, finger: 2)
-  tab.finger_move(css("#board"), 700.0, 198.0, finger: 2)
-  tab.finger_up(finger: 2)
-  tab.finger_up()
+  finger(tab).press(middle(4, 1))
+  finger(tab, number: 2).press(middle(8, 1))
+  finger(tab, number: 2).move(middle(10, 1))
+  finger(tab, number: 2).release()
+  finger(tab).release()
   expect tray_of(tab) == []
-  tab.finger_down(css("#board"), 329.0, 198.0)
-  tab.finger_up()
+  finger(tab).click(middle(4, 1))
   expect tray_of(tab) == ["Maple"] and has_mark(tab, 4, 1)
 }
 
@@ -150,7 +147,7 @@ test "the keyboard changes a count, and carries on from a button that has just b
   tab = open_row("xiP")
 
   // The click moves this test to Chromium, which has its own rules for the focus.
-  click_spot(tab, 9, 9)
+  mouse(tab).click(middle(9, 9))
   tab.press_in("Make a puzzle", "enter")
   press_all(tab, "tab enter space tab enter")
   expect supplies_of(tab) == "×2 ×1 ×0"
@@ -164,10 +161,7 @@ test "the keyboard changes a count, and carries on from a button that has just b
 
 test "on a phone, each count is between its buttons, which take a tap and stay where they are" {
   set_time_limit(120s)
-  tab = open_blank_tab()
-  tab.add_touch_screen()
-  tab.resize(each(320, 390), 900)
-  tab.visit("/")
+  tab = open_touch_tab(size: (each(320, 390), 900))
   for button in ["Your Own Valley", "Make a puzzle"] { tab.tap(button) }
   for i, ground in ["ice", "woods", "ridge"] {
     (less, more) = (tab.bounding_box("Less {ground}"), tab.bounding_box("More {ground}"))

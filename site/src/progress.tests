@@ -1,6 +1,7 @@
 import random
 import test_tabs { BrowserTab, css, open_blank_tab, open_tab, wait }
-import ./helpers { clear_all, click_spot, home_of, play_through, put_back, tap_above_siren }
+import ./device { middle, mouse }
+import ./helpers { clear_all, home_of, play_through, put_back, siren_of, tap_above_siren }
 import ./speaker { DeafSpeaker, Speaker }
 
 with test_tabs, Speaker = DeafSpeaker {}
@@ -73,7 +74,7 @@ const fresh_start = "Your saved game couldn't be read, so this is a fresh start.
 test "a save that can't be read is reported until the player builds, and its text is kept" {
   tab = open_tab("/")
   expect not tab.is_visible(fresh_start)
-  click_spot(tab, 7, 2)
+  mouse(tab).click(middle(7, 2))
   play_through(tab)
   tab.reload()
   expect tab.is_visible("First Light, won") and not tab.is_visible(fresh_start)
@@ -83,7 +84,7 @@ test "a save that can't be read is reported until the player builds, and its tex
   tab.reload()
   expect tab.is_visible(fresh_start) and tab.texts(css("h2")) == ["First Light"]
   expect home_of(tab, "Freya") is none and not tab.is_visible("First Light, won")
-  click_spot(tab, 7, 2)
+  mouse(tab).click(middle(7, 2))
   wait(1s)
   expect not tab.is_visible(fresh_start)
   tab.reload()
@@ -130,7 +131,7 @@ test "a save from before sirens could move opens as it did" {
   for (place, siren) in [("Your Own Valley", (0, 5)), ("A Friend's Valley", (0, 4))] {
     tab.click(place)
     play_through(tab)
-    expect helpers.siren_of(tab) == siren and tab.count(css(".home")) == 1
+    expect siren_of(tab) == siren and tab.count(css(".home")) == 1
     expect tab.is_visible("Nova's howl on beat 2")
   }
 }

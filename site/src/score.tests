@@ -1,12 +1,13 @@
 import test_tabs { BrowserTab, css, open_tab, wait }
-import ./helpers { arrows, click_spot, open_row, play_through, play_until, pose, tally }
+import ./device { middle, mouse }
+import ./helpers { arrows, open_row, play_through, play_until, pose, tally }
 import ./speaker { DeafSpeaker, Speaker }
 
 with test_tabs, Speaker = DeafSpeaker {}
 
 fn won_first_light() -> BrowserTab {
   tab = open_tab("/")
-  click_spot(tab, 7, 2)
+  mouse(tab).click(middle(7, 2))
   play_through(tab)
   tab
 }
@@ -33,7 +34,7 @@ test "the score lists the dogs from high to low, and draws each howl to scale" {
 
 test "a dog who's clicked is traced back to the siren" {
   tab = won_first_light()
-  click_spot(tab, 10, 2)
+  mouse(tab).click(middle(10, 2))
   expect tab.texts(css(".trace li")) == ["Siren", "Juniper 2", "Nova 5", "Freya 8", "Aspen 11"]
   expect tab.texts(css(".trace p")) == ["Joined on beat 11, hearing 3 from Freya."]
   expect tab.count(css(".trace-arrows .arrow")) == 4 and tab.count(css(".on-trail")) == 4
@@ -88,7 +89,7 @@ test "a second howl is traced through the echo across the lake" {
 test "a shy dog's howl names every voice that it took" {
   tab = open_tab("/")
   tab.click("The Shy Ones")
-  click_spot(tab, 7, 1)
+  mouse(tab).click(middle(7, 1))
   play_through(tab)
   tab.click("Willow's howl on beat 10")
   expect tab.texts(css(".trace p")) == ["Joined on beat 10, hearing 3 from Maple and 4 from Aspen."]
@@ -125,7 +126,7 @@ test "however many voices a howl took, they read as a list" {
 
 test "the slider stops the chorus, and shows the valley as it was" {
   tab = open_tab("/")
-  click_spot(tab, 7, 2)
+  mouse(tab).click(middle(7, 2))
   play_until(tab, 20)
   tab.type("Beat", "9")
   wait(5s)

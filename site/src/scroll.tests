@@ -1,10 +1,9 @@
 // The valley's place on the screen, as the page is scrolled and as it changes.
 import random
 import test_tabs { BoundingBox, BrowserTab, css }
+import ./device { Device, middle, open_device, valley_box }
 import ./grid { all_spots }
-import ./helpers {
-  Device, changes_since, home_of, middle, open_device, play_through, scroll, shared, valley_box,
-}
+import ./helpers { changes_since, home_of, play_through, scroll, shared }
 import ./picture { Point }
 import ./speaker { DeafSpeaker, Speaker }
 
@@ -12,9 +11,9 @@ with test_tabs, Speaker = DeafSpeaker {}
 
 test "a stroke that ends a chorus on a scrolled phone changes just the spots along it" {
   set_time_limit(120s)
-  phone = open_device(each((390, 844), (412, 839), (820, 1106)))
+  device = open_device(each((390, 844), (412, 839), (820, 1106)))
   (tool, row) = each(("Shovel", 9), ("Ice", 10))
-  tab = phone.tab
+  tab = device.tab
   tab.click("Your Own Valley")
   link = shared(tab)
   play_through(tab)
@@ -24,14 +23,14 @@ test "a stroke that ends a chorus on a scrolled phone changes just the spots alo
 
   place = valley_box(tab)
   expect place.y < 1.0
-  phone.press(middle(5, row))
+  device.press(middle(5, row))
   for column in 6..=9 {
     expect valley_box(tab) == place
-    phone.move(middle(column, row))
+    device.move(middle(column, row))
   }
 
   expect valley_box(tab) == place
-  phone.release()
+  device.release()
   expect valley_box(tab) == place
   if tool == "Shovel" {
     expect changes_since(tab, link) == [(6, 9, "s"), (9, 9, "s")]
@@ -45,8 +44,8 @@ test "a stroke that ends a chorus on a scrolled phone changes just the spots alo
 
 test "a shaky click that ends a chorus on a scrolled desktop takes just one piece" {
   set_time_limit(120s)
-  desktop = open_device(each((1280, 720), (1366, 768)))
-  tab = desktop.tab
+  device = open_device(each((1280, 720), (1366, 768)))
+  tab = device.tab
   tab.click("Your Own Valley")
   link = shared(tab)
   play_through(tab)
@@ -56,9 +55,9 @@ test "a shaky click that ends a chorus on a scrolled desktop takes just one piec
 
   place = valley_box(tab)
   ice = middle(6, 7)
-  desktop.press(ice)
-  desktop.move(Point { ..ice, x: ice.x + desktop.pixel() })
-  desktop.release()
+  device.press(ice)
+  device.move(Point { ..ice, x: ice.x + device.pixel() })
+  device.release()
   expect valley_box(tab) == place
   expect changes_since(tab, link) == [(6, 7, "s")]
 }
@@ -107,14 +106,14 @@ test "nothing that a pointer does in the valley, or from the tray, moves the val
 
 test "the room that held the valley still goes as the page is scrolled back, or for another valley" {
   set_time_limit(120s)
-  phone = open_device((390, 844))
-  tab = phone.tab
+  device = open_device((390, 844))
+  tab = device.tab
   tab.click("Your Own Valley")
   play_through(tab)
   tab.click("Shovel")
   scroll(tab, 5000.0)
-  phone.press(middle(3, 9))
-  phone.release()
+  device.press(middle(3, 9))
+  device.release()
   expect spare_room(tab) > 100.0
   if each(true, false) { scroll(tab, -5000.0) } else { tab.fire_event("First Light", "click") }
   expect spare_room(tab) == 16.0
@@ -152,8 +151,8 @@ fn swipes_to(tab: BrowserTab, target: Str, x: F64, height: Int) -> Bool {
 test "on a sideways phone the valley fits, and swipes beside it scroll and build nothing" {
   set_time_limit(120s)
   size = each((844, 390), (740, 360), (667, 375))
-  phone = open_device(size)
-  tab = phone.tab
+  device = open_device(size)
+  tab = device.tab
   tab.click("Your Own Valley")
   scroll(tab, -5000.0)
   scroll(tab, valley_box(tab).y - 1.0)
@@ -164,9 +163,9 @@ test "on a sideways phone the valley fits, and swipes beside it scroll and build
 
   expect tab.is_disabled("Undo")
   scroll(tab, valley_box(tab).y)
-  phone.press(middle(4, 1))
-  phone.move(middle(5, 1))
-  phone.release()
+  device.press(middle(4, 1))
+  device.move(middle(5, 1))
+  device.release()
   expect home_of(tab, "Maple") == (5, 1)
 }
 

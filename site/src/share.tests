@@ -1,12 +1,13 @@
 import test_tabs { css, open_tab }
-import ./helpers { clear_all, click_spot, home_of, open_row, play_through, put_back, tally }
+import ./device { middle, mouse }
+import ./helpers { clear_all, home_of, open_row, play_through, put_back, tally }
 import ./speaker { DeafSpeaker, Speaker }
 
 with test_tabs, Speaker = DeafSpeaker {}
 
 test "a link opens the same valley for a friend, and leaves their own alone" {
   tab = open_tab("/")
-  click_spot(tab, 7, 2)
+  mouse(tab).click(middle(7, 2))
   tab.click("Share")
   tab.click("Copy")
   link = tab.copied() else panic("it should be copied")
@@ -40,7 +41,7 @@ test "a damaged link says so, and opens the first valley" {
 test "what's built in a friend's valley can be found again without its link" {
   tab = open_row("xP")
   tab.click("Nova")
-  click_spot(tab, 3, 4)
+  mouse(tab).click(middle(3, 4))
   tab.click("Too Soon")
   tab.click("A Friend's Valley")
   tab.reload()

@@ -1,8 +1,8 @@
 // Moving the siren, on the page.
-import test_tabs { css, open_blank_tab, open_tab, wait }
+import test_tabs { css, open_tab, wait }
+import ./device { finger, middle, mouse, open_touch_tab }
 import ./helpers {
-  clear_all, click_spot, drag_spot, home_of, open_row, play_through, put_back, shared, siren_of,
-  tally, tap_above_siren,
+  clear_all, home_of, open_row, play_through, put_back, shared, siren_of, tally, tap_above_siren,
 }
 import ./speaker { DeafSpeaker, Speaker }
 
@@ -12,7 +12,7 @@ test "the siren is dragged in one step, outlasts Clear all, and is saved and sha
   set_time_limit(120s)
   tab = open_tab("/")
   tab.click("Your Own Valley")
-  drag_spot(tab, (0, 5), (14, 3))
+  mouse(tab).drag(middle(0, 5), middle(14, 3))
   play_through(tab)
   expect tally(tab) == "16 of 16 joined in"
   tab.type("Beat", "3")
@@ -37,10 +37,13 @@ test "the siren can't be put on a cabin, on ice or outside the valley, or be sho
   set_time_limit(120s)
   tab = open_tab("/")
   tab.click("Your Own Valley")
-  for refused in [(4, 1), (7, 3), (7, -2)] { drag_spot(tab, (0, 5), refused) }
+  for (column, row) in [(4, 1), (7, 3), (7, -2)] {
+    mouse(tab).drag(middle(0, 5), middle(column, row))
+  }
+
   tab.click("Shovel")
-  click_spot(tab, 0, 5)
-  drag_spot(tab, (0, 5), (1, 5))
+  mouse(tab).click(middle(0, 5))
+  mouse(tab).drag(middle(0, 5), middle(1, 5))
   expect siren_of(tab) == (0, 5) and home_of(tab, "Maple") == (4, 1) and tab.is_disabled("Undo")
 }
 
@@ -66,16 +69,14 @@ test "Enter picks the siren up and puts it down, and Escape lets go of it" {
 }
 
 test "a finger moves the siren and ends the chorus, unless its touch is canceled" {
-  tab = open_blank_tab()
-  tab.add_touch_screen()
-  tab.visit("/")
+  tab = open_touch_tab()
   tab.click("Your Own Valley")
   play_through(tab)
   for is_canceled in [true, false] {
     expect siren_of(tab) == (0, 5) and tally(tab) == "16 of 16 joined in"
-    tab.finger_down(css("#board"), 81.0, 390.0)
-    tab.finger_move(css("#board"), 143.0, 390.0)
-    if is_canceled { tab.cancel_touch() } else { tab.finger_up() }
+    finger(tab).press(middle(0, 5))
+    finger(tab).move(middle(1, 5))
+    if is_canceled { tab.cancel_touch() } else { finger(tab).release() }
   }
 
   expect siren_of(tab) == (1, 5) and tally(tab) == "0 of 16 joined in"
@@ -83,7 +84,7 @@ test "a finger moves the siren and ends the chorus, unless its touch is canceled
 
 test "a friend's valley whose siren has moved stays in the row, until it's put back" {
   tab = open_row("xiiiiiiiiP")
-  drag_spot(tab, (0, 4), (0, 3))
+  mouse(tab).drag(middle(0, 4), middle(0, 3))
   tab.click("First Light")
   tab.reload()
   tab.click("A Friend's Valley")
@@ -96,7 +97,7 @@ test "a friend's valley whose siren has moved stays in the row, until it's put b
 
 test "a puzzle's siren stays put, even if the save says otherwise" {
   tab = open_tab("/")
-  drag_spot(tab, (1, 6), (2, 6))
+  mouse(tab).drag(middle(1, 6), middle(2, 6))
   tap_above_siren(tab, 0, "enter")
   expect siren_of(tab) == (1, 6) and tab.count(css(".lifted")) == 0 and tab.is_disabled("Undo")
   spot = `{"column": 2, "row": 6}`

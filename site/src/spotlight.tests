@@ -1,5 +1,6 @@
 import test_tabs { BrowserTab, css, open_tab }
-import ./helpers { arrows, click_spot, home_of, play_until, point }
+import ./device { middle, mouse }
+import ./helpers { arrows, home_of, play_until }
 import ./huskies { facts_about }
 import ./speaker { DeafSpeaker, Speaker, held_pitches }
 
@@ -36,7 +37,7 @@ test "each dog's card has its own numbers" {
 
 test "hovering shows what a cabin there would hear and reach, without building it" {
   tab = open_tab("/")
-  point(tab, 5, 2)
+  mouse(tab).move(middle(5, 2))
 
   // That's 1 step from Nova, 4 from Juniper and 5 from Aspen.
   expect listed(tab, "Hears") == ["Nova 4/1", "Juniper 2/1", "Siren 1/1"]
@@ -48,7 +49,7 @@ test "hovering shows what a cabin there would hear and reach, without building i
 
 test "each link says how many beats its sound takes, and has an arrow from singer to listener" {
   tab = open_tab("/")
-  point(tab, 5, 2)
+  mouse(tab).move(middle(5, 2))
   expect [1, 2, 3].map(
     row => tab.attribute(css("[aria-label=Reaches] li:nth-child({row})"), "data-tip") else ""
   ) == ["Arrives after 1 beat", "Arrives after 4 beats", "Arrives after 5 beats"]
@@ -70,22 +71,22 @@ test "each link says how many beats its sound takes, and has an arrow from singe
 test "a dog who's clicked during a chorus doesn't add a howl to it" {
   tab = open_tab("/")
   play_until(tab, 0)
-  click_spot(tab, 4, 2)
+  mouse(tab).click(middle(4, 2))
   expect tab.texts(css(".dog-card h3")) == ["Nova"] and held_pitches() == ["440", "524"]
 }
 
 test "the siren's reach stops at a ridge" {
   tab = open_tab("/")
-  point(tab, 1, 6)
+  mouse(tab).move(middle(1, 6))
   expect (reach_at(tab, "3-6"), reach_at(tab, "2-9")) == (["5"], [])
 }
 
 test "a dog who's clicked says hello, and stays on the card until the snow is clicked" {
   tab = open_tab("/")
-  click_spot(tab, 7, 2)
-  click_spot(tab, 4, 2)
-  point(tab, 13, 3)
+  mouse(tab).click(middle(7, 2))
+  mouse(tab).click(middle(4, 2))
+  mouse(tab).move(middle(13, 3))
   expect held_pitches() == ["440", "523"] and tab.texts(css(".dog-card h3")) == ["Nova"]
-  click_spot(tab, 13, 3)
+  mouse(tab).click(middle(13, 3))
   expect tab.texts(css(".dog-card h3")) == []
 }

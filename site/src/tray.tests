@@ -1,8 +1,7 @@
 import random
 import test_tabs { BrowserTab, css, open_tab, wait }
-import ./helpers {
-  clear_all, click_spot, home_of, open_row, play_through, play_until, tap_above_siren,
-}
+import ./device { middle, mouse }
+import ./helpers { clear_all, home_of, open_row, play_through, play_until, tap_above_siren }
 import ./speaker { DeafSpeaker, Speaker }
 
 with test_tabs, Speaker = DeafSpeaker {}
@@ -104,8 +103,8 @@ test "Ghost's tray has three dogs and two ice, and no third can be laid" {
   expect tab.texts(css(".piece span")) == ["Tundra", "Otto", "Nova", "Ice", "×2"]
   ice = tab.count(css("#board .glint"))
   tab.click("Ice")
-  for column in 4..=5 { click_spot(tab, column, 1) }
+  for column in 4..=5 { mouse(tab).click(middle(column, 1)) }
   expect tab.texts(css(".left")) == ["×0"] and tab.is_disabled("Ice")
-  click_spot(tab, 6, 1)
+  mouse(tab).click(middle(6, 1))
   expect tab.count(css("#board .glint")) == ice + 2
 }

@@ -1,8 +1,9 @@
 // Making puzzles on the page, and solving them from their links.
 import test_tabs { BrowserTab, becomes_true, css, open_tab, wait }
+import ./device { middle, mouse }
 import ./helpers {
-  click_spot, click_times, dares_of, drag_spot, home_of, open_row, play_through, siren_of,
-  supplies_of, tally, tray_of,
+  click_times, dares_of, home_of, open_row, play_through, shared, siren_of, supplies_of, tally,
+  tap_above_siren, tray_of, verdict,
 }
 import ./speaker { DeafSpeaker, Speaker }
 
@@ -20,7 +21,7 @@ fn own_valley() -> BrowserTab {
 }
 
 fn mark(tab: BrowserTab, spots: [(Int, Int)]) {
-  for (column, row) in spots { click_spot(tab, column, row) }
+  for (column, row) in spots { mouse(tab).click(middle(column, row)) }
 }
 
 fn link_of(tab: BrowserTab) -> Text {
@@ -49,7 +50,7 @@ const six_ice: List<(Int, Int)> = [(1, 4), (2, 4), (3, 4), (4, 4), (5, 4), (6, 4
 test "a puzzle of Maple has one link, wherever she lived, and leaves the valley as it was" {
   set_time_limit(120s)
   tab = own_valley()
-  before = (helpers.shared(tab), tab.stored(:local, "progress"))
+  before = (shared(tab), tab.stored(:local, "progress"))
   tab.click("Make a puzzle")
   expect refusal(tab) == ["Mark at least one piece."]
   mark(tab, [(0, 5), (5, 1)])
@@ -61,8 +62,8 @@ test "a puzzle of Maple has one link, wherever she lived, and leaves the valley 
   expect tab.copied() == tab.value(link_field) and tab.value(link_field).starts_with("http")
   tab.press("escape")
   expect tab.count(css(".home")) == 16 and tab.is_disabled("Undo")
-  expect (helpers.shared(tab), tab.stored(:local, "progress")) == before
-  drag_spot(tab, (4, 1), (4, 8))
+  expect (shared(tab), tab.stored(:local, "progress")) == before
+  mouse(tab).drag(middle(4, 1), middle(4, 8))
   expect make(tab, [(4, 8)]) == link
 }
 
@@ -70,23 +71,26 @@ test "that puzzle has the rules of the eight, and any answer wins it" {
   set_time_limit(120s)
   tab = open_tab(make(own_valley(), [(4, 1)]), browser: "friend")
   expect tab.texts(css("h2")) == ["A Friend's Puzzle"] and tray_of(tab) == ["Maple"]
-  helpers.point(tab, 4, 1)
+  mouse(tab).move(middle(4, 1))
   expect tab.texts(css(".stage .sr-only")) == ["Snow, row 2, column 5"]
-  before = helpers.shared(tab)
+  before = shared(tab)
   for _ in 0..2 {
-    for fixed in [(1, 3), (2, 0), (0, 5)] { drag_spot(tab, fixed, (2, 5)) }
+    for (column, row) in [(1, 3), (2, 0), (0, 5)] {
+      mouse(tab).drag(middle(column, row), middle(2, 5))
+    }
+
     tab.click("Shovel")
   }
 
-  expect helpers.shared(tab) == before and tab.is_disabled("Undo")
+  expect shared(tab) == before and tab.is_disabled("Undo")
   play_through(tab)
   expect tally(tab) == "3 of 16 joined in"
-  click_spot(tab, 3, 1)
+  mouse(tab).click(middle(3, 1))
   play_through(tab)
   expect tally(tab) == "4 of 16 joined in"
-  drag_spot(tab, (3, 1), (5, 9))
+  mouse(tab).drag(middle(3, 1), middle(5, 9))
   play_through(tab)
-  expect helpers.verdict(tab) == won and not tab.is_visible("Next valley")
+  expect verdict(tab) == won and not tab.is_visible("Next valley")
   tab.click("Clear all")
   expect home_of(tab, "Maple") is none and tab.count(css("dialog")) == 0
 }
@@ -100,13 +104,13 @@ test "a puzzle can ask every dog to sing twice" {
   expect counts(tab, "42 of 88 spots win.") and link_of(tab) != once
   tab.visit(link_of(tab))
   expect tab.has_text(css(".story"), "every dog sings twice.")
-  click_spot(tab, 2, 5)
+  mouse(tab).click(middle(2, 5))
   play_through(tab)
   expect tally(tab) == "9 of 16 sang twice"
-  expect helpers.verdict(tab).ends_with(" and 5 others sang only once.")
-  drag_spot(tab, (2, 5), (10, 7))
+  expect verdict(tab).ends_with(" and 5 others sang only once.")
+  mouse(tab).drag(middle(2, 5), middle(10, 7))
   play_through(tab)
-  expect helpers.verdict(tab) == "The valley howls back! Every dog sang twice."
+  expect verdict(tab) == "The valley howls back! Every dog sang twice."
 }
 
 test "there's no link until the valley wins and the puzzle doesn't" {
@@ -122,9 +126,9 @@ test "there's no link until the valley wins and the puzzle doesn't" {
   expect tab.is_visible(link_field) and tab.count(css(".odds")) == 0
   tab.visit(link_of(tab))
   expect tray_of(tab) == ["Ice", "×6"]
-  click_spot(tab, 3, 4)
+  mouse(tab).click(middle(3, 4))
   play_through(tab)
-  expect helpers.verdict(tab) == won and tab.is_visible("Pip's howl on beat 9")
+  expect verdict(tab) == won and tab.is_visible("Pip's howl on beat 9")
 }
 
 test "ground is counted too, and the count follows a change that another tab makes" {
@@ -135,7 +139,7 @@ test "ground is counted too, and the count follows a change that another tab mak
   expect counts(tab, "6 of 163 spots win.")
   other = open_row("xisssssP")
   other.press_in("Woods", "enter")
-  helpers.tap_above_siren(other, 2, "enter")
+  tap_above_siren(other, 2, "enter")
   expect counts(tab, "6 of 162 spots win.")
 }
 
@@ -148,7 +152,7 @@ test "the page answers while it counts, and never shows a count that's out of da
   expect tab.texts(css(".odds")) == ["Counting the spots that win…"] and tab.is_visible("Copy")
   other = open_row("xisssssP")
   other.press_in("Woods", "enter")
-  helpers.tap_above_siren(other, 2, "enter")
+  tap_above_siren(other, 2, "enter")
   always(() => not tab.is_visible("6 of 163 spots win."), () => wait(1s))
   expect tab.is_visible("6 of 162 spots win.")
 
@@ -207,7 +211,7 @@ test "a title's letters aren't shortcuts, a long one is cut, and the next puzzle
 
 test "a puzzle has the siren where its maker moved it" {
   tab = own_valley()
-  drag_spot(tab, (0, 5), (14, 3))
+  mouse(tab).drag(middle(0, 5), middle(14, 3))
   tab.reload()
   tab.visit(make(tab, [(4, 1)]))
   expect tab.texts(css("h2")) == ["A Friend's Puzzle"] and siren_of(tab) == (14, 3)
@@ -216,7 +220,7 @@ test "a puzzle has the siren where its maker moved it" {
 test "opening, solving and forgetting puzzles leaves every other valley and prize alone" {
   set_time_limit(120s)
   tab = open_tab("/")
-  click_spot(tab, 7, 2)
+  mouse(tab).click(middle(7, 2))
   play_through(tab)
   maker_tab = open_tab("/", browser: "maker")
   maker_tab.click("Your Own Valley")
@@ -226,9 +230,9 @@ test "opening, solving and forgetting puzzles leaves every other valley and priz
 
   tab.click("Your Own Valley")
   tab.click("Shovel")
-  click_spot(tab, 7, 5)
+  mouse(tab).click(middle(7, 5))
   tab.visit(maples)
-  click_spot(tab, 5, 9)
+  mouse(tab).click(middle(5, 9))
   play_through(tab)
   tab.visit(pips)
   tab.visit("/")
@@ -276,7 +280,7 @@ test "the fullest tray there can be fits a phone, as it's marked and as it's sol
 }
 
 fn is_bare(tab: BrowserTab, spot: (Int, Int)) -> Bool {
-  helpers.point(tab, spot.0, spot.1)
+  mouse(tab).move(middle(spot.0, spot.1))
   tab.texts(css(".stage .sr-only")) == ["Snow, row {spot.1 + 1}, column {spot.0 + 1}"]
 }
 
@@ -300,9 +304,9 @@ test "a decoy goes in the friend's tray, and taking it out again gives the first
 
   tab.visit(decoyed)
   expect tab.texts(css(".piece span")) == ["Maple", "Woods", "×2"]
-  click_spot(tab, 5, 9)
+  mouse(tab).click(middle(5, 9))
   play_through(tab)
-  expect helpers.verdict(tab) == won and tray_of(tab) == ["Maple", "Woods", "×2"]
+  expect verdict(tab) == won and tray_of(tab) == ["Maple", "Woods", "×2"]
 }
 
 test "one ice for six marks is the same puzzle as one mark in a lake that's been shoveled" {
@@ -315,15 +319,15 @@ test "one ice for six marks is the same puzzle as one mark in a lake that's been
   link = link_of(tab)
   tab.click("Cancel")
   tab.click("Shovel")
-  for column in [1, 2, 4, 5, 6] { click_spot(tab, column, 4) }
+  for column in [1, 2, 4, 5, 6] { mouse(tab).click(middle(column, 4)) }
   expect make(tab, [(3, 4)]) == link
 
   tab.visit(link)
   expect tab.texts(css(".piece span")) == ["Ice", "×1"] and not is_bare(tab, (7, 4))
   for spot in six_ice { expect is_bare(tab, spot) }
-  click_spot(tab, 3, 4)
+  mouse(tab).click(middle(3, 4))
   play_through(tab)
-  expect helpers.verdict(tab) == won and tab.is_visible("Pip's howl on beat 9")
+  expect verdict(tab) == won and tab.is_visible("Pip's howl on beat 9")
 }
 
 test "ground that's marked and not given leaves a bare spot, and its count never goes below 0" {
@@ -362,14 +366,14 @@ test "a count outlasts its marks, and only marking takes it past 20" {
 test "more ground doesn't help a puzzle that wins with nothing built, and Escape drops the counts" {
   set_time_limit(120s)
   tab = open_row(lake)
-  before = helpers.shared(tab)
+  before = shared(tab)
   tab.click("Make a puzzle")
   mark(tab, six_ice[..5])
   tab.click("More ice")
   expect supplies_of(tab) == "×6 ×0 ×0"
   expect refusal(tab) == ["This puzzle would win with nothing built."]
   tab.press("escape")
-  expect helpers.shared(tab) == before and tab.is_disabled("Undo")
+  expect shared(tab) == before and tab.is_disabled("Undo")
   expect tab.stored(:local, "progress") is none
   tab.click("Make a puzzle")
   expect supplies_of(tab) == "×0 ×0 ×0"
@@ -407,9 +411,9 @@ test "a link comes once another answer is found, and goes when the tray changes"
 
   tab.visit(link_of(tab))
   expect tray_of(tab) == ["Pip", "Ice", "×1"]
-  click_spot(tab, 3, 4)
+  mouse(tab).click(middle(3, 4))
   play_through(tab)
-  expect helpers.verdict(tab) == won
+  expect verdict(tab) == won
 }
 
 test "a search that's overtaken by a change gives no link to a puzzle that can't be won" {
