@@ -125,6 +125,14 @@ pub fn howls_by_post(valley: Valley) -> List<Howl> {
   howls
 }
 
+// Whether this many dogs live in the valley, and each sings this often. It uses the plain model,
+// and none of the code that judges a chorus.
+pub fn all_sing(valley: Valley, dogs: Size, times: Int) -> Bool {
+  howls = howls_by_post(valley)
+  0 < valley.kennels.size == dogs
+    and valley.kennels.all(kennel => howls.count(howl => howl.kennel == kennel) >= times)
+}
+
 test "a chorus matches a plain model" (siren: Spot, homes: [Spot; 16], ground: [(Spot, Terrain)]) {
   set_time_limit(120s)
   var valley = snowfield(List.filled_by(16, i => (Husky.all[i], homes[i])))

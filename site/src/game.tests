@@ -1,6 +1,6 @@
 import test_tabs { css, open_tab, wait }
 import ./device { middle, mouse }
-import ./helpers { clear_all, home_of, play_through, play_until, tally, verdict }
+import ./helpers { clear_all, home_of, open_own_valley, play_through, play_until, tally, verdict }
 import ./speaker { DeafSpeaker, Speaker }
 
 with test_tabs, Speaker = DeafSpeaker {}
@@ -66,8 +66,7 @@ test "a puzzle isn't won while a newcomer is in the tray, though every housed do
 }
 
 test "in an open valley just the dogs who live there count, and no prize is kept" {
-  tab = open_tab("/")
-  tab.click("Your Own Valley")
+  tab = open_own_valley()
   clear_all(tab)
   tab.click("Pip")
   mouse(tab).click(middle(1, 5))
@@ -92,8 +91,7 @@ test "leaving a valley stops its chorus, keeps its pieces and wins nothing" {
 }
 
 test "an open valley that's cleared stays clear, and can be brought back by Undo" {
-  tab = open_tab("/")
-  tab.click("Your Own Valley")
+  tab = open_own_valley()
   clear_all(tab)
   play_through(tab)
   expect verdict(tab) == "Nobody lives here yet."

@@ -1,6 +1,6 @@
 import test_tabs { BrowserTab, css, open_tab, wait }
 import ./device { finger, middle, mouse, open_touch_tab }
-import ./helpers { clear_all, home_of, play_through, play_until, pose, tally }
+import ./helpers { clear_all, home_of, open_own_valley, play_through, play_until, pose, tally }
 import ./picture { Point }
 import ./speaker { DeafSpeaker, Speaker }
 
@@ -204,8 +204,7 @@ test "a stroke plants woods until they run out, and the tray counts them down" {
 }
 
 test "a right click builds nothing" {
-  tab = open_tab("/")
-  tab.click("Your Own Valley")
+  tab = open_own_valley()
   clear_all(tab)
   tab.click("Freya")
   tab.right_click(css("#board"))

@@ -2,6 +2,17 @@ import random
 import ./grid { at }
 import ./levels
 
+// These marks, with the buttons pressed until there's this much ice, woods and ridge.
+pub fn with_counts(layout: Plan, marks: [Placement], wanted: [Int]) -> Handover {
+  var chosen = Handover(marks)
+  for i, terrain in grounds {
+    while chosen.count(layout, terrain) > wanted[i] { chosen.nudge(layout, terrain, :less) }
+    while chosen.count(layout, terrain) < wanted[i] { chosen.nudge(layout, terrain, :more) }
+  }
+
+  chosen
+}
+
 fn counts(chosen: Handover, layout: Plan) -> List<Size> {
   grounds.map(terrain => chosen.count(layout, terrain))
 }

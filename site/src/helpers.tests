@@ -4,17 +4,25 @@ import math
 import test_tabs { BrowserTab, css, open_tab, wait }
 import ./grid { all_spots }
 import ./picture { Point }
+import ./postcard { row_code }
 
-// Opens a friend's valley that's all snow, but for this stretch of row 4. It has a link's letters:
-// x for the siren, s for snow, i for ice, and a capital for a dog.
-pub fn open_row(row: Str) -> BrowserTab {
-  open_tab("/?valley={"s".repeat(60)}{row.pad_end(105, fill: 's')}")
+pub const damaged_link = "That link is damaged, so its valley couldn't be opened."
+pub const fresh_start = "Your saved game couldn't be read, so this is a fresh start."
+
+// The link to a friend's valley that's all snow but for this stretch of row 4, as in `row_code`.
+pub fn row_link(row: Str) -> Text { "/?valley={row_code(row)}" }
+
+pub fn open_row(row: Str) -> BrowserTab { open_tab(row_link(row)) }
+
+// The link to a puzzle in such a valley. `terms` is its howls and its tray, as in "1-Pii".
+pub fn dare_link(title: Str, terms: Str, row: Str) -> Text {
+  "/?puzzle={codec.hex(title)}-{terms}-{row_code(row)}"
 }
 
-// The link to a puzzle that's all snow but for this stretch of row 4. `terms` is its howls and its
-// tray, as in "1-Pii".
-pub fn dare_link(title: Str, terms: Str, row: Str) -> Text {
-  "/?puzzle={codec.hex(title)}-{terms}-{"s".repeat(60)}{row.pad_end(105, fill: 's')}"
+pub fn open_own_valley() -> BrowserTab {
+  tab = open_tab("/")
+  tab.click("Your Own Valley")
+  tab
 }
 
 // The label and the count on each piece in the tray, but for ground that a maker has left at 0.
@@ -69,13 +77,16 @@ pub fn pose(tab: BrowserTab, dog: Str) -> Text {
 
 pub fn tag(tab: BrowserTab, dog: Str) -> Text { tab.texts(css("[data-tag={dog}] .figure"))[0] }
 
-// The address in Share's link, from its "?" on.
+// The address in Share's link, which holds the whole of the valley that's on show.
 pub fn shared(tab: BrowserTab) -> Text {
   tab.click("Share")
   link = tab.value(css("dialog input"))
   tab.click("Close")
-  "/?{link.cut('?').1 else panic("a link has a query")}"
+  address_in(link)
 }
+
+// A link without its site, as a tab takes it.
+pub fn address_in(link: Str) -> Text { "/?{link.cut('?').1 else panic("a link has a query")}" }
 
 // Presses a key with the cursor this many rows behind the siren. Unlike a click, it needs no
 // Chromium.

@@ -1,5 +1,5 @@
 import test_tabs { BrowserTab, css, open_tab, wait }
-import ./helpers { open_row, play_through, play_until, pose, tag, tally }
+import ./helpers { open_own_valley, open_row, play_through, play_until, pose, tag, tally }
 import ./speaker { DeafSpeaker, Speaker }
 
 with test_tabs, Speaker = DeafSpeaker {}
@@ -84,8 +84,7 @@ test "a chorus goes on until its sound has crossed the lake, whether it's played
 
 test "from beat 96 the page says that it's dinner time, and tags show only thresholds" {
   dinner = "Dinner time: no new howls."
-  tab = open_tab("/")
-  tab.click("Your Own Valley")
+  tab = open_own_valley()
   play_through(tab)
   expect tab.texts(css(".beat")) == ["Beat 104"]
   tab.type("Beat", "99")

@@ -1,13 +1,13 @@
 import random
-import ./chorus { howls_by_post }
+import ./chorus { all_sing }
 import ./grid { at }
+import ./handover { with_counts }
 import ./huskies
 import ./land { Terrain }
 import ./levels
-import ./postcard
-import ./valley { Valley }
+import ./postcard { row_plan }
 
-fn own_valley() -> Plan { levels.open_valley.first_plan() }
+fn own_plan() -> Plan { levels.open_valley.first_plan() }
 
 fn marks_on(layout: Plan, spots: [Spot]) -> List<Placement> {
   layout.placed.filter(placement => spots.has(placement.spot))
@@ -16,27 +16,13 @@ fn marks_on(layout: Plan, spots: [Spot]) -> List<Placement> {
 test "the spots that win are counted" {
   (spot, times, winning): (Spot, Times, Size) =
     each((at(4, 1), 1, 13), (at(11, 8), 1, 88), (at(11, 8), 2, 42))
-  :ready(puzzle) = judge(own_valley(), Handover(marks_on(own_valley(), [spot])), times)
+  :ready(puzzle) = judge(own_plan(), Handover(marks_on(own_plan(), [spot])), times)
     else panic("it should be ready")
   free = free_spots(puzzle)
   expect (free.count(it => wins_on(puzzle, it, times)), free.size) == (winning, 88)
 }
 
-fn the_lake() -> Plan {
-  sent = postcard.read("{"s".repeat(60)}xiiiiiiiiP{"s".repeat(95)}") else panic("it's readable")
-  sent.first_plan()
-}
-
-// These marks, with the buttons pressed until there's this much ice, woods and ridge.
-fn with_counts(layout: Plan, marks: [Placement], counts: [Int]) -> Handover {
-  var chosen = Handover(marks)
-  for i, terrain in grounds {
-    while chosen.count(layout, terrain) > counts[i] { chosen.nudge(layout, terrain, :less) }
-    while chosen.count(layout, terrain) < counts[i] { chosen.nudge(layout, terrain, :more) }
-  }
-
-  chosen
-}
+fn the_lake() -> Plan { row_plan("xiiiiiiiiP") }
 
 test "the first reason that applies is given" {
   lake = the_lake()
@@ -69,7 +55,7 @@ test "a link opens with just the counts, the marked dogs, and bare snow where th
   woods: u8,
   ridge: u8,
 ) {
-  layout = own_valley()
+  layout = own_plan()
   marks = layout.placed.filter(it => picks.get(it.spot.index() % max(picks.size, 1)) == true)
   counts = [ice, woods, ridge].map(count => max(0, Int(count) % 26 - 5))
   dogs = marks.map(mark => mark.piece).filter(piece => piece is :cabin(_))
@@ -87,8 +73,8 @@ test "a link opens with just the counts, the marked dogs, and bare snow where th
 }
 
 test "a mark whose piece has gone hands nothing over" {
-  marks = marks_on(own_valley(), [at(4, 1)])
-  var changed = own_valley()
+  marks = marks_on(own_plan(), [at(4, 1)])
+  var changed = own_plan()
   changed.clear(at(4, 1))
   expect changed.place(:ground(:ice), at(4, 1)) and judge(changed, Handover(marks), 1) == :unmarked
 }
@@ -106,7 +92,7 @@ test "the marked pieces, put back, make the whole valley" (
 }
 
 test "where the marked pieces stood makes no difference to the link" (seed: u8) {
-  var rng = random.new(seed), pieces = copy own_valley().placed
+  var rng = random.new(seed), pieces = copy own_plan().placed
   rng.shuffle(edit pieces)
   count = 1 + rng.below(pieces.size)
   (marks, rest) = (pieces[..count], pieces[count..])
@@ -115,14 +101,7 @@ test "where the marked pieces stood makes no difference to the link" (seed: u8) 
   moved = List.filled_by(count, i => Placement { ..marks[i], spot: spots[i] })
   other = levels.open_valley.plan(moved + rest)
   expect dare.write(puzzle_from(other, Handover(moved)), 1, "")
-    == dare.write(puzzle_from(own_valley(), Handover(marks)), 1, "")
-}
-
-// This uses the plain model of a chorus, and none of the code that judges one.
-fn all_sing(place: Valley, dogs: Size, times: Int) -> Bool {
-  howls = howls_by_post(place)
-  0 < place.kennels.size == dogs
-    and place.kennels.all(kennel => howls.count(howl => howl.kennel == kennel) >= times)
+    == dare.write(puzzle_from(own_plan(), Handover(marks)), 1, "")
 }
 
 test "a link is offered just for a valley that wins, and opens a puzzle that needs solving" {

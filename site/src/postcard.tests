@@ -1,6 +1,14 @@
 import ./grid { at }
 import ./plan { Placement, Plan }
 
+// The code of a valley that's all snow, but for this stretch from the start of row 4. It has a
+// link's letters: x for the siren, s for snow, i for ice, and a capital for a dog.
+pub fn row_code(row: Str) -> Text { "s".repeat(60) + row.pad_end(105, fill: 's') }
+
+pub fn row_plan(row: Str) -> Plan {
+  (read(row_code(row)) else panic("it should be readable")).first_plan()
+}
+
 fn opened(sent: Level) -> Valley { Plan(sent.site(), sent.first_placements()).valley() }
 
 test "any valley reads back as it was written" (placements: [Placement]) {

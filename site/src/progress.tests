@@ -1,31 +1,27 @@
 import random
 import test_tabs { BrowserTab, css, open_blank_tab, open_tab, wait }
 import ./device { middle, mouse }
-import ./helpers { clear_all, home_of, play_through, put_back, siren_of, tap_above_siren }
+import ./helpers {
+  clear_all, fresh_start, home_of, play_through, put_back, row_link, shared, siren_of,
+  tap_above_siren,
+}
+import ./postcard { row_code }
 import ./speaker { DeafSpeaker, Speaker }
 
 with test_tabs, Speaker = DeafSpeaker {}
 
 type Place = puzzle | own | pips_link | ottos_link
 
-// The links differ only in the letter that follows this.
-const link = "/?valley={"s".repeat(60)}x{"s".repeat(103)}"
+// The dog lives on the last spot, so these codes differ only in their last letter.
+fn with_distant(dog: Str) -> Text { "x{"s".repeat(103)}{dog}" }
 
 fn go_to(tab: BrowserTab, place: Place) {
   match place {
     :puzzle => tab.click("Deep Woods")
     :own => tab.click("Your Own Valley")
-    :pips_link => tab.visit("{link}P")
-    :ottos_link => tab.visit("{link}O")
+    :pips_link => tab.visit(row_link(with_distant("P")))
+    :ottos_link => tab.visit(row_link(with_distant("O")))
   }
-}
-
-// A link holds the whole of the valley that's on show.
-fn valley_on_show(tab: BrowserTab) -> Text {
-  tab.click("Share")
-  address = tab.value(css("dialog input"))
-  tab.click("Close")
-  address
 }
 
 // The seeds are fixed because each run takes seconds.
@@ -36,17 +32,17 @@ test "wherever the player has built, a new tab can find it as they left it" {
   for _ in 0..8 {
     place = Place.all[rng.below(Place.all.size)]
     go_to(tab, place)
-    if left.get(place) is some(valley) { expect valley_on_show(tab) == valley }
+    if left.get(place) is some(valley) { expect shared(tab) == valley }
     tab.press_in("Nova", "enter")
     tap_above_siren(tab, 1 + rng.below(2), "enter")
-    left[place] = valley_on_show(tab)
+    left[place] = shared(tab)
   }
 
   later = open_tab("/")
   var found = List<Text>()
   for position in 1..=later.count(css("nav button")) {
     later.click(css("nav button:nth-of-type({position})"))
-    found.push(valley_on_show(later))
+    found.push(shared(later))
   }
 
   expect left.keys().filter(place => not found.has(left[place])) == []
@@ -55,21 +51,20 @@ test "wherever the player has built, a new tab can find it as they left it" {
 test "whatever is done to a friend's valley, both theirs and the player's can be had back" {
   set_time_limit(120s)
   var rng = random.new(each(0..4))
-  tab = open_tab("{link}P")
+  sent = row_link(with_distant("P"))
+  tab = open_tab(sent)
   for _ in 0..4 {
     tab.press_in(["Nova", "Pip", "Ridge"][rng.below(3)], "enter")
     tap_above_siren(tab, 1 + rng.below(3), "enter")
     if rng.below(2) == 0 { tab.reload() }
   }
 
-  changed = valley_on_show(tab)
+  changed = shared(tab)
   put_back(tab)
-  expect valley_on_show(tab).ends_with("{link}P") and not changed.ends_with("{link}P")
+  expect shared(tab) == sent and changed != sent
   tab.click("Undo")
-  expect valley_on_show(tab) == changed
+  expect shared(tab) == changed
 }
-
-const fresh_start = "Your saved game couldn't be read, so this is a fresh start."
 
 test "a save that can't be read is reported until the player builds, and its text is kept" {
   tab = open_tab("/")
@@ -113,7 +108,7 @@ test "a save from before sirens could move opens as it did" {
   set_time_limit(120s)
   tab = open_blank_tab()
   nova = `[{"piece":{"cabin":"nova"},"spot":{"column":2,"row":4}}]`
-  gift = "postcard-{link.cut('=').1 else ""}P"
+  gift = "postcard-{row_code(with_distant("P"))}"
   tab.store(
     :local,
     "progress",

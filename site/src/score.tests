@@ -1,6 +1,6 @@
 import test_tabs { BrowserTab, css, open_tab, wait }
 import ./device { middle, mouse }
-import ./helpers { arrows, open_row, play_through, play_until, pose, tally }
+import ./helpers { arrows, open_own_valley, open_row, play_through, play_until, pose, tally }
 import ./speaker { DeafSpeaker, Speaker }
 
 with test_tabs, Speaker = DeafSpeaker {}
@@ -96,8 +96,7 @@ test "a shy dog's howl names every voice that it took" {
 }
 
 test "a long list of voices has commas, and one and" {
-  tab = open_tab("/")
-  tab.click("Your Own Valley")
+  tab = open_own_valley()
   play_through(tab)
   tab.click("Ghost's howl on beat 74")
   expect tab.texts(css(".trace p")) == [
@@ -108,8 +107,7 @@ test "a long list of voices has commas, and one and" {
 
 test "however many voices a howl took, they read as a list" {
   set_time_limit(120s)
-  tab = open_tab("/")
-  tab.click("Your Own Valley")
+  tab = open_own_valley()
   play_through(tab)
   var sizes = Set<Int>()
   for husky in Husky.all {

@@ -1,52 +1,34 @@
-import ./chorus { howls_by_post }
+import ./chorus { all_sing }
 import ./grid { all_spots }
-import ./handover { Handover }
+import ./handover { with_counts }
 import ./huskies { Husky }
 import ./land { Terrain, grounds }
 import ./levels
 import ./plan { Piece }
-import ./postcard
+import ./postcard { row_plan }
 
-// Leaves the friend the marked dogs, and just this ground.
-fn giving(layout: Plan, marks: [Placement], given: [Terrain]) -> Handover {
-  var chosen = Handover(marks)
-  for terrain in grounds {
-    while chosen.count(layout, terrain) > 0 { chosen.nudge(layout, terrain, :less) }
-  }
-
-  for terrain in given { chosen.nudge(layout, terrain, :more) }
-  chosen
-}
-
-// This uses the plain model of a chorus, and none of the code that judges one.
-fn all_sing(layout: Plan, times: Int) -> Bool {
-  place = layout.valley()
-  howls = howls_by_post(place)
-  layout.homeless().is_empty()
-    and place.kennels.all(kennel => howls.count(howl => howl.kennel == kennel) >= times)
-}
-
-// Everything in this stretch of row 4 is marked, but for the dogs who are to stay.
-fn is_solved(row: Str, staying: [Husky], given: [Terrain]) -> Bool {
-  sent = postcard.read("{"s".repeat(60)}{row.pad_end(105, fill: 's')}") else panic("it's readable")
-  layout = sent.first_plan()
+// Everything in this stretch of row 4 is marked, but for the dogs who are to stay. The friend gets
+// the marked dogs, and this much ice, woods and ridge.
+fn is_solved(row: Str, staying: [Husky], counts: [Int]) -> Bool {
+  layout = row_plan(row)
   marks = layout.placed.filter(it => not staying.any(husky => it.piece == :cabin(husky)))
   :unsolved(puzzle) =
-    offer.judge(layout, giving(layout, marks, given), 1) else panic("it should need a search")
-  all_sing(Plan(puzzle, await best_layout(puzzle, marks, 1)), 1)
+    offer.judge(layout, with_counts(layout, marks, counts), 1) else panic("it should need a search")
+  answer = Plan(puzzle, await best_layout(puzzle, marks, 1))
+  all_sing(answer.valley(), layout.valley().kennels.size, 1)
 }
 
 test "the ground that matters is found among ground that doesn't" {
-  expect await is_solved("iiiiixiiiiiiiiP", [:pip], [:ice, :ice, :ice])
-  expect not await is_solved("iiiiixiiiiiiiiP", [:pip], [:ice, :ice, :woods])
+  expect await is_solved("iiiiixiiiiiiiiP", [:pip], [3, 0, 0])
+  expect not await is_solved("iiiiixiiiiiiiiP", [:pip], [2, 1, 0])
 }
 
 test "dogs on both sides of the siren each keep what they need" {
-  expect await is_solved("NiiiiiixiiiiiiP", [:nova, :pip], [:ice, :ice])
+  expect await is_solved("NiiiiiixiiiiiiP", [:nova, :pip], [2, 0, 0])
 }
 
 test "two dogs are both moved nearer, when there's no ice for them" {
-  expect await is_solved("NiiiiiixiiiiiiP", [], [])
+  expect await is_solved("NiiiiiixiiiiiiP", [], [0, 0, 0])
 }
 
 test "a tray of one piece gets a link just when some spot wins, marked or not" {
@@ -62,12 +44,16 @@ test "a tray of one piece gets a link just when some spot wins, marked or not" {
     layout = levels.open_valley.plan(placed, siren: spots[164])
     has_dog = rng.below(3) == 0
     marks = placed[if has_dog { 1 } else { 2 }..[4, 20][rng.below(2)]]
-    chosen = giving(layout, marks, [mix[rng.below(mix.size)]][..if has_dog { 0 } else { 1 }])
+    given = mix[rng.below(mix.size)]
+    counts = grounds.map(terrain => if terrain == given and not has_dog { 1 } else { 0 })
+    chosen = with_counts(layout, marks, counts)
     times: Times = 1 + rng.below(2)
     first = offer.judge(layout, chosen, times)
     :unsolved(puzzle) = first else continue
     piece = puzzle.pieces()[0]
-    winning = all_spots.filter(spot => all_sing(Plan(puzzle, [Placement { piece, spot }]), times))
+    winning = all_spots.filter(
+      spot => all_sing(Plan(puzzle, [Placement { piece, spot }]).valley(), dogs.size, times)
+    )
     last = offer.reconsider(first, await best_layout(puzzle, marks, times), times)
     expect last == if winning.is_empty() { first } else { :ready(puzzle) }
     is_marked = marks.any(mark => winning.has(mark.spot))

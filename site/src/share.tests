@@ -1,6 +1,8 @@
 import test_tabs { css, open_tab }
 import ./device { middle, mouse }
-import ./helpers { clear_all, home_of, open_row, play_through, put_back, tally }
+import ./helpers {
+  address_in, clear_all, damaged_link, home_of, open_row, play_through, put_back, tally,
+}
 import ./speaker { DeafSpeaker, Speaker }
 
 with test_tabs, Speaker = DeafSpeaker {}
@@ -13,7 +15,7 @@ test "a link opens the same valley for a friend, and leaves their own alone" {
   link = tab.copied() else panic("it should be copied")
   expect link.starts_with("http")
 
-  friend = open_tab("/?{link.cut('?').1 else ""}", browser: "friend")
+  friend = open_tab(address_in(link), browser: "friend")
   expect friend.texts(css("h2")) == ["A Friend's Valley"] and home_of(friend, "Freya") == (7, 2)
   play_through(friend)
   expect tally(friend) == "8 of 8 joined in"
@@ -34,7 +36,7 @@ test "a friend's valley doesn't take the place of the one that the player was in
 
 test "a damaged link says so, and opens the first valley" {
   tab = open_tab("/?valley=sssx")
-  expect tab.is_visible("That link is damaged, so its valley couldn't be opened.")
+  expect tab.is_visible(damaged_link)
   expect tab.texts(css("h2")) == ["First Light"]
 }
 

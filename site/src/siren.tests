@@ -2,7 +2,8 @@
 import test_tabs { css, open_tab, wait }
 import ./device { finger, middle, mouse, open_touch_tab }
 import ./helpers {
-  clear_all, home_of, open_row, play_through, put_back, shared, siren_of, tally, tap_above_siren,
+  clear_all, fresh_start, home_of, open_own_valley, open_row, play_through, put_back, shared,
+  siren_of, tally, tap_above_siren,
 }
 import ./speaker { DeafSpeaker, Speaker }
 
@@ -10,8 +11,7 @@ with test_tabs, Speaker = DeafSpeaker {}
 
 test "the siren is dragged in one step, outlasts Clear all, and is saved and shared" {
   set_time_limit(120s)
-  tab = open_tab("/")
-  tab.click("Your Own Valley")
+  tab = open_own_valley()
   mouse(tab).drag(middle(0, 5), middle(14, 3))
   play_through(tab)
   expect tally(tab) == "16 of 16 joined in"
@@ -35,8 +35,7 @@ test "the siren is dragged in one step, outlasts Clear all, and is saved and sha
 
 test "the siren can't be put on a cabin, on ice or outside the valley, or be shoveled" {
   set_time_limit(120s)
-  tab = open_tab("/")
-  tab.click("Your Own Valley")
+  tab = open_own_valley()
   for (column, row) in [(4, 1), (7, 3), (7, -2)] {
     mouse(tab).drag(middle(0, 5), middle(column, row))
   }
@@ -120,13 +119,12 @@ test "when another tab moves the siren, this tab's chorus and its Undo end" {
 }
 
 test "moving the siren ends the notice of a save that can't be read" {
-  notice = "Your saved game couldn't be read, so this is a fresh start."
   tab = open_row("xP")
   tab.store(:local, "progress", "\{ not JSON")
   tab.reload()
   tap_above_siren(tab, 0, "enter")
-  expect tab.is_visible(notice)
+  expect tab.is_visible(fresh_start)
   tap_above_siren(tab, 1, "enter")
   wait(1s)
-  expect not tab.is_visible(notice)
+  expect not tab.is_visible(fresh_start)
 }

@@ -2,13 +2,12 @@
 import random
 import test_tabs { BrowserTab, css, open_blank_tab, open_tab, wait }
 import ./helpers {
-  dare_link, dares_of, home_of, play_through, shared, tally, tap_above_siren, tray_of, verdict,
+  damaged_link, dare_link, dares_of, fresh_start, home_of, open_own_valley, play_through, shared,
+  tally, tap_above_siren, tray_of, verdict,
 }
 import ./speaker { DeafSpeaker, Speaker }
 
 with test_tabs, Speaker = DeafSpeaker {}
-
-const damaged = "That link is damaged, so its valley couldn't be opened."
 
 // Pip hears the siren, and Nova wins on any spot near it.
 fn easy_link(title: Str) -> Text { dare_link(title, "1-N", "xP") }
@@ -24,7 +23,7 @@ test "a friend's puzzle has its title and its tray, but no hint and no next vall
   expect tab.texts(css("h2")) == ["<i>Easy</i>"] and dares_of(tab) == ["<i>Easy</i>"]
   expect tab.has_text(css(".story"), "every dog sings once.") and tray_of(tab) == ["Nova"]
   expect tab.count(css("summary")) == 0 and not tab.is_visible("Put it back as it was sent")
-  expect tab.count(css("nav button")) == 10 and not tab.is_visible(damaged)
+  expect tab.count(css("nav button")) == 10 and not tab.is_visible(damaged_link)
   play_through(tab)
   expect (tally(tab), verdict(tab)) == ("1 of 2 joined in", "Nova had no cabin.")
   win(tab)
@@ -55,13 +54,13 @@ test "a puzzle stays in the row with its pieces and its prize, and its link come
 test "a link that's cut short is called damaged, even before its code begins" {
   link = easy_link("Easy")
   tab = open_tab(link[..each(3, 7, 8, 9, 17, 22, 100, link.size - 1)])
-  expect tab.is_visible(damaged) and tab.texts(css("h2")) == ["First Light"]
+  expect tab.is_visible(damaged_link) and tab.texts(css("h2")) == ["First Light"]
   expect dares_of(tab) == [] and tab.stored(:local, "progress") is none
 }
 
 test "an address that isn't a link isn't called damaged" {
   tab = open_tab(each("/", "/?", "/?p=1", "/?from=chat"))
-  expect not tab.is_visible(damaged)
+  expect not tab.is_visible(damaged_link)
 }
 
 test "opening a puzzle keeps a save that can't be read, and says so" {
@@ -69,7 +68,7 @@ test "opening a puzzle keeps a save that can't be read, and says so" {
   tab.store(:local, "progress", "\{ not JSON")
   tab.visit(easy_link("Easy"))
   wait(1s)
-  expect tab.is_visible("Your saved game couldn't be read, so this is a fresh start.")
+  expect tab.is_visible(fresh_start)
   expect dares_of(tab) == ["Easy"] and tab.stored(:local, "progress.unread") == "\{ not JSON"
 }
 
@@ -144,8 +143,7 @@ test "a tab that shows a won puzzle doesn't bring it back when another tab forge
 }
 
 test "when two tabs are asked to forget one puzzle, the second doesn't forget another valley" {
-  tab = open_tab("/")
-  tab.click("Your Own Valley")
+  tab = open_own_valley()
   tab.press_in("Nova", "enter")
   tap_above_siren(tab, 1, "enter")
   tab.visit(easy_link("Easy"))

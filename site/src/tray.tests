@@ -1,7 +1,9 @@
 import random
 import test_tabs { BrowserTab, css, open_tab, wait }
 import ./device { middle, mouse }
-import ./helpers { clear_all, home_of, open_row, play_through, play_until, tap_above_siren }
+import ./helpers {
+  clear_all, home_of, open_own_valley, open_row, play_through, play_until, tap_above_siren,
+}
 import ./speaker { DeafSpeaker, Speaker }
 
 with test_tabs, Speaker = DeafSpeaker {}
@@ -34,8 +36,7 @@ test "whatever the player has done, the card offers just the cabin that's in the
 
 test "Clear all asks first in Your Own Valley, and is one step to undo" {
   set_time_limit(120s)
-  tab = open_tab("/")
-  tab.click("Your Own Valley")
+  tab = open_own_valley()
   play_through(tab)
   ground = tab.count(css("#board .woods, #board .ridge, #board .glint"))
   tab.click("Clear all")

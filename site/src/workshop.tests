@@ -2,8 +2,8 @@
 import test_tabs { BrowserTab, becomes_true, css, open_tab, wait }
 import ./device { middle, mouse }
 import ./helpers {
-  click_times, dares_of, home_of, open_row, play_through, shared, siren_of, supplies_of, tally,
-  tap_above_siren, tray_of, verdict,
+  address_in, click_times, damaged_link, dares_of, home_of, open_own_valley, open_row, play_through,
+  row_link, shared, siren_of, supplies_of, tally, tap_above_siren, tray_of, verdict,
 }
 import ./speaker { DeafSpeaker, Speaker }
 
@@ -14,19 +14,11 @@ const looking = "Looking for a way to win with this tray…"
 const no_way = "No way to win with this tray was found. Try giving more ground."
 const won = "The valley howls back! Every dog joined in."
 
-fn own_valley() -> BrowserTab {
-  tab = open_tab("/")
-  tab.click("Your Own Valley")
-  tab
-}
-
 fn mark(tab: BrowserTab, spots: [(Int, Int)]) {
   for (column, row) in spots { mouse(tab).click(middle(column, row)) }
 }
 
-fn link_of(tab: BrowserTab) -> Text {
-  "/?{tab.value(link_field).cut('?').1 else panic("a link has a query")}"
-}
+fn link_of(tab: BrowserTab) -> Text { address_in(tab.value(link_field)) }
 
 fn make(tab: BrowserTab, spots: [(Int, Int)]) -> Text {
   tab.click("Make a puzzle")
@@ -49,7 +41,7 @@ const six_ice: List<(Int, Int)> = [(1, 4), (2, 4), (3, 4), (4, 4), (5, 4), (6, 4
 
 test "a puzzle of Maple has one link, wherever she lived, and leaves the valley as it was" {
   set_time_limit(120s)
-  tab = own_valley()
+  tab = open_own_valley()
   before = (shared(tab), tab.stored(:local, "progress"))
   tab.click("Make a puzzle")
   expect refusal(tab) == ["Mark at least one piece."]
@@ -69,7 +61,7 @@ test "a puzzle of Maple has one link, wherever she lived, and leaves the valley 
 
 test "that puzzle has the rules of the eight, and any answer wins it" {
   set_time_limit(120s)
-  tab = open_tab(make(own_valley(), [(4, 1)]), browser: "friend")
+  tab = open_tab(make(open_own_valley(), [(4, 1)]), browser: "friend")
   expect tab.texts(css("h2")) == ["A Friend's Puzzle"] and tray_of(tab) == ["Maple"]
   mouse(tab).move(middle(4, 1))
   expect tab.texts(css(".stage .sr-only")) == ["Snow, row 2, column 5"]
@@ -97,7 +89,7 @@ test "that puzzle has the rules of the eight, and any answer wins it" {
 
 test "a puzzle can ask every dog to sing twice" {
   set_time_limit(120s)
-  tab = own_valley()
+  tab = open_own_valley()
   once = make(tab, [(11, 8)])
   expect tab.is_checked("Once") and counts(tab, "88 of 88 spots win.")
   tab.click("Twice")
@@ -173,7 +165,7 @@ test "a valley with a silent dog, or with none, has to win first" {
 test "the title is kept as it was typed, and the tray is in order however it was marked" {
   set_time_limit(120s)
   tray: List<Text> = ["Bruno", "Maple", "Ghost", "Ice", "×1", "Woods", "×2", "Ridge", "×1"]
-  tab = own_valley()
+  tab = open_own_valley()
   _ = make(tab, [(0, 0), (7, 5), (2, 0), (12, 2), (7, 3), (4, 1), (3, 0), (6, 9), (12, 2)])
   tab.type("Title", "  <b>Pip & Zoë</b> 100% 🐺 ")
   expect tray_of(tab) == tray
@@ -185,7 +177,7 @@ test "the title is kept as it was typed, and the tray is in order however it was
   code_size = link.size - "/?puzzle=".size
   for lost in [1, code_size / 2] {
     tab.visit(link[..link.size - lost])
-    expect tab.is_visible("That link is damaged, so its valley couldn't be opened.")
+    expect tab.is_visible(damaged_link)
     expect tab.count(css("nav button")) == 9
   }
 }
@@ -210,7 +202,7 @@ test "a title's letters aren't shortcuts, a long one is cut, and the next puzzle
 }
 
 test "a puzzle has the siren where its maker moved it" {
-  tab = own_valley()
+  tab = open_own_valley()
   mouse(tab).drag(middle(0, 5), middle(14, 3))
   tab.reload()
   tab.visit(make(tab, [(4, 1)]))
@@ -225,7 +217,7 @@ test "opening, solving and forgetting puzzles leaves every other valley and priz
   maker_tab = open_tab("/", browser: "maker")
   maker_tab.click("Your Own Valley")
   maples = make(maker_tab, [(4, 1)])
-  maker_tab.visit("/?valley={"s".repeat(60)}{lake.pad_end(105, fill: 's')}")
+  maker_tab.visit(row_link(lake))
   pips = make(maker_tab, six_ice)
 
   tab.click("Your Own Valley")
@@ -286,7 +278,7 @@ fn is_bare(tab: BrowserTab, spot: (Int, Int)) -> Bool {
 
 test "a decoy goes in the friend's tray, and taking it out again gives the first link" {
   set_time_limit(120s)
-  tab = own_valley()
+  tab = open_own_valley()
   tab.click("Make a puzzle")
   expect tab.texts(css(".supply span")) == ["Ice", "×0", "Woods", "×0", "Ridge", "×0"]
   for ground in ["ice", "woods", "ridge"] {
@@ -332,7 +324,7 @@ test "one ice for six marks is the same puzzle as one mark in a lake that's been
 
 test "ground that's marked and not given leaves a bare spot, and its count never goes below 0" {
   set_time_limit(120s)
-  tab = own_valley()
+  tab = open_own_valley()
   _ = make(tab, [(4, 1), (0, 0)])
   tab.click("Less ridge")
   expect counts(tab, "13 of 89 spots win.")
@@ -346,7 +338,7 @@ test "ground that's marked and not given leaves a bare spot, and its count never
 
 test "a count outlasts its marks, and only marking takes it past 20" {
   set_time_limit(120s)
-  tab = own_valley()
+  tab = open_own_valley()
   tab.click("Make a puzzle")
   mark(tab, [(2, 0)])
   click_times(tab, "More woods", 2)
