@@ -68,11 +68,14 @@ class Tab:
         """Clicks these buttons, with no time in between for the page's timers."""
         self.run("; ".join(f"press({json.dumps(label)})" for label in labels))
 
-    def wait_for(self, selector):
+    def wait_until(self, condition):
         deadline = time.monotonic() + 30
-        while not self.run(f"document.querySelector({json.dumps(selector)}) != null"):
-            assert time.monotonic() < deadline, f"{selector} never appeared"
+        while not self.run(condition):
+            assert time.monotonic() < deadline, f"never true: {condition}"
             time.sleep(0.02)
+
+    def wait_for(self, selector):
+        self.wait_until(f"document.querySelector({json.dumps(selector)}) != null")
 
     def open_valley(self, letters):
         """Opens a friend's valley, with nothing saved. After these letters of its link, it's snow."""

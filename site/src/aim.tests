@@ -2,7 +2,9 @@
 import random
 import test_tabs { BoundingBox, BrowserTab, css, open_tab }
 import ./device { desktop, middle, mouse, open_device, phone, valley_box }
-import ./helpers { changes_since, has_mark, home_of, play_through, shared, siren_of }
+import ./helpers {
+  changes_since, has_mark, home_of, play_through, shared, siren_of, supplies_of, tag,
+}
 import ./huskies { Husky }
 import ./picture { Point }
 import ./speaker { DeafSpeaker, Speaker }
@@ -109,6 +111,31 @@ test "a stroke that began on a tag takes its dog, and then just the ground that 
   }
 }
 
+// Ridges keep the siren from Juniper, at (7, 4), so her tag grows wide. All the rest is ice.
+const silent_lake = "/?valley=xr{"i".repeat(13)}r{"i".repeat(51)}J{"i".repeat(97)}"
+
+test "a stroke that leaves a wide tag takes nothing between the dog and the tag's edge" {
+  set_time_limit(120s)
+  touch = open_device(phone, silent_lake)
+  tab = touch.tab
+  play_through(tab)
+  expect tag(tab, "Juniper") == "0/1"
+  tab.click("Shovel")
+
+  // A test's finger always slides in several small moves, so only the mouse gets there in just one.
+  (device, moves) = (each(touch, mouse(tab)), each(1, 12))
+  (from, to) = (device.part_of(".tag"), middle(12, 5))
+  device.press(from)
+  for move in 1..=moves {
+    share = F64(move) / F64(moves)
+    device.move(Point { x: from.x + (to.x - from.x) * share, y: from.y + (to.y - from.y) * share })
+  }
+
+  device.release()
+  expect changes_since(tab, silent_lake)
+    == [(7, 4, "s"), (8, 5, "s"), (9, 5, "s"), (10, 5, "s"), (11, 5, "s"), (12, 5, "s")]
+}
+
 test "a drag that began elsewhere, or has left its tag, goes by the spot under the pointer" {
   set_time_limit(120s)
   device = open_device(each(phone, desktop), lake)
@@ -182,6 +209,23 @@ test "all of the siren's head counts as the siren, so a shaky click on it moves 
   expect tab.is_disabled("Undo")
   for (column, row) in [(6, 3), (7, 3)] { device.click(middle(column, row)) }
   expect changes_since(tab, siren_behind("s")) == [(6, 3, "i"), (7, 3, "i")]
+}
+
+test "neither the shovel nor a mark reaches the ice behind the siren's horns" {
+  set_time_limit(120s)
+  link = "/?valley={"s".repeat(51)}ii{"s".repeat(14)}x{"s".repeat(97)}"
+  device = open_device(desktop, link)
+  tab = device.tab
+  for button in ["Shovel", "Make a puzzle"] {
+    tab.click(button)
+    for across in [0.1, 0.9] {
+      device.click(device.horn(across))
+      expect tab.count(css(".mark")) == 0 and shared(tab) == link
+    }
+  }
+
+  device.click(middle(7, 3))
+  expect supplies_of(tab) == "×1 ×0 ×0" and has_mark(tab, 7, 3)
 }
 
 test "a tag or a dog that's drawn over the siren's head takes the press, but its glow doesn't" {

@@ -1,6 +1,8 @@
 import test_tabs { BrowserTab, css, open_tab, wait }
-import ./device { finger, middle, mouse, open_touch_tab }
-import ./helpers { clear_all, home_of, open_own_valley, play_through, play_until, pose, tally }
+import ./device { desktop, finger, middle, mouse, open_device, open_touch_tab, phone }
+import ./helpers {
+  changes_since, clear_all, home_of, open_own_valley, play_through, play_until, pose, shared, tally,
+}
 import ./picture { Point }
 import ./speaker { DeafSpeaker, Speaker }
 
@@ -152,6 +154,71 @@ test "a pinch or a canceled touch changes nothing, wherever it starts and whatev
 
   wait(400ms)
   expect tab.value("Beat") == if is_playing { "9" } else { "7" }
+}
+
+test "a canceled drag from a tag or a horn leaves the chorus, and the next drag starts afresh" {
+  set_time_limit(120s)
+  device = open_device(phone)
+  tab = device.tab
+  tab.click("Your Own Valley")
+  link = shared(tab)
+  play_through(tab)
+  for handle in [device.number_of("Maple"), device.horn(0.9)] {
+    device.press(handle)
+    device.move(middle(3, 5))
+    expect tab.count(css(".score")) == 0
+    tab.cancel_touch()
+    expect tab.texts(css(".beat")) == ["Beat 104"] and tab.is_disabled("Undo")
+  }
+
+  device.drag(middle(4, 1), middle(5, 1))
+  expect tab.count(css(".score")) == 0 and changes_since(tab, link) == [(4, 1, "s"), (5, 1, "M")]
+}
+
+test "a drag from a tag does nothing after Escape, and one into the sky takes just that dog" {
+  set_time_limit(120s)
+  device = open_device(desktop)
+  tab = device.tab
+  tab.click("Your Own Valley")
+  link = shared(tab)
+  device.press(device.number_of("Maple"))
+  device.move(middle(3, 5))
+  expect home_of(tab, "Maple") == (3, 5)
+  tab.press("escape")
+  device.move(middle(3, 6))
+  device.release()
+  expect shared(tab) == link and tab.is_disabled("Undo")
+
+  device.drag(device.number_of("Maple"), middle(4, -2))
+  expect changes_since(tab, link) == [(4, 1, "s")]
+  tab.click("Undo")
+  expect shared(tab) == link and tab.is_disabled("Undo")
+}
+
+test "a drag from the tray doesn't put its piece in hand, but the next click there does" {
+  set_time_limit(120s)
+  device = open_device(desktop)
+  tab = device.tab
+  tab.click("Your Own Valley")
+  link = shared(tab)
+  device.press_in_tray("Ice")
+  device.move(middle(3, 5))
+  device.release()
+  device.click(middle(3, 6))
+  expect changes_since(tab, link) == [(3, 5, "i")]
+  expect tab.attribute("Ice", "aria-pressed") == "false"
+  tab.click("Ice")
+  device.click(middle(3, 6))
+  expect changes_since(tab, link) == [(3, 5, "i"), (3, 6, "i")]
+}
+
+test "nor does a drag from the tray that Escape has abandoned" {
+  tab = open_own_valley()
+  mouse(tab).press_in_tray("Ice")
+  tab.press("escape")
+  mouse(tab).move(middle(3, 5))
+  mouse(tab).release()
+  expect tab.attribute("Ice", "aria-pressed") == "false" and tab.is_disabled("Undo")
 }
 
 test "a finger's drag is shown without the chorus, and ends it when it's lifted" {

@@ -30,6 +30,16 @@ test "a valley can be won by keyboard alone" {
   expect home_of(tab, "Freya") == (7, 0)
 }
 
+test "Backspace takes back the piece that was clicked, and M mutes" {
+  tab = open_tab("/")
+  mouse(tab).click(middle(7, 2))
+  expect home_of(tab, "Freya") == (7, 2)
+  tab.press("backspace")
+  expect home_of(tab, "Freya") is none
+  tab.press("m")
+  expect tab.attribute("Mute", "aria-pressed") == "true"
+}
+
 test "Escape, the siren and Undo each abandon a drag" {
   tab = open_tab("/")
   mouse(tab).click(middle(7, 2))

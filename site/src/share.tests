@@ -1,8 +1,10 @@
 import test_tabs { css, open_tab }
 import ./device { middle, mouse }
 import ./helpers {
-  address_in, clear_all, damaged_link, home_of, open_row, play_through, put_back, tally,
+  address_in, clear_all, damaged_link, dares_of, home_of, open_row, play_through, put_back,
+  row_link, shared, tally,
 }
+import ./postcard { row_code }
 import ./speaker { DeafSpeaker, Speaker }
 
 with test_tabs, Speaker = DeafSpeaker {}
@@ -85,4 +87,20 @@ test "a friend's valley that's put back leaves the row once the player has left 
   expect tab.is_disabled("Put it back as it was sent") and tab.count(css("nav button")) == 10
   tab.click("Too Soon")
   expect tab.count(css("nav button")) == 9
+}
+
+test "an address with both links opens its valley, or its puzzle if the valley is damaged" {
+  puzzle = "&puzzle=41-1-N-{row_code("xP")}"
+  tab = open_tab(row_link("xP") + puzzle)
+  expect tab.texts(css("h2")) == ["A Friend's Valley"] and dares_of(tab) == []
+  other = open_tab("/?valley=sssx{puzzle}", browser: "other")
+  expect other.texts(css("h2")) == ["A"] and not other.is_visible(damaged_link)
+}
+
+test "a dog who's in a link twice lives on the first spot, and that doesn't count as a change" {
+  tab = open_row("xsBsBiwr")
+  expect tab.count(css(".home")) == 1 and home_of(tab, "Bruno") == (2, 4)
+  play_through(tab)
+  expect tab.is_visible("Bruno's howl on beat 2") and tally(tab) == "1 of 1 joined in"
+  expect tab.is_disabled("Put it back as it was sent") and shared(tab) == row_link("xsBssiwr")
 }

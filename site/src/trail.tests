@@ -5,6 +5,7 @@ import ./helpers {
   damaged_link, dare_link, dares_of, fresh_start, home_of, open_own_valley, play_through, shared,
   tally, tap_above_siren, tray_of, verdict,
 }
+import ./postcard { row_code }
 import ./speaker { DeafSpeaker, Speaker }
 
 with test_tabs, Speaker = DeafSpeaker {}
@@ -70,6 +71,25 @@ test "opening a puzzle keeps a save that can't be read, and says so" {
   wait(1s)
   expect tab.is_visible(fresh_start)
   expect dares_of(tab) == ["Easy"] and tab.stored(:local, "progress.unread") == "\{ not JSON"
+}
+
+test "puzzles outlast a save that can't be read, and one whose receipt can't be read comes first" {
+  tab = open_tab(easy_link("B"))
+  tab.visit(easy_link("A"))
+  win(tab)
+  expect dares_of(tab) == ["B", "A, won"] and home_of(tab, "Nova") == (0, 3)
+  tab.store(:local, "progress", "oops")
+  tab.visit("/")
+  expect tab.texts(css("h2")) == ["First Light"] and tab.is_visible(fresh_start)
+  expect dares_of(tab) == ["B", "A"]
+  tab.click("A")
+  expect tray_of(tab) == ["Nova"] and home_of(tab, "Nova") is none
+
+  receipt = "opened/puzzle-41-1-N-{row_code("xP")}"
+  expect tab.stored(:local, receipt) == "2"
+  tab.store(:local, receipt, "oops")
+  tab.reload()
+  expect dares_of(tab) == ["A", "B"]
 }
 
 test "a puzzle can be played when there's no room to save it" {
