@@ -3,9 +3,9 @@ import codec
 import unicode
 import ./huskies { Husky }
 import ./land { Terrain, grounds }
+import ./letters
 import ./level { Level, Times }
 import ./plan { Piece, Site }
-import ./postcard
 import ./valley { Valley }
 
 pub const longest_title = 30
@@ -46,25 +46,24 @@ pub fn title_from(typed: Str) -> Text {
 // A code has the title in hex, the howls, a letter for each piece in the tray, and the valley. That
 // comes last because it has a fixed length, so a code that's cut short anywhere can't be read.
 pub fn write(site: Site, times: Times, title: Str) -> Text {
-  tray = site.pieces().map(piece => letter_for(piece).repeat(site.allowance(piece))).join("")
-  "{codec.hex(title_from(title))}-{times}-{tray}-{postcard.write(site.fixed)}"
+  pieces = site.pieces().flat_map(piece => List.filled(site.allowance(piece), piece))
+  tray = letters.write_tray(pieces)
+  "{codec.hex(title_from(title))}-{times}-{tray}-{letters.write_valley(site.fixed)}"
 }
 
 // This returns none if the code has been damaged.
 pub fn read(code: Str) -> Level? {
-  [hex, howls, letters, picture] = code.split('-').list() else return none
+  [hex, howls, tray_code, valley_code] = code.split('-').list() else return none
   title_bytes = try codec.from_hex(hex)
   times = try Times.of(try howls.to_int())
-  var tray = List<Piece>()
-  for letter in letters.chars { tray.push(try piece_for("{letter}")) }
-  sent = try postcard.read(picture)
-  site = site_of(sent.first_plan().valley(), tray)
-  if tray.is_empty() or site.fixed.kennels.any(kennel => site.newcomers.has(kennel.husky)) {
-    return none
-  }
+  tray = try letters.read_tray(tray_code)
+  map = try letters.read_valley(valley_code)
+  site = site_of(map.built(), tray)
+  dogs = site.fixed.kennels.map(kennel => kennel.husky) + site.newcomers
+  if tray.is_empty() or Set.of(dogs).size < dogs.size { return none }
 
   // A puzzle has just one code, and so just one place in the row. This also refuses a dog who's in
-  // the tray or the valley twice, and a title that's too long.
+  // the tray twice, and a title that's too long.
   title = try title_bytes.utf8()
   if write(site, times, title) != code { return none }
 
@@ -73,7 +72,7 @@ pub fn read(code: Str) -> Level? {
     id: "{id_prefix}{code}",
     title,
     story: "A friend dares you to finish this valley, so that every dog sings {how_often}.",
-    map: sent.map,
+    map,
     newcomers: site.newcomers,
     supplies: site.supplies,
     times,
@@ -82,16 +81,3 @@ pub fn read(code: Str) -> Level? {
 
 // A friend's puzzle has its code in its id. This returns none for any other level's.
 pub fn from_id(id: Str) -> Level? { read(try id.strip_prefix(id_prefix)) }
-
-// These are the letters that a friend's valley has for them.
-fn letter_for(piece: Piece) -> Text {
-  match piece {
-    :cabin(husky) => husky.label[..1]
-    :ground(terrain) => terrain.name[..1]
-  }
-}
-
-fn piece_for(letter: Str) -> Piece? {
-  pieces = Husky.all.map(husky => Piece.cabin(husky)) + grounds.map(ground => Piece.ground(ground))
-  pieces.first_where(piece => letter_for(piece) == letter)
-}

@@ -1,6 +1,7 @@
 import ./grid { at }
 import ./levels
 import ./plan { Placement }
+import ./postcard
 
 const snowfield = "x{"s".repeat(164)}"
 

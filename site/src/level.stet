@@ -1,10 +1,10 @@
-// A level, and how its map is read.
+// A level: the valley that the player starts from, what they may build there, and what wins.
 import ./chorus { Chorus }
-import ./grid { Spot, all_spots, columns, rows }
+import ./grid { Spot, columns, rows }
 import ./huskies { Husky }
 import ./land { Land, Terrain }
 import ./outcome
-import ./plan { Piece, Placement, Plan, Site }
+import ./plan { Placement, Plan, Site }
 import ./valley { Beat, Valley }
 
 // A supply that can't run out.
@@ -13,15 +13,20 @@ pub const plenty = columns * rows
 // The page has words for singing once and twice.
 pub type Times = Int where 1 <= it <= 2
 
+// The siren and the pieces that a level starts with, on a valley of snow.
+pub data ValleyMap { siren: Spot, placements: List<Placement> }
+
+fn ValleyMap.bare(self) -> Valley { Valley { land: Land(), siren: @siren, kennels: [] } }
+
+pub fn ValleyMap.built(self) -> Valley { plan.build(@bare(), @placements) }
+
 pub data Level {
   // Saved plans are kept under this name.
   id: Text,
   title: Text,
   story: Text,
   hint: Text = "",
-  // This has a mark for each spot: . is snow, ~ ice, * woods, ^ a ridge, ! the siren, and a letter
-  // is the cabin of the husky whose name begins with it.
-  map: Text,
+  map: ValleyMap,
   newcomers: List<Husky> = [],
   supplies: List<(Terrain, Size)> = [],
   // How often each dog has to sing, for the prize.
@@ -31,8 +36,7 @@ pub data Level {
 }
 
 pub fn Level.site(self) -> Site {
-  empty = Valley { land: Land(), siren: @siren(), kennels: [] }
-  fixed = if @is_open { empty } else { plan.build(empty, @drawn()) }
+  fixed = if @is_open { @map.bare() } else { @map.built() }
   Site { fixed, newcomers: @newcomers, supplies: @supplies, can_move_siren: @is_open }
 }
 
@@ -51,7 +55,7 @@ pub fn Level.first_plan(self) -> Plan { @plan(@first_placements()) }
 
 // What the player starts with.
 pub fn Level.first_placements(self) -> List<Placement> {
-  if @is_open { @drawn() } else { [] }
+  if @is_open { @map.placements } else { [] }
 }
 
 // The dogs who have to be housed, and to sing. In an open valley, the player chooses who lives
@@ -80,50 +84,4 @@ pub fn Level.is_won(self, chorus: Chorus, beat: Beat) -> Bool {
 
 spec fn has_sung(chorus: Chorus, husky: Husky, times: Int, beat: Beat) -> Bool {
   chorus.howls.count(howl => howl.kennel.husky == husky and howl.start <= beat) >= times
-}
-
-fn Level.marks(self) -> List<Str> {
-  marks = @map.words().list()
-  if marks.size != all_spots.size { panic("a map needs one mark for each spot") }
-  marks
-}
-
-fn Level.siren(self) -> Spot {
-  all_spots[@marks().find("!") else panic("a map needs a siren")]
-}
-
-fn Level.drawn(self) -> List<Placement> {
-  var placements = List<Placement>()
-  for i, mark in @marks() {
-    if piece_for(mark) is some(piece) { placements.push(Placement { piece, spot: all_spots[i] }) }
-  }
-
-  placements
-}
-
-fn piece_for(mark: Str) -> Piece? {
-  match mark {
-    "." | "!" => none
-    "~" => :ground(:ice)
-    "*" => :ground(:woods)
-    "^" => :ground(:ridge)
-    else => :cabin(
-      Husky.all.first_where(husky => husky.label.starts_with(mark))
-        else panic("a map has an unknown mark")
-    )
-  }
-}
-
-pub fn mark_at(place: Valley, spot: Spot) -> Text {
-  if spot == place.siren { return "!" }
-  if place.kennels.first_where(kennel => kennel.spot == spot) is some(kennel) {
-    return kennel.husky.label[..1]
-  }
-
-  match place.land.at(spot) {
-    :snow => "."
-    :ice => "~"
-    :woods => "*"
-    :ridge => "^"
-  }
 }

@@ -1,5 +1,6 @@
-// The valleys, in the order that they're played. level.stet says how to read a map.
+// The valleys, in the order that they're played. letters.stet says what a map's symbols stand for.
 import ./huskies { Husky }
+import ./letters { read_drawing }
 import ./level { Level, plenty }
 
 // An id that's unknown gives the first puzzle.
@@ -22,7 +23,7 @@ pub const puzzles: List<Level> = [
     hint: "Freya has to be near enough to hear Nova, and for Aspen to hear her. Try the gap "
       + "along the top.",
     newcomers: [:freya],
-    map: """
+    map: read_drawing("""
       ^ ^ * * . . . . . . . * * ^ ^
        ^ * . . . . . . . . . . * * ^
       * . . . N . . . . . A . . . *
@@ -34,7 +35,7 @@ pub const puzzles: List<Level> = [
       ^ ^ ^ * . . . ~ ~ ~ . S . . *
        ^ P . . . T ~ ~ ~ ~ . . . * ^
       ^ * * . . . . ~ ~ . . * * ^ ^
-      """,
+      """),
   },
   Level {
     id: "deep-woods",
@@ -44,7 +45,7 @@ pub const puzzles: List<Level> = [
     hint: "Otto is hard to rouse, so the gap on his left needs Tundra's big voice, with no "
       + "trees in the way.",
     newcomers: [:tundra, :nova],
-    map: """
+    map: read_drawing("""
       ^ ^ * * * . . . . * * * * ^ ^
        ^ * . . . . . . . . . * * * ^
       * . . . M * . . . . O . . * *
@@ -56,7 +57,7 @@ pub const puzzles: List<Level> = [
       ^ * . . . * . . * . . . . . *
        ^ . C . . . F . . . S . . * ^
       ^ * * . . * * . . * * * * ^ ^
-      """,
+      """),
   },
   Level {
     id: "long-lake",
@@ -66,7 +67,7 @@ pub const puzzles: List<Level> = [
     hint: "Kodiak and Yuki need their neighbors close by. Build each cabin next door to one of "
       + "them, with a view of the ice.",
     newcomers: [:pip, :nova],
-    map: """
+    map: read_drawing("""
       ^ ^ * * . . . * * * . . * ^ ^
        ^ * . . . . . . * . . O . * ^
       * . . . ~ ~ ~ . . . ~ . . . *
@@ -78,7 +79,7 @@ pub const puzzles: List<Level> = [
       ^ ^ ^ ^ * . ~ ~ ~ ~ . . * * *
        ^ . Y . . . . . ~ . . . * * ^
       ^ * . . * * . . . . B . * ^ ^
-      """,
+      """),
   },
   Level {
     id: "shy-ones",
@@ -88,7 +89,7 @@ pub const puzzles: List<Level> = [
     hint: "Put one newcomer between Maple and Willow, and the other close to Hazel, where "
       + "Tundra can set it off.",
     newcomers: [:aspen, :otto],
-    map: """
+    map: read_drawing("""
       ^ ^ * * . . . . . * * . * ^ ^
        ^ * . . . M . . . . . . . * ^
       * . . . . . . . W . . . . . *
@@ -100,7 +101,7 @@ pub const puzzles: List<Level> = [
       * ^ ^ ^ . . . . . . . . . . *
        ^ * . . P . . H . . T . . * ^
       ^ ^ * * . . . . . * * * * ^ ^
-      """,
+      """),
   },
   Level {
     id: "three-passes",
@@ -110,7 +111,7 @@ pub const puzzles: List<Level> = [
     hint: "Nova can take the pass by Juniper. Bruno can call from behind Aspen to Maple, which "
       + "leaves Freya for the pass on the right.",
     newcomers: [:bruno, :freya, :nova],
-    map: """
+    map: read_drawing("""
       ^ ^ * . ^ . . . * . . . * ^ ^
        ^ . . . ^ . A . . . . . . . ^
       * . . . . . . . . ^ . M . . *
@@ -122,7 +123,7 @@ pub const puzzles: List<Level> = [
       ^ ^ ^ ^ . . . . . . ^ . O . *
        ^ * . C . . . . S . . . . * ^
       ^ * . . . ^ * . . . ^ * * ^ ^
-      """,
+      """),
   },
   Level {
     id: "too-soon",
@@ -132,7 +133,7 @@ pub const puzzles: List<Level> = [
     hint: "Pip hears the siren and is worn out before Otto begins. Two woods in between would "
       + "let him sleep through it.",
     supplies: [(:woods, 2)],
-    map: """
+    map: read_drawing("""
       ^ ^ * * . . . . . . * * * ^ ^
        ^ * . . . . . . . . . . * * ^
       * . . . . . . M . . . . . . *
@@ -144,7 +145,7 @@ pub const puzzles: List<Level> = [
       * . . * . . . . . . . * ^ * *
        ^ * * * * . . C . . * ^ ^ * ^
       ^ ^ * * ^ * . . . . * * ^ ^ ^
-      """,
+      """),
   },
   Level {
     id: "ghost",
@@ -155,7 +156,7 @@ pub const puzzles: List<Level> = [
       + "Tundra can reach the dogs at the bottom.",
     newcomers: [:tundra, :otto, :nova],
     supplies: [(:ice, 2)],
-    map: """
+    map: read_drawing("""
       ^ ^ * . . . * * . . . . * ^ ^
        ^ * . . . . . . . M . . . * ^
       * . F . . * * ~ * . . . . . *
@@ -167,7 +168,7 @@ pub const puzzles: List<Level> = [
       * ^ ^ . . . * ~ * * . . S . *
        ^ * . C . . . . . . . . . * ^
       ^ ^ * . . * * . . Y . * * ^ ^
-      """,
+      """),
   },
   Level {
     id: "howls-back",
@@ -178,7 +179,7 @@ pub const puzzles: List<Level> = [
       + "Put something in between them.",
     supplies: [(:woods, 1), (:ridge, 1)],
     times: 2,
-    map: """
+    map: read_drawing("""
       ^ ^ * * . . . . . . * * * ^ ^
        ^ * . . . M . . . S . . . * ^
       * . . . . . . * * . . . . . *
@@ -190,7 +191,7 @@ pub const puzzles: List<Level> = [
       * . . . . . . * * . . . . . *
        ^ * . . A . . B . . O . . * ^
       ^ ^ * * . . . . . . * * * ^ ^
-      """,
+      """),
   },
 ]
 
@@ -202,7 +203,7 @@ pub const open_valley = Level {
   is_open: true,
   newcomers: Husky.all.map(husky => husky),
   supplies: [(:ice, plenty), (:woods, plenty), (:ridge, plenty)],
-  map: """
+  map: read_drawing("""
       ^ ^ * * . . . . . . * * * ^ ^
        ^ * . . M . . . S . . . . * ^
       * . . . . . * * . . . . N . *
@@ -214,5 +215,5 @@ pub const open_valley = Level {
       * . . . . . * . . . . Y . C *
        ^ * . A . . B . . O . . . * ^
       ^ ^ * * . . . . . . * * * ^ ^
-      """,
+      """),
 }

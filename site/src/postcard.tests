@@ -1,5 +1,7 @@
 import ./grid { at }
+import ./letters { write_valley }
 import ./plan { Placement, Plan }
+import ./valley { Valley }
 
 // The code of a valley that's all snow, but for this stretch from the start of row 4. It has a
 // link's letters: x for the siren, s for snow, i for ice, and a capital for a dog.
@@ -13,7 +15,7 @@ fn opened(sent: Level) -> Valley { Plan(sent.site(), sent.first_placements()).va
 
 test "any valley reads back as it was written" (placements: [Placement]) {
   sent = Plan(levels.open_valley.site(), placements).valley()
-  expect opened(read(write(sent)) else panic("it should be readable")) == sent
+  expect opened(read(write_valley(sent)) else panic("it should be readable")) == sent
 }
 
 // Links that have been sent have to go on meaning the same valley.
@@ -24,12 +26,12 @@ test "a code has a letter for each spot, in reading order" {
   expect sent.siren == at(4, 0)
   expect sent.kennels.map(kennel => (kennel.husky, kennel.spot))
     == [(:bruno, at(5, 0)), (:willow, at(0, 1))]
-  expect write(sent) == code
+  expect write_valley(sent) == code
 }
 
 test "each puzzle reads back as it was written" {
   sent = opened(levels.puzzles[each(0..levels.puzzles.size)])
-  expect opened(read(write(sent)) else panic("it should be readable")) == sent
+  expect opened(read(write_valley(sent)) else panic("it should be readable")) == sent
 }
 
 test "a code is refused if it's cut short, has a strange letter, or hasn't just one siren" {

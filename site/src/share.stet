@@ -4,7 +4,7 @@ import icons { Icon }
 import widgets/dialog { Dialog }
 import widgets/toasts
 import ./game
-import ./postcard
+import ./letters
 
 task report_damaged_link {
   if game.has_link() and game.received is none {
@@ -19,7 +19,7 @@ pub view ShareButton() {
     class="ghost icon"
     aria-label="Share"
     data-tip="Share this valley"
-    on.click={@link = "{page_address()}?valley={postcard.write(game.layout.valley())}"}
+    on.click={@link = "{page_address()}?valley={letters.write_valley(game.layout.valley())}"}
   >
     <Icon name={icons.share_2}/>
   </button>
