@@ -12,7 +12,7 @@ TITLES = ["P0", "P1", "P2"]
 ON_SHOW = """[
   document.querySelector("h2")?.innerText,
   location.search,
-  [...document.querySelectorAll(".dares button")].map(button => button.ariaLabel).sort(),
+  [...document.querySelectorAll(".friends-puzzles button")].map(button => button.ariaLabel).sort(),
 ]"""
 
 

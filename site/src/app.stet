@@ -113,17 +113,17 @@ view Story() {
   if not game.level.hint.is_empty() {
     <details key={game.level.id}><summary>"Hint"</summary><p>{game.level.hint}</p></details>
   }
-  if game.level.is_open {
+  if game.level.kind.is_open {
     <div class="row">
       <button id="make-puzzle" on.click={maker.start()}>"Make a puzzle"</button>
-      if game.is_gift {
+      if game.level.kind == :friends_valley {
         <button disabled={not game.is_changed(game.level)} on.click={game.start_over()}>
           "Put it back as it was sent"
         </button>
       }
     </div>
   }
-  if game.is_dare {
+  if game.level.kind == :friends_puzzle {
     <button on.click={game.forget_puzzle()}>"Forget this puzzle"</button>
   }
 }

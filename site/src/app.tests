@@ -1,6 +1,6 @@
 import test_tabs { css, open_tab }
 import ./device { middle, mouse }
-import ./helpers { dare_link, play_through }
+import ./helpers { play_through, puzzle_link }
 import ./speaker { DeafSpeaker }
 
 with test_tabs, Speaker = DeafSpeaker {}
@@ -30,7 +30,7 @@ test "nothing breaks when the page is used at random" {
 
 test "nor in a friend's puzzle, or while one is being made" {
   set_time_limit(120s)
-  tab = open_tab(dare_link("Thin ice", "2-Niiw", "xisP"))
+  tab = open_tab(puzzle_link("Thin ice", "2-Niiw", "xisP"))
   if each(false, true) {
     for button in ["Your Own Valley", "Make a puzzle"] { tab.click(button) }
     mouse(tab).click(middle(4, 1))

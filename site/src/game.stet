@@ -4,7 +4,8 @@ import storage
 import extra/undo { History }
 import widgets/dialog
 import widgets/toasts
-import ./dare
+import ./friends_puzzle
+import ./friends_valley
 import ./hand
 import ./level { Level }
 import ./levels
@@ -12,7 +13,6 @@ import ./maker
 import ./noon
 import ./outcome
 import ./plan { Plan }
-import ./postcard
 import ./progress { Progress }
 import ./receipts
 
@@ -26,8 +26,8 @@ live other_receipts = storage.watch(receipts.prefix, on.outside_change: follow_o
 var is_fresh_start = @saved.is_unreadable
 
 // The valley or the puzzle in the link that the page was opened by.
-pub var received =
-  postcard.read(router.query("valley") else "") else dare.read(router.query("puzzle") else "")
+pub var received = friends_valley.read(router.query("valley") else "")
+  else friends_puzzle.read(router.query("puzzle") else "")
 
 pub var level = @received else @saved.value.last_played(@opened)
 pub live layout = @saved.value.plan_of(@level)
@@ -37,10 +37,8 @@ var history = History<Plan>.new()
 var last_seen = @layout
 
 pub live won = @saved.value.won
-pub live gifts = find_gifts()
-pub live is_gift = postcard.from_id(@level.id) is not none
-pub live dares = @saved.value.dares(@opened)
-pub live is_dare = dare.from_id(@level.id) is not none
+pub live friends_valleys = find_friends_valleys()
+pub live friends_puzzles = @saved.value.friends_puzzles(@opened)
 pub live next_level = levels.after(@level.id)
 pub live can_undo = @history.can_undo()
 pub live can_redo = @history.can_redo()
@@ -63,10 +61,10 @@ tested claim if noon.performance is some(sung) {
 
 // The prize and the tally agree, and nobody is still in the tray.
 tested claim @is_won == (@dog_count > 0 and @joined == @dog_count)
-tested claim if @is_won and not @level.is_open { @layout.homeless().is_empty() }
+tested claim if @is_won and not @level.kind.is_open { @layout.homeless().is_empty() }
 
 task record_win {
-  run while @is_won and not @level.is_open and not @won.has(@level.id)
+  run while @is_won and not @level.kind.is_open and not @won.has(@level.id)
 
   id = @level.id
   @saved.change(it => it.award(id))
@@ -74,8 +72,8 @@ task record_win {
 
 task keep_received_puzzle {
   puzzle = @received else return
-  if puzzle.is_open { return }
-  if not @dares.has(puzzle) {
+  if puzzle.kind != :friends_puzzle { return }
+  if not @friends_puzzles.has(puzzle) {
     receipts.add(puzzle.id)
     @opened = receipts.ids()
   }
@@ -92,10 +90,13 @@ task report_unreadable_save {
 }
 
 // The friends' valleys that the player has changed, the link's, and the one that's on show.
-fn find_gifts() -> List<Level> {
-  var known = @saved.value.plans.keys().filter_map(id => postcard.from_id(id))
-  if @received is some(gift) and gift.is_open and not known.has(gift) { known.push(gift) }
-  known.filter(gift => is_changed(gift) or gift == @received or gift == @level)
+fn find_friends_valleys() -> List<Level> {
+  var known = @saved.value.plans.keys().filter_map(id => friends_valley.from_id(id))
+  if @received is some(sent) and sent.kind == :friends_valley and not known.has(sent) {
+    known.push(sent)
+  }
+
+  known.filter(sent => is_changed(sent) or sent == @received or sent == @level)
 }
 
 pub fn is_changed(place: Level) -> Bool { @saved.value.plan_of(place) != place.first_plan() }
@@ -112,7 +113,7 @@ pub fn visit(place: Level) {
   if place.id == @level.id { return }
   maker.stop()
   @level = place
-  if not @is_gift { @saved.change(it => it.last_level = copy place.id) }
+  if place.kind != :friends_valley { @saved.change(it => it.last_level = copy place.id) }
 
   // Otherwise a reload would go back to the link's valley.
   if has_link() { router.replace("?") }
@@ -123,7 +124,10 @@ pub fn visit(place: Level) {
 // puzzle that it has forgotten.
 fn follow_other_tab() {
   @opened = receipts.ids()
-  if @is_dare and not @dares.has(@level) { return visit(levels.open_valley) }
+  if @level.kind == :friends_puzzle and not @friends_puzzles.has(@level) {
+    return visit(levels.own_valley)
+  }
+
   if @layout != @last_seen { start_afresh() }
 }
 
@@ -152,7 +156,7 @@ pub fn build(built: Plan) {
 pub action clear_all() {
   skip if running
 
-  if @level.is_open {
+  if @level.kind.is_open {
     detail = "All of its cabins, woods, ice and ridges will go."
     if not await agrees("Clear this valley?", detail, "Clear it") { return }
   }
@@ -176,7 +180,7 @@ pub action forget_puzzle() {
   id = @level.id
   detail = "It will leave the row, with your pieces and any prize. Its link will still work."
   if await agrees("Forget this puzzle?", detail, "Forget it") {
-    visit(levels.open_valley)
+    visit(levels.own_valley)
 
     // The receipt goes first, or a tab that has just won the puzzle would award its prize again.
     receipts.remove(id)

@@ -42,7 +42,7 @@ test "ground from the tray is a new piece, but a dog from the tray moves house" 
 }
 
 fn settled_valley() -> Plan {
-  Plan(levels.open_valley.site(), levels.open_valley.first_placements())
+  Plan(levels.own_valley.site(), levels.own_valley.first_placements())
 }
 
 test "dragging a piece moves that piece, and no other" (start: Size, path: [Spot?]) {

@@ -53,7 +53,7 @@ pub live is_busy = @gesture is not none
 tested claim if @tool is some(:piece(:ground(terrain))) { game.layout.left(:ground(terrain)) > 0 }
 
 fn next_piece() -> Tool? {
-  if game.level.is_open { return none }
+  if game.level.kind.is_open { return none }
   :piece(try game.layout.site.pieces().first_where(piece => game.layout.left(piece) > 0))
 }
 

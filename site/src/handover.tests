@@ -18,7 +18,7 @@ fn counts(chosen: Handover, layout: Plan) -> List<Size> {
 }
 
 test "a count follows the marks and its buttons, and stays between its limits" {
-  layout = levels.open_valley.first_plan()
+  layout = levels.own_valley.first_plan()
   var chosen = Handover()
   expect counts(chosen, layout) == [0, 0, 0] and chosen.tray(layout) == []
   for spot in [at(4, 1), at(2, 0), at(0, 0)] { chosen.toggle(layout, spot) }
@@ -34,7 +34,7 @@ test "a count follows the marks and its buttons, and stays between its limits" {
 }
 
 test "a marked piece that's taken away counts as unmarked, until it's put back" {
-  whole = levels.open_valley.first_plan()
+  whole = levels.own_valley.first_plan()
   var changed = copy whole, chosen = Handover()
   for spot in [at(2, 0), at(3, 0)] {
     chosen.toggle(whole, spot)
@@ -50,7 +50,7 @@ test "a marked piece that's taken away counts as unmarked, until it's put back" 
 }
 
 test "the counts match three plain counters" (seed: u8) {
-  layout = levels.open_valley.first_plan()
+  layout = levels.own_valley.first_plan()
   spots = [at(7, 3), at(2, 0), at(0, 0), at(8, 3), at(3, 0), at(1, 0)]
   var rng = random.new(seed), chosen = Handover()
   var plain: List<Size> = [0, 0, 0], is_marked = [false; 6]

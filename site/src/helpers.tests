@@ -2,9 +2,9 @@
 import codec
 import math
 import test_tabs { BrowserTab, css, open_tab, wait }
+import ./friends_valley { row_code }
 import ./grid { all_spots }
 import ./picture { Point }
-import ./postcard { row_code }
 
 pub const damaged_link = "That link is damaged, so its valley couldn't be opened."
 pub const fresh_start = "Your saved game couldn't be read, so this is a fresh start."
@@ -15,7 +15,7 @@ pub fn row_link(row: Str) -> Text { "/?valley={row_code(row)}" }
 pub fn open_row(row: Str) -> BrowserTab { open_tab(row_link(row)) }
 
 // The link to a puzzle in such a valley. `terms` is its howls and its tray, as in "1-Pii".
-pub fn dare_link(title: Str, terms: Str, row: Str) -> Text {
+pub fn puzzle_link(title: Str, terms: Str, row: Str) -> Text {
   "/?puzzle={codec.hex(title)}-{terms}-{row_code(row)}"
 }
 
@@ -40,10 +40,10 @@ pub fn has_mark(tab: BrowserTab, column: Int, row: Int) -> Bool {
 }
 
 // The friends' puzzles in the row, as a screen reader names them.
-pub fn dares_of(tab: BrowserTab) -> List<Text> {
+pub fn puzzles_in_row(tab: BrowserTab) -> List<Text> {
   List.filled_by(
-    tab.count(css(".dares button")),
-    i => tab.name_of(css(".dares button:nth-child({i + 1})")),
+    tab.count(css(".friends-puzzles button")),
+    i => tab.name_of(css(".friends-puzzles button:nth-child({i + 1})")),
   )
 }
 

@@ -114,7 +114,7 @@ test "only lettering is ever drawn over the cursor, and every dog's number is" {
     () => tab.count(css(".cursor ~ :not(g), .cursor ~ * :not(g, text)")) == 0
       and tab.count(css(".cursor ~ * .figure")) == tab.count(css(".home")),
     () => {
-      // This passes free snow, and in the open valley a cabin, before and during a chorus.
+      // This passes free snow, and in Your Own Valley a cabin, before and during a chorus.
       for key in ["up", "up", "right", "s", "left", "s", "right", "enter"] { tab.press(key) }
     },
   )

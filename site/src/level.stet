@@ -13,6 +13,14 @@ pub const plenty = columns * rows
 // The page has words for singing once and twice.
 pub type Times = Int where 1 <= it <= 2
 
+// In an open valley, the siren and the pieces on the map are the player's to move.
+pub table Kind   | is_open: Bool {
+  puzzle         | false
+  own_valley     | true
+  friends_valley | true
+  friends_puzzle | false
+}
+
 // The siren and the pieces that a level starts with, on a valley of snow.
 pub data ValleyMap { siren: Spot, placements: List<Placement> }
 
@@ -23,6 +31,7 @@ pub fn ValleyMap.built(self) -> Valley { plan.build(@bare(), @placements) }
 pub data Level {
   // Saved plans are kept under this name.
   id: Text,
+  kind: Kind = :puzzle,
   title: Text,
   story: Text,
   hint: Text = "",
@@ -31,23 +40,21 @@ pub data Level {
   supplies: List<(Terrain, Size)> = [],
   // How often each dog has to sing, for the prize.
   times: Times = 1,
-  // In an open valley, the siren and the pieces on the map are the player's own, and can be moved.
-  is_open: Bool = false,
 }
 
 pub fn Level.site(self) -> Site {
-  fixed = if @is_open { @map.bare() } else { @map.built() }
-  Site { fixed, newcomers: @newcomers, supplies: @supplies, can_move_siren: @is_open }
+  fixed = if @kind.is_open { @map.bare() } else { @map.built() }
+  Site { fixed, newcomers: @newcomers, supplies: @supplies, can_move_siren: @kind.is_open }
 }
 
 // The level with the player's pieces, and with the siren where they've moved it, if they have.
 pub fn Level.plan(self, placements: [Placement], siren: Spot? = none) -> Plan {
   // Not even a save that was edited by hand moves a puzzle's siren.
-  claim if not @is_open { result.site == @site() and not result.site.can_move_siren }
-  claim if @is_open and siren is some(spot) { result.site.fixed.siren == spot }
+  claim if not @kind.is_open { result.site == @site() and not result.site.can_move_siren }
+  claim if @kind.is_open and siren is some(spot) { result.site.fixed.siren == spot }
 
   var site = @site()
-  if @is_open and siren is some(spot) { site.fixed.siren = spot }
+  if @kind.is_open and siren is some(spot) { site.fixed.siren = spot }
   Plan(site, placements)
 }
 
@@ -55,13 +62,13 @@ pub fn Level.first_plan(self) -> Plan { @plan(@first_placements()) }
 
 // What the player starts with.
 pub fn Level.first_placements(self) -> List<Placement> {
-  if @is_open { @map.placements } else { [] }
+  if @kind.is_open { @map.placements } else { [] }
 }
 
 // The dogs who have to be housed, and to sing. In an open valley, the player chooses who lives
 // there.
 pub fn Level.expected(self) -> List<Husky> {
-  if @is_open { [] } else { @newcomers }
+  if @kind.is_open { [] } else { @newcomers }
 }
 
 // Whether the chorus has earned this level's prize by this beat.
@@ -70,10 +77,10 @@ pub fn Level.is_won(self, chorus: Chorus, beat: Beat) -> Bool {
   claim result
     == (kennels.size > 0
       and (every kennel in kennels { has_sung(chorus, kennel.husky, @times, beat) })
-      and (@is_open or every husky in @newcomers { has_sung(chorus, husky, @times, beat) }))
+      and (@kind.is_open or every husky in @newcomers { has_sung(chorus, husky, @times, beat) }))
 
   // A puzzle is never won by leaving an awkward dog in the tray.
-  claim if result and not @is_open {
+  claim if result and not @kind.is_open {
     every husky in @newcomers {
       any kennel in kennels { kennel.husky == husky }
     }

@@ -5,13 +5,13 @@ import ./level { Level, plenty }
 
 // An id that's unknown gives the first puzzle.
 pub fn find(id: Str) -> Level {
-  (puzzles + [open_valley]).first_where(level => level.id == id) else puzzles[0]
+  (puzzles + [own_valley]).first_where(level => level.id == id) else puzzles[0]
 }
 
-// The open valley follows the last puzzle.
+// Your Own Valley follows the last puzzle.
 pub fn after(id: Str) -> Level? {
   position = try puzzles.find_where(level => level.id == id)
-  puzzles.get(position + 1) else open_valley
+  puzzles.get(position + 1) else own_valley
 }
 
 pub const puzzles: List<Level> = [
@@ -195,12 +195,12 @@ pub const puzzles: List<Level> = [
   },
 ]
 
-pub const open_valley = Level {
+pub const own_valley = Level {
   id: "open",
+  kind: :own_valley,
   title: "Your Own Valley",
   story: "Every husky is here, and all the ice, woods and ridges that you like. Move anything, "
     + "even the siren, and listen to what comes of it.",
-  is_open: true,
   newcomers: Husky.all.map(husky => husky),
   supplies: [(:ice, plenty), (:woods, plenty), (:ridge, plenty)],
   map: read_drawing("""

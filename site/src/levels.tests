@@ -55,7 +55,7 @@ test "each puzzle offers just the pieces that README.md lists, and asks for as m
   for i, level in puzzles {
     expect (level.title, level.site().newcomers, level.site().supplies, Int(level.times))
       == terms[i]
-    expect not level.is_open
+    expect not level.kind.is_open
   }
 }
 
@@ -65,9 +65,9 @@ test "no dog lives in a puzzle twice" {
   expect Set.of(dogs).size == dogs.size
 }
 
-test "the open valley starts with all sixteen dogs in a round" {
-  expect open_valley.site().fixed.kennels.is_empty()
-  expect wins(Level { ..open_valley, times: 2 }, open_valley.first_placements())
+test "Your Own Valley starts with all sixteen dogs in a round" {
+  expect own_valley.site().fixed.kennels.is_empty()
+  expect wins(Level { ..own_valley, times: 2 }, own_valley.first_placements())
 }
 
 test "a map is read a row at a time" {
@@ -78,5 +78,5 @@ test "a map is read a row at a time" {
     == [:ridge, :woods, :snow, :ice]
 }
 
-expect Set.of((puzzles + [open_valley]).map(level => level.id)).size == 9
+expect Set.of((puzzles + [own_valley]).map(level => level.id)).size == 9
 expect Set.of(Husky.all.map(husky => husky.label[0])).size == Husky.all.size

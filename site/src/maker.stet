@@ -12,7 +12,7 @@ pub var chosen = Handover()
 pub live marked = @chosen.marked(game.layout)
 pub live puzzle = offer.puzzle_from(game.layout, @chosen)
 
-tested claim if @is_on { game.level.is_open } else { @chosen == Handover() }
+tested claim if @is_on { game.level.kind.is_open } else { @chosen == Handover() }
 
 pub fn start() {
   hand.let_go()

@@ -2,7 +2,7 @@ import random
 import test_tabs { BrowserTab, css, open_tab }
 import ./device { finger, middle, mouse, open_touch_tab }
 import ./helpers {
-  dare_link, has_mark, home_of, open_row, shared, supplies_of, tap_above_siren, tray_of,
+  has_mark, home_of, open_row, puzzle_link, shared, supplies_of, tap_above_siren, tray_of,
 }
 import ./speaker { DeafSpeaker, Speaker }
 
@@ -19,7 +19,7 @@ test "only an open valley can be made into a puzzle" {
   expect tab.is_visible("Make a puzzle")
   tab.click("First Light")
   expect not tab.is_visible("Make a puzzle")
-  tab.visit(dare_link("Easy", "1-N", "xP"))
+  tab.visit(puzzle_link("Easy", "1-N", "xP"))
   expect tab.texts(css("h2")) == ["Easy"] and not tab.is_visible("Make a puzzle")
 }
 

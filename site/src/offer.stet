@@ -1,6 +1,6 @@
 // Whether a valley, with some of its pieces handed over, makes a puzzle that can be sent.
 import ./chorus { Chorus, dinner_time }
-import ./dare
+import ./friends_puzzle
 import ./grid { Spot, all_spots }
 import ./handover { Handover }
 import ./huskies { Husky }
@@ -30,7 +30,7 @@ pub fn puzzle_from(layout: Plan, chosen: Handover) -> Site {
   }
 
   unmarked = layout.placed.filter(placement => not chosen.marks.has(placement))
-  dare.site_of(plan.build(layout.site.fixed, unmarked), chosen.tray(layout))
+  friends_puzzle.site_of(plan.build(layout.site.fixed, unmarked), chosen.tray(layout))
 }
 
 pub fn judge(layout: Plan, chosen: Handover, times: Times) -> Offer {

@@ -1,13 +1,13 @@
 import random
 import ./chorus { all_sing }
+import ./friends_valley { row_plan }
 import ./grid { at }
 import ./handover { with_counts }
 import ./huskies
 import ./land { Terrain }
 import ./levels
-import ./postcard { row_plan }
 
-fn own_plan() -> Plan { levels.open_valley.first_plan() }
+fn own_plan() -> Plan { levels.own_valley.first_plan() }
 
 fn marks_on(layout: Plan, spots: [Spot]) -> List<Placement> {
   layout.placed.filter(placement => spots.has(placement.spot))
@@ -59,9 +59,9 @@ test "a link opens with just the counts, the marked dogs, and bare snow where th
   marks = layout.placed.filter(it => picks.get(it.spot.index() % max(picks.size, 1)) == true)
   counts = [ice, woods, ridge].map(count => max(0, Int(count) % 26 - 5))
   dogs = marks.map(mark => mark.piece).filter(piece => piece is :cabin(_))
-  code = dare.write(puzzle_from(layout, with_counts(layout, marks, counts)), 1, "")
+  code = friends_puzzle.write(puzzle_from(layout, with_counts(layout, marks, counts)), 1, "")
   if dogs.is_empty() and counts == [0, 0, 0] { return }
-  opened = (dare.read(code) else panic("it should be readable")).first_plan()
+  opened = (friends_puzzle.read(code) else panic("it should be readable")).first_plan()
   for i, terrain in grounds {
     expect opened.left(:ground(terrain)) == counts[i]
     expect opened.site.pieces().has(:ground(terrain)) == (counts[i] > 0)
@@ -84,7 +84,7 @@ test "the marked pieces, put back, make the whole valley" (
   siren: Spot,
   picks: [Bool],
 ) {
-  layout = levels.open_valley.plan(placements, siren: siren)
+  layout = levels.own_valley.plan(placements, siren: siren)
   marks = layout.placed.filter(it => picks.get(it.spot.index() % max(picks.size, 1)) == true)
   solved = Plan(puzzle_from(layout, Handover(marks)), marks)
   expect solved.placed == marks and solved.valley() == layout.valley()
@@ -99,9 +99,9 @@ test "where the marked pieces stood makes no difference to the link" (seed: u8) 
   var spots = all_spots.filter(spot => spot != at(0, 5) and not rest.any(it => it.spot == spot))
   rng.shuffle(edit spots)
   moved = List.filled_by(count, i => Placement { ..marks[i], spot: spots[i] })
-  other = levels.open_valley.plan(moved + rest)
-  expect dare.write(puzzle_from(other, Handover(moved)), 1, "")
-    == dare.write(puzzle_from(own_plan(), Handover(marks)), 1, "")
+  other = levels.own_valley.plan(moved + rest)
+  expect friends_puzzle.write(puzzle_from(other, Handover(moved)), 1, "")
+    == friends_puzzle.write(puzzle_from(own_plan(), Handover(marks)), 1, "")
 }
 
 test "a link is offered just for a valley that wins, and opens a puzzle that needs solving" {
@@ -114,10 +114,10 @@ test "a link is offered just for a valley that wins, and opens a puzzle that nee
     dogs = List.filled_by(rng.below(4), i => plan.Piece.cabin(huskies.Husky.all[3 * i + 1]))
     pieces = dogs + List.filled_by(140, _ => plan.Piece.ground(mix[rng.below(mix.size)]))
     placed = List.filled_by(pieces.size, i => Placement { piece: pieces[i], spot: spots[i] })
-    layout = levels.open_valley.plan(placed, siren: spots[164])
+    layout = levels.own_valley.plan(placed, siren: spots[164])
     marks = placed[rng.below(4)..][..[0, 1, 5, 100][rng.below(4)]]
     times: Times = 1 + rng.below(2)
-    rest = levels.open_valley.plan(placed.filter(it => not marks.has(it)), siren: spots[164])
+    rest = levels.own_valley.plan(placed.filter(it => not marks.has(it)), siren: spots[164])
     (is_whole_won, is_rest_won) =
       (all_sing(layout.valley(), dogs.size, times), all_sing(rest.valley(), dogs.size, times))
     match judge(layout, Handover(marks), times) {
@@ -133,7 +133,8 @@ test "a link is offered just for a valley that wins, and opens a puzzle that nee
       :empty_tray | :unsolved(_) => panic("the tray has all that's marked")
       :ready(puzzle) => {
         expect is_whole_won and not is_rest_won
-        opened = dare.read(dare.write(puzzle, times, "")) else panic("it should be readable")
+        opened = friends_puzzle.read(friends_puzzle.write(puzzle, times, ""))
+          else panic("it should be readable")
         expect opened.is_won(Chorus(opened.plan(marks).valley()), dinner_time)
         expect not opened.is_won(Chorus(opened.first_plan().valley()), dinner_time)
         seen.add("ready")

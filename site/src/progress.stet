@@ -1,6 +1,6 @@
 // What's kept in the browser between visits.
 import json { Json }
-import ./dare
+import ./friends_puzzle
 import ./grid { Spot }
 import ./level { Level }
 import ./levels
@@ -31,12 +31,13 @@ pub fn Progress.known_ids(self, receipts: [Text]) -> List<Text> {
 }
 
 // The friends' puzzles, in the order that they were opened.
-pub fn Progress.dares(self, receipts: [Text]) -> List<Level> {
-  @known_ids(receipts).filter_map(id => dare.from_id(id))
+pub fn Progress.friends_puzzles(self, receipts: [Text]) -> List<Level> {
+  @known_ids(receipts).filter_map(id => friends_puzzle.from_id(id))
 }
 
 pub fn Progress.last_played(self, receipts: [Text]) -> Level {
-  @dares(receipts).first_where(puzzle => puzzle.id == @last_level) else levels.find(@last_level)
+  @friends_puzzles(receipts).first_where(puzzle => puzzle.id == @last_level)
+    else levels.find(@last_level)
 }
 
 pub fn Progress.welcome(edit self, id: Str) {

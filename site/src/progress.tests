@@ -1,11 +1,11 @@
 import random
 import test_tabs { BrowserTab, css, open_blank_tab, open_tab, wait }
 import ./device { middle, mouse }
+import ./friends_valley { row_code }
 import ./helpers {
   clear_all, fresh_start, home_of, play_through, put_back, row_link, shared, siren_of,
   tap_above_siren,
 }
-import ./postcard { row_code }
 import ./speaker { DeafSpeaker, Speaker }
 
 with test_tabs, Speaker = DeafSpeaker {}
@@ -108,14 +108,14 @@ test "a save from before sirens could move opens as it did" {
   set_time_limit(120s)
   tab = open_blank_tab()
   nova = `[{"piece":{"cabin":"nova"},"spot":{"column":2,"row":4}}]`
-  gift = "postcard-{row_code(with_distant("P"))}"
+  friends_id = "postcard-{row_code(with_distant("P"))}"
   tab.store(
     :local,
     "progress",
     `{"last_level":"open","won":["ghost"],"plans":{"open":`
       + nova
       + `,"`
-      + gift
+      + friends_id
       + `":`
       + nova
       + "}}",

@@ -1,11 +1,11 @@
 import ./chorus { all_sing }
+import ./friends_valley { row_plan }
 import ./grid { all_spots }
 import ./handover { with_counts }
 import ./huskies { Husky }
 import ./land { Terrain, grounds }
 import ./levels
 import ./plan { Piece }
-import ./postcard { row_plan }
 
 // Everything in this stretch of row 4 is marked, but for the dogs who are to stay. The friend gets
 // the marked dogs, and this much ice, woods and ridge.
@@ -41,7 +41,7 @@ test "a tray of one piece gets a link just when some spot wins, marked or not" {
     dogs = List.filled_by(2, i => Piece.cabin(Husky.all[6 * i + rng.below(6)]))
     pieces = dogs + List.filled_by(100, _ => Piece.ground(mix[rng.below(mix.size)]))
     placed = List.filled_by(pieces.size, i => Placement { piece: pieces[i], spot: spots[i] })
-    layout = levels.open_valley.plan(placed, siren: spots[164])
+    layout = levels.own_valley.plan(placed, siren: spots[164])
     has_dog = rng.below(3) == 0
     marks = placed[if has_dog { 1 } else { 2 }..[4, 20][rng.below(2)]]
     given = mix[rng.below(mix.size)]

@@ -1,10 +1,10 @@
 import test_tabs { css, open_tab }
 import ./device { middle, mouse }
+import ./friends_valley { row_code }
 import ./helpers {
-  address_in, clear_all, damaged_link, dares_of, home_of, open_row, play_through, put_back,
+  address_in, clear_all, damaged_link, home_of, open_row, play_through, put_back, puzzles_in_row,
   row_link, shared, tally,
 }
-import ./postcard { row_code }
 import ./speaker { DeafSpeaker, Speaker }
 
 with test_tabs, Speaker = DeafSpeaker {}
@@ -92,7 +92,7 @@ test "a friend's valley that's put back leaves the row once the player has left 
 test "an address with both links opens its valley, or its puzzle if the valley is damaged" {
   puzzle = "&puzzle=41-1-N-{row_code("xP")}"
   tab = open_tab(row_link("xP") + puzzle)
-  expect tab.texts(css("h2")) == ["A Friend's Valley"] and dares_of(tab) == []
+  expect tab.texts(css("h2")) == ["A Friend's Valley"] and puzzles_in_row(tab) == []
   other = open_tab("/?valley=sssx{puzzle}", browser: "other")
   expect other.texts(css("h2")) == ["A"] and not other.is_visible(damaged_link)
 }

@@ -30,7 +30,7 @@ test "the siren and each dog are heard on their beats" with test_tabs, Speaker =
 test "every howl of sixteen dogs is played on its beat, for its length"
     with test_tabs, Speaker = DeafSpeaker {} {
   set_time_limit(120s)
-  level = levels.open_valley
+  level = levels.own_valley
   howls = Chorus(Plan(level.site(), level.first_placements()).valley()).howls
   expect howls.any(howl => howls.count(other => other.start == howl.start) > 1)
 

@@ -22,9 +22,9 @@ button[aria-current=true] { outline: 2px solid var(--primary); outline-offset: 1
 button[aria-current=true]:not(.won) { color: var(--foreground) }
 button:focus-visible { outline: 2px solid white }
 
-.dares { display: contents }
-.dares button { max-width: 20rem; padding-inline: 0.6rem; font-size: 0.85rem }
-.dares :global(svg) { flex: none }
+.friends-puzzles { display: contents }
+.friends-puzzles button { max-width: 20rem; padding-inline: 0.6rem; font-size: 0.85rem }
+.friends-puzzles :global(svg) { flex: none }
 bdi { overflow: hidden; text-overflow: ellipsis }
 
 @media (max-width: 860px) {
@@ -33,7 +33,7 @@ bdi { overflow: hidden; text-overflow: ellipsis }
   span { display: none }
 
   /* A finger gets no tooltip, so a title has two lines. */
-  .dares:has(button) { display: grid; grid-template-columns: repeat(auto-fill, minmax(9.5rem, 1fr)); gap: 0.3rem; width: 100%; margin-top: 0.15rem }
-  .dares button { justify-content: start; height: 2.2rem; padding-inline: 0.45rem; border-radius: 0.8rem; font-size: 0.75rem }
+  .friends-puzzles:has(button) { display: grid; grid-template-columns: repeat(auto-fill, minmax(9.5rem, 1fr)); gap: 0.3rem; width: 100%; margin-top: 0.15rem }
+  .friends-puzzles button { justify-content: start; height: 2.2rem; padding-inline: 0.45rem; border-radius: 0.8rem; font-size: 0.75rem }
   bdi { display: -webkit-box; -webkit-box-orient: vertical; -webkit-line-clamp: 2; line-height: 1.15; text-align: start; white-space: normal; overflow-wrap: anywhere }
 }

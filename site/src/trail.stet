@@ -7,15 +7,15 @@ import ./levels
 pub view Trail() {
   <nav aria-label="Valleys">
     for i, puzzle in levels.puzzles key puzzle.id { <Stop place={puzzle}>"{i + 1}"</Stop> }
-    <Stop place={levels.open_valley}><Icon name={icons.paw_print}/><span>"Your own"</span></Stop>
-    for i, gift in game.gifts key gift.id {
-      <Stop place={gift} suffix={if i == 0 { "" } else { " {i + 1}" }}>
+    <Stop place={levels.own_valley}><Icon name={icons.paw_print}/><span>"Your own"</span></Stop>
+    for i, sent in game.friends_valleys key sent.id {
+      <Stop place={sent} suffix={if i == 0 { "" } else { " {i + 1}" }}>
         <Icon name={icons.gift}/>
       </Stop>
     }
-    <div class="dares">
-      for i, puzzle in game.dares key puzzle.id {
-        namesakes = game.dares[..i].count(earlier => earlier.title == puzzle.title)
+    <div class="friends-puzzles">
+      for i, puzzle in game.friends_puzzles key puzzle.id {
+        namesakes = game.friends_puzzles[..i].count(earlier => earlier.title == puzzle.title)
         <Stop place={puzzle} suffix={if namesakes == 0 { "" } else { " {namesakes + 1}" }}>
           <Icon name={icons.puzzle}/>
           <bdi>{puzzle.title}</bdi>

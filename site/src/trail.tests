@@ -1,17 +1,17 @@
 // Opening friends' puzzles, and their places in the row.
 import random
 import test_tabs { BrowserTab, css, open_blank_tab, open_tab, wait }
+import ./friends_valley { row_code }
 import ./helpers {
-  damaged_link, dare_link, dares_of, fresh_start, home_of, open_own_valley, play_through, shared,
-  tally, tap_above_siren, tray_of, verdict,
+  damaged_link, fresh_start, home_of, open_own_valley, play_through, puzzle_link, puzzles_in_row,
+  shared, tally, tap_above_siren, tray_of, verdict,
 }
-import ./postcard { row_code }
 import ./speaker { DeafSpeaker, Speaker }
 
 with test_tabs, Speaker = DeafSpeaker {}
 
 // Pip hears the siren, and Nova wins on any spot near it.
-fn easy_link(title: Str) -> Text { dare_link(title, "1-N", "xP") }
+fn easy_link(title: Str) -> Text { puzzle_link(title, "1-N", "xP") }
 
 fn win(tab: BrowserTab) {
   tap_above_siren(tab, 1, "enter")
@@ -21,31 +21,31 @@ fn win(tab: BrowserTab) {
 
 test "a friend's puzzle has its title and its tray, but no hint and no next valley" {
   tab = open_tab(easy_link("<i>Easy</i>"))
-  expect tab.texts(css("h2")) == ["<i>Easy</i>"] and dares_of(tab) == ["<i>Easy</i>"]
+  expect tab.texts(css("h2")) == ["<i>Easy</i>"] and puzzles_in_row(tab) == ["<i>Easy</i>"]
   expect tab.has_text(css(".story"), "every dog sings once.") and tray_of(tab) == ["Nova"]
   expect tab.count(css("summary")) == 0 and not tab.is_visible("Put it back as it was sent")
   expect tab.count(css("nav button")) == 10 and not tab.is_visible(damaged_link)
   play_through(tab)
   expect (tally(tab), verdict(tab)) == ("1 of 2 joined in", "Nova had no cabin.")
   win(tab)
-  expect dares_of(tab) == ["<i>Easy</i>, won"] and not tab.is_visible("Next valley")
+  expect puzzles_in_row(tab) == ["<i>Easy</i>, won"] and not tab.is_visible("Next valley")
 
   // Share sends the answer back as a valley.
   maker = open_tab(shared(tab), browser: "maker")
-  expect maker.texts(css("h2")) == ["A Friend's Valley"] and dares_of(maker) == []
+  expect maker.texts(css("h2")) == ["A Friend's Valley"] and puzzles_in_row(maker) == []
   expect (home_of(maker, "Nova"), home_of(maker, "Pip")) == (some((0, 3)), some((1, 4)))
 }
 
 test "a puzzle stays in the row with its pieces and its prize, and its link comes back to it" {
   tab = open_tab(easy_link("Easy"))
   win(tab)
-  tab.visit(dare_link("Easy", "2-N", "xP"))
+  tab.visit(puzzle_link("Easy", "2-N", "xP"))
   tab.visit(easy_link("First Light"))
   tab.visit("/")
-  expect dares_of(tab) == ["Easy, won", "Easy 2", "First Light"]
+  expect puzzles_in_row(tab) == ["Easy, won", "Easy 2", "First Light"]
   expect tab.count(css("nav .won")) == 1 and home_of(tab, "Juniper") == (2, 4)
   tab.visit(easy_link("Easy"))
-  expect dares_of(tab).size == 3 and home_of(tab, "Nova") == (0, 3)
+  expect puzzles_in_row(tab).size == 3 and home_of(tab, "Nova") == (0, 3)
   tab.click("Easy 2")
   tab.reload()
   expect tab.attribute("Easy 2", "aria-current") == "true" and home_of(tab, "Nova") is none
@@ -56,7 +56,7 @@ test "a link that's cut short is called damaged, even before its code begins" {
   link = easy_link("Easy")
   tab = open_tab(link[..each(3, 7, 8, 9, 17, 22, 100, link.size - 1)])
   expect tab.is_visible(damaged_link) and tab.texts(css("h2")) == ["First Light"]
-  expect dares_of(tab) == [] and tab.stored(:local, "progress") is none
+  expect puzzles_in_row(tab) == [] and tab.stored(:local, "progress") is none
 }
 
 test "an address that isn't a link isn't called damaged" {
@@ -70,18 +70,18 @@ test "opening a puzzle keeps a save that can't be read, and says so" {
   tab.visit(easy_link("Easy"))
   wait(1s)
   expect tab.is_visible(fresh_start)
-  expect dares_of(tab) == ["Easy"] and tab.stored(:local, "progress.unread") == "\{ not JSON"
+  expect puzzles_in_row(tab) == ["Easy"] and tab.stored(:local, "progress.unread") == "\{ not JSON"
 }
 
 test "puzzles outlast a save that can't be read, and one whose receipt can't be read comes first" {
   tab = open_tab(easy_link("B"))
   tab.visit(easy_link("A"))
   win(tab)
-  expect dares_of(tab) == ["B", "A, won"] and home_of(tab, "Nova") == (0, 3)
+  expect puzzles_in_row(tab) == ["B", "A, won"] and home_of(tab, "Nova") == (0, 3)
   tab.store(:local, "progress", "oops")
   tab.visit("/")
   expect tab.texts(css("h2")) == ["First Light"] and tab.is_visible(fresh_start)
-  expect dares_of(tab) == ["B", "A"]
+  expect puzzles_in_row(tab) == ["B", "A"]
   tab.click("A")
   expect tray_of(tab) == ["Nova"] and home_of(tab, "Nova") is none
 
@@ -89,7 +89,7 @@ test "puzzles outlast a save that can't be read, and one whose receipt can't be 
   expect tab.stored(:local, receipt) == "2"
   tab.store(:local, receipt, "oops")
   tab.reload()
-  expect dares_of(tab) == ["A", "B"]
+  expect puzzles_in_row(tab) == ["A", "B"]
 }
 
 test "a puzzle can be played when there's no room to save it" {
@@ -98,7 +98,7 @@ test "a puzzle can be played when there's no room to save it" {
   tab.visit(easy_link("Easy"))
   win(tab)
   tab.click("Too Soon")
-  expect dares_of(tab) == ["Easy, won"]
+  expect puzzles_in_row(tab) == ["Easy, won"]
 }
 
 test "ten puzzles with long titles can all be tapped on a phone, and take a third of it at most" {
@@ -133,11 +133,11 @@ test "a puzzle that's forgotten leaves nothing behind, and the rest keep their o
   forget(tab)
   expect tab.texts(css("h2")) == ["Your Own Valley"] and tab.stored(:local, "progress") == before
   tab.reload()
-  expect tab.texts(css("h2")) == ["Your Own Valley"] and dares_of(tab) == ["Two", "Three"]
+  expect tab.texts(css("h2")) == ["Your Own Valley"] and puzzles_in_row(tab) == ["Two", "Three"]
   tab.visit(easy_link("Four"))
   tab.click("Two")
   forget(tab)
-  expect dares_of(tab) == ["Three", "Four"]
+  expect puzzles_in_row(tab) == ["Three", "Four"]
 }
 
 test "declining to forget a puzzle changes nothing" {
@@ -157,9 +157,9 @@ test "a tab that shows a won puzzle doesn't bring it back when another tab forge
   forget(other)
   expect tab.texts(css("h2")) == ["Your Own Valley"] and tab.is_disabled("Undo")
   tab.reload()
-  expect dares_of(tab) == [] and dares_of(other) == []
+  expect puzzles_in_row(tab) == [] and puzzles_in_row(other) == []
   tab.visit(easy_link("Easy"))
-  expect dares_of(tab) == ["Easy"] and home_of(tab, "Nova") is none
+  expect puzzles_in_row(tab) == ["Easy"] and home_of(tab, "Nova") is none
 }
 
 test "when two tabs are asked to forget one puzzle, the second doesn't forget another valley" {
@@ -170,7 +170,7 @@ test "when two tabs are asked to forget one puzzle, the second doesn't forget an
   tab.click("Forget this puzzle")
   forget(open_tab(easy_link("Easy")))
   tab.click("Forget it")
-  expect dares_of(tab) == [] and home_of(tab, "Nova") == (0, 4)
+  expect puzzles_in_row(tab) == [] and home_of(tab, "Nova") == (0, 4)
 }
 
 fn everything_stored(tab: BrowserTab) -> Map<Text, Text?> {
@@ -214,10 +214,10 @@ test "whatever tabs save at the same moment, a puzzle keeps its place until it's
 
     rng.shuffle(edit tabs)
     exchange_saves(tabs, before)
-    now = dares_of(tabs[0])
+    now = puzzles_in_row(tabs[0])
     expect now.sorted() == (row + opened).sorted() and now[..row.size] == row
     for (tab, title, address) in shown {
-      expect (tab.texts(css("h2")), tab.address(), dares_of(tab)) == (title, address, now)
+      expect (tab.texts(css("h2")), tab.address(), puzzles_in_row(tab)) == (title, address, now)
     }
 
     row = now
@@ -232,7 +232,7 @@ test "whatever tabs save at the same moment, a puzzle keeps its place until it's
     expect tabs[1].texts(css("h2")) == ["Your Own Valley"]
   }
 
-  for tab in tabs { expect dares_of(tab) == row[3..] }
+  for tab in tabs { expect puzzles_in_row(tab) == row[3..] }
 }
 
 test "puzzles in an older save keep their places, pieces and prizes, and can be forgotten" {
@@ -248,8 +248,8 @@ test "puzzles in an older save keep their places, pieces and prizes, and can be 
   tab.visit("/")
   expect tab.texts(css("h2")) == ["Two"] and home_of(tab, "Nova") == (0, 3)
   for title in ["New", "Two"] { tab.visit(easy_link(title)) }
-  expect dares_of(tab) == ["Two, won", "One", "New"]
+  expect puzzles_in_row(tab) == ["Two, won", "One", "New"]
   forget(tab)
   tab.reload()
-  expect dares_of(tab) == ["One", "New"]
+  expect puzzles_in_row(tab) == ["One", "New"]
 }

@@ -72,7 +72,7 @@ view PieceButton(piece: Piece) {
     on.pointerup={hand.release(event)}
     on.pointercancel={hand.cancel(event)}
   >
-    <PieceFace piece={piece} count={if game.level.is_open { none } else { @left }}/>
+    <PieceFace piece={piece} count={if game.level.kind.is_open { none } else { @left }}/>
   </button>
 }
 

@@ -1,7 +1,7 @@
 // The choices for a puzzle that's being made, and its link or the reason that there's none.
 import unicode
 import ./chorus { dinner_time }
-import ./dare
+import ./friends_puzzle
 import ./game
 import ./level { Times }
 import ./maker
@@ -27,7 +27,7 @@ pub view Workshop() {
   }
 
   live link: Text? = if @judged is :ready(puzzle) {
-    "{@address}?puzzle={dare.write(puzzle, @times, @title)}"
+    "{@address}?puzzle={friends_puzzle.write(puzzle, @times, @title)}"
   } else {
     none
   }
@@ -57,13 +57,13 @@ pub view Workshop() {
     </fieldset>
     <label>
       "Title"
-      <input value={edit @title} placeholder={dare.untitled} autocomplete="off"/>
+      <input value={edit @title} placeholder={friends_puzzle.untitled} autocomplete="off"/>
     </label>
     <div class="offer" role="status">
-      if unicode.grapheme_count(unicode.trim(@title)) > dare.longest_title {
+      if unicode.grapheme_count(unicode.trim(@title)) > friends_puzzle.longest_title {
         <p class="cut">
-          "A title has up to {dare.longest_title} characters, so this one will be "
-          "“{dare.title_from(@title)}”."
+          "A title has up to {friends_puzzle.longest_title} characters, so this one will be "
+          "“{friends_puzzle.title_from(@title)}”."
         </p>
       }
       match @judged {

@@ -2,8 +2,8 @@
 import test_tabs { BrowserTab, becomes_true, css, open_tab, wait }
 import ./device { middle, mouse }
 import ./helpers {
-  address_in, click_times, damaged_link, dares_of, home_of, open_own_valley, open_row, play_through,
-  row_link, shared, siren_of, supplies_of, tally, tap_above_siren, tray_of, verdict,
+  address_in, click_times, damaged_link, home_of, open_own_valley, open_row, play_through,
+  puzzles_in_row, row_link, shared, siren_of, supplies_of, tally, tap_above_siren, tray_of, verdict,
 }
 import ./speaker { DeafSpeaker, Speaker }
 
@@ -172,7 +172,8 @@ test "the title is kept as it was typed, and the tray is in order however it was
   link = link_of(tab)
   friend = open_tab(link, browser: "friend")
   expect friend.texts(css("h2")) == ["<b>Pip & Zoë</b> 100% 🐺"] and tray_of(friend) == tray
-  expect dares_of(friend) == ["<b>Pip & Zoë</b> 100% 🐺"] and home_of(friend, "Nova") == (12, 2)
+  expect puzzles_in_row(friend) == ["<b>Pip & Zoë</b> 100% 🐺"]
+    and home_of(friend, "Nova") == (12, 2)
 
   code_size = link.size - "/?puzzle=".size
   for lost in [1, code_size / 2] {
@@ -229,22 +230,22 @@ test "opening, solving and forgetting puzzles leaves every other valley and priz
   tab.visit(pips)
   tab.visit("/")
   both: List<Text> = ["A Friend's Puzzle, won", "A Friend's Puzzle 2"]
-  expect dares_of(tab) == both
+  expect puzzles_in_row(tab) == both
   tab.visit(maples)
-  expect home_of(tab, "Maple") == (5, 9) and dares_of(tab) == both
+  expect home_of(tab, "Maple") == (5, 9) and puzzles_in_row(tab) == both
   tab.click("Forget this puzzle")
   tab.press("escape")
-  expect home_of(tab, "Maple") == (5, 9) and dares_of(tab) == both
+  expect home_of(tab, "Maple") == (5, 9) and puzzles_in_row(tab) == both
   tab.click("Forget this puzzle")
   tab.click("Forget it")
   expect tab.texts(css("h2")) == ["Your Own Valley"] and tab.is_visible("First Light, won")
   expect home_of(tab, "Ghost") is none and tab.count(css(".home")) == 15
   tab.reload()
-  expect dares_of(tab) == ["A Friend's Puzzle"]
+  expect puzzles_in_row(tab) == ["A Friend's Puzzle"]
   tab.click("A Friend's Puzzle")
   expect tray_of(tab) == ["Ice", "×6"]
   tab.visit(maples)
-  expect home_of(tab, "Maple") is none and tab.count(css(".dares .won")) == 0
+  expect home_of(tab, "Maple") is none and tab.count(css(".friends-puzzles .won")) == 0
 }
 
 test "the fullest tray there can be fits a phone, as it's marked and as it's solved" {

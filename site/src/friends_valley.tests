@@ -14,7 +14,7 @@ pub fn row_plan(row: Str) -> Plan {
 fn opened(sent: Level) -> Valley { Plan(sent.site(), sent.first_placements()).valley() }
 
 test "any valley reads back as it was written" (placements: [Placement]) {
-  sent = Plan(levels.open_valley.site(), placements).valley()
+  sent = Plan(levels.own_valley.site(), placements).valley()
   expect opened(read(write_valley(sent)) else panic("it should be readable")) == sent
 }
 

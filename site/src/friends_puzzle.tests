@@ -1,13 +1,13 @@
+import ./friends_valley
 import ./grid { at }
 import ./levels
 import ./plan { Placement }
-import ./postcard
 
 const snowfield = "x{"s".repeat(164)}"
 
 // Any valley that a player could build, with some of its pieces in the tray.
 fn site_from(placements: [Placement], siren: grid.Spot, kept: u8) -> Site {
-  whole = levels.open_valley.plan(placements, siren: siren)
+  whole = levels.own_valley.plan(placements, siren: siren)
   split = Int(kept) % max(whole.placed.size, 1)
   fixed = plan.build(whole.site.fixed, whole.placed[..split])
   site_of(fixed, whole.placed[split..].map(placement => placement.piece))
@@ -24,7 +24,8 @@ test "any puzzle reads back as it was written" (
   if site.pieces().is_empty() { return }
   opened = read(write(site, times, title)) else panic("it should be readable")
   expect (opened.site(), opened.times, opened.title) == (site, times, title_from(title))
-  expect not opened.is_open and opened.hint == "" and from_id(opened.id) == opened
+  expect opened.kind == :friends_puzzle and not opened.kind.is_open
+  expect opened.hint == "" and from_id(opened.id) == opened
 }
 
 // Links that have been sent have to go on meaning the same puzzle.
@@ -60,8 +61,8 @@ test "a code is refused unless it's just as the page would write it" {
 }
 
 test "the tray's order doesn't depend on the order of its pieces" (tray: [Piece]) {
-  site = site_of(levels.open_valley.site().fixed, tray)
-  expect site.pieces() == levels.open_valley.site().pieces().filter(piece => tray.has(piece))
+  site = site_of(levels.own_valley.site().fixed, tray)
+  expect site.pieces() == levels.own_valley.site().pieces().filter(piece => tray.has(piece))
 }
 
 test "a title loses its outer spaces, and a blank one is replaced" {
@@ -86,8 +87,8 @@ test "a title that has been tidied stays as it is" (picks: [u8], padding: u8) {
 }
 
 test "no other level is taken for a friend's puzzle, and no puzzle for a friend's valley" {
-  for other in levels.puzzles + [levels.open_valley] { expect from_id(other.id) is none }
-  expect from_id(postcard.read(snowfield)?.id else panic("it should be readable")) is none
+  for other in levels.puzzles + [levels.own_valley] { expect from_id(other.id) is none }
+  expect from_id(friends_valley.read(snowfield)?.id else panic("it should be readable")) is none
   opened = read("41-1-P-{snowfield}") else panic("it should be readable")
-  expect postcard.from_id(opened.id) is none and levels.after(opened.id) is none
+  expect friends_valley.from_id(opened.id) is none and levels.after(opened.id) is none
 }

@@ -70,6 +70,7 @@ pub fn read(code: Str) -> Level? {
   how_often = if times == 1 { "once" } else { "twice" }
   Level {
     id: "{id_prefix}{code}",
+    kind: :friends_puzzle,
     title,
     story: "A friend dares you to finish this valley, so that every dog sings {how_often}.",
     map,
