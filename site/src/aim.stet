@@ -6,7 +6,7 @@ import ./picture { Point }
 import ./valley { Valley }
 
 // A tag, or the siren's head, is drawn over other spots, but it's a handle for the piece on `spot`.
-// The corners are those of the place where it was drawn, and the pointer was last seen at `held`.
+// The corners are those of the box in which it was drawn, and the pointer was last seen at `held`.
 pub type Handle { pub readonly spot: Spot, top_left: Point, bottom_right: Point, held: Point }
 
 pub fn point_of(event: PointerEvent) -> Point { in_picture(event.client_x, event.client_y) }
@@ -15,14 +15,14 @@ pub fn point_of(event: PointerEvent) -> Point { in_picture(event.client_x, event
 const solid_shapes = ".tag rect, #siren .horns *, .home path, .home rect, .home .dog *"
 
 // The style sheet decides how a handle is drawn, so the browser is asked what's on top.
-pub fn handle_under(event: PointerEvent, place: Valley) -> Handle? {
+pub fn handle_under(event: PointerEvent, valley: Valley) -> Handle? {
   shapes = document.elements_from_point(event.client_x, event.client_y)
   on_top = try shapes.first_where(shape => shape.matches(solid_shapes))
   drawing = try on_top.closest(".tag, .horns")
   spot = if drawing.get_attribute("data-tag") is some(dog) {
-    try place.kennels.first_where(kennel => kennel.husky.label == dog)?.spot
+    try valley.kennels.first_where(kennel => kennel.husky.label == dog)?.spot
   } else {
-    place.siren
+    valley.siren
   }
 
   box = drawing.get_bounding_client_rect()

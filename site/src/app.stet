@@ -10,6 +10,7 @@ import ./game
 import ./hand
 import ./help { Help, Legend }
 import ./keys
+import ./level_row { LevelRow }
 import ./maker
 import ./noon
 import ./score { Score }
@@ -18,7 +19,6 @@ import ./share { ShareButton }
 import ./slider
 import ./speaker { Speaker, WebSpeaker }
 import ./spotlight
-import ./trail { Trail }
 import ./tray { FriendsTray, Tray }
 import ./verdict { Verdict }
 import ./weather { Weather }
@@ -47,7 +47,7 @@ view Page() {
   >
     <header>
       <h1>"The Valley Howls Back"</h1>
-      <Trail/>
+      <LevelRow/>
       <div class="extras">
         <ShareButton/>
         <button

@@ -1,7 +1,7 @@
 // The picture of the valley.
 import ./figures { Siren, color_of }
-import ./hand
 import ./grid { Spot, all_spots }
+import ./hand
 import ./home { Home, Proposal, Tag }
 import ./keys
 import ./land { Land }
@@ -33,31 +33,31 @@ pub view Board() {
     on.keydown={keys.press_on_board(event)}
   >
     <Backdrop/>
-    <Lakes land={hand.place.land}/>
+    <Lakes land={hand.valley.land}/>
     if not noon.is_playing and not spotlight.is_tracing { <Range/> }
     <CursorPart part="tint"/>
     if noon.performance is some(sung) and not noon.is_over {
       <Waves chorus={sung} beat={noon.beat} is_moving={noon.is_playing}/>
     }
-    <Heights land={hand.place.land}/>
-    <g id="siren" class.lifted={hand.tool == :siren} transform={moved_to(hand.place.siren)}>
+    <Heights land={hand.valley.land}/>
+    <g id="siren" class.lifted={hand.tool == :siren} transform={moved_to(hand.valley.siren)}>
       <Siren is_sounding={noon.is_playing and noon.beat < siren_length}/>
     </g>
     if hand.tool == :siren and hand.cursor is some(spot) and hand.draft.is_free(spot) {
       <g class="proposal" transform={moved_to(spot)} opacity="0.65"><Siren is_sounding={false}/></g>
     }
-    for kennel in hand.place.kennels key kennel.husky { <Home kennel={kennel}/> }
+    for kennel in hand.valley.kennels key kennel.husky { <Home kennel={kennel}/> }
     if spotlight.proposal is some(kennel) { <Proposal kennel={kennel}/> }
     <Arrows/>
     for mark in maker.marked key mark.spot.index() { <Mark spot={mark.spot}/> }
     <CursorPart part="halo"/>
-    for kennel in hand.place.kennels key kennel.husky {
-      <Tag kennel={kennel} kennels={hand.place.kennels}/>
+    for kennel in hand.valley.kennels key kennel.husky {
+      <Tag kennel={kennel} kennels={hand.valley.kennels}/>
     }
     <CursorPart part="cursor"/>
     if hand.cursor is not none {
-      for kennel in hand.place.kennels key kennel.husky {
-        <Tag kennel={kennel} kennels={hand.place.kennels} is_overprint={true}/>
+      for kennel in hand.valley.kennels key kennel.husky {
+        <Tag kennel={kennel} kennels={hand.valley.kennels} is_overprint={true}/>
       }
     }
   </svg>
@@ -84,16 +84,16 @@ view Mark(spot: Spot) {
 
 // The reach of the siren if the pointer is on it, and otherwise of the dog in the spotlight.
 view Range() {
-  if hand.cursor == hand.place.siren {
+  if hand.cursor == hand.valley.siren {
     <Reach
-      place={hand.place}
-      from={hand.place.siren}
+      valley={hand.valley}
+      from={hand.valley.siren}
       loudness={siren_loudness}
       color={color_of(none)}
     />
   } else if spotlight.kennel is some(kennel) {
     <Reach
-      place={hand.place}
+      valley={hand.valley}
       from={kennel.spot}
       loudness={kennel.husky.voice.loudness}
       color={color_of(kennel.husky.note)}
@@ -104,9 +104,9 @@ view Range() {
 // Only one set of arrows is drawn at a time, or the valley would be a tangle.
 view Arrows() {
   if noon.performance is some(sung) and spotlight.is_tracing {
-    <TraceArrows chorus={sung} steps={spotlight.trail}/>
+    <TraceArrows chorus={sung} steps={spotlight.trace}/>
   } else if spotlight.kennel is some(kennel) and not noon.is_playing {
-    <Links place={hand.place} kennel={kennel}/>
+    <Links valley={hand.valley} kennel={kennel}/>
   } else if noon.performance is some(sung) {
     <Beginnings chorus={sung} beat={noon.beat}/>
   }

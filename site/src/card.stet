@@ -21,7 +21,7 @@ pub view Card(husky: Husky, kennel: Kennel?) {
       </div>
     </header>
     if noon.performance is some(sung) and spotlight.is_tracing {
-      <TraceWords chorus={sung} steps={spotlight.trail}/>
+      <TraceWords chorus={sung} steps={spotlight.trace}/>
     } else {
       <Facts husky={husky} kennel={kennel}/>
     }
@@ -36,8 +36,8 @@ view Facts(husky: Husky, kennel: Kennel?) {
     <div><dt>"Rests for"</dt><dd>"{husky.rest}" <small>" beats"</small></dd></div>
   </dl>
   if kennel is some(home) {
-    <LinkList label="Hears" links={earshot.heard_by(hand.place, home)} names_singer={true}/>
-    <LinkList label="Reaches" links={earshot.reached_by(hand.place, home)} names_singer={false}/>
+    <LinkList label="Hears" links={earshot.heard_by(hand.valley, home)} names_singer={true}/>
+    <LinkList label="Reaches" links={earshot.reached_by(hand.valley, home)} names_singer={false}/>
   } else if hand.tool == :piece(:cabin(husky)) {
     <p class="advice">"Click on the snow to build {husky.label} a cabin."</p>
   } else {

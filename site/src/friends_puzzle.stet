@@ -62,7 +62,7 @@ pub fn read(code: Str) -> Level? {
   dogs = site.fixed.kennels.map(kennel => kennel.husky) + site.newcomers
   if tray.is_empty() or Set.of(dogs).size < dogs.size { return none }
 
-  // A puzzle has just one code, and so just one place in the row. This also refuses a dog who's in
+  // A puzzle has just one code, and so just one button in the row. This also refuses a dog who's in
   // the tray twice, and a title that's too long.
   title = try title_bytes.utf8()
   if write(site, times, title) != code { return none }

@@ -56,7 +56,7 @@ pub live is_won = noon.performance is some(sung) and @level.is_won(sung, noon.be
 
 // A chorus is only ever judged, or shown, in the valley that it was sung in.
 tested claim if noon.performance is some(sung) {
-  sung.valley == @layout.valley() and sung.valley == hand.place
+  sung.valley == @layout.valley() and sung.valley == hand.valley
 }
 
 // The prize and the tally agree, and nobody is still in the tray.
@@ -99,7 +99,7 @@ fn find_friends_valleys() -> List<Level> {
   known.filter(sent => is_changed(sent) or sent == @received or sent == @level)
 }
 
-pub fn is_changed(place: Level) -> Bool { @saved.value.plan_of(place) != place.first_plan() }
+pub fn is_changed(wanted: Level) -> Bool { @saved.value.plan_of(wanted) != wanted.first_plan() }
 
 // Whether the address holds a link, even one that has been cut off partway through "puzzle".
 pub fn has_link() -> Bool {
@@ -109,11 +109,11 @@ pub fn has_link() -> Bool {
     or (not query.is_empty() and "puzzle".starts_with(query))
 }
 
-pub fn visit(place: Level) {
-  if place.id == @level.id { return }
+pub fn visit(wanted: Level) {
+  if wanted.id == @level.id { return }
   maker.stop()
-  @level = place
-  if place.kind != :friends_valley { @saved.change(it => it.last_level = copy place.id) }
+  @level = wanted
+  if wanted.kind != :friends_valley { @saved.change(it => it.last_level = copy wanted.id) }
 
   // Otherwise a reload would go back to the link's valley.
   if has_link() { router.replace("?") }

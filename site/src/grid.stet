@@ -12,7 +12,7 @@ pub type Row = Int where 0 <= it < rows
 pub data Spot { column: Column, row: Row }
 pub Spot is Json
 
-// Returns none for a place that's off the grid.
+// Returns none for a column or a row that's off the grid.
 pub fn spot_at(column: Int, row: Int) -> Spot? {
   Spot { column: try Column.of(column), row: try Row.of(row) }
 }

@@ -46,7 +46,7 @@ live may_be_pinch = @is_finger_down and not @has_dragged and noon.latest is not 
 
 // The plan as it would be if the pointer were let go now.
 pub live draft = if @may_be_pinch { game.layout } else { @gesture?.draft else game.layout }
-pub live place = @draft.valley()
+pub live valley = @draft.valley()
 pub live is_busy = @gesture is not none
 
 // The ground that's in hand can always be laid.
@@ -88,7 +88,7 @@ fn follow(event: PointerEvent) {
 pub fn press(event: PointerEvent) {
   if event.button != 0 or @gesture is not none { return }
   follow(event)
-  handle = aim.handle_under(event, @place)
+  handle = aim.handle_under(event, @valley)
   if handle is some(held) { @pointer = :holding(held) }
   @cursor = handle?.spot else spot_under(event)
   @gesture = Gesture.press(game.layout, @tool, @cursor else return)
@@ -113,7 +113,7 @@ pub fn move(event: PointerEvent) {
     move_cursor(picture.spot_near(edge), is_jump: true)
   }
 
-  hovered = if @pointer is :hovering { aim.handle_under(event, @place) } else { none }
+  hovered = if @pointer is :hovering { aim.handle_under(event, @valley) } else { none }
   move_cursor(hovered?.spot else spot_under(event))
 }
 
@@ -166,7 +166,7 @@ pub fn step_cursor(across: Int, down: Int) {
   @cursor = if @cursor is some(spot) {
     spot_at(spot.column + across, spot.row + down) else spot
   } else {
-    @place.siren
+    @valley.siren
   }
 }
 
@@ -198,5 +198,5 @@ fn finish(done: Gesture) {
 
 // A chorus belongs to the valley that it was sung in. A finger ends it only when it's lifted.
 fn end_stale_chorus() {
-  if not @is_finger_down and noon.latest is some(sung) and sung.valley != @place { noon.clear() }
+  if not @is_finger_down and noon.latest is some(sung) and sung.valley != @valley { noon.clear() }
 }

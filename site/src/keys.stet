@@ -50,8 +50,8 @@ pub fn press_on_board(event: KeyEvent) {
 // What a screen reader says as the cursor moves.
 pub fn describe_cursor() -> Text {
   spot = hand.cursor else return ""
-  kennel = hand.place.kennels.first_where(kennel => kennel.spot == spot)
-  ground = if spot == hand.place.siren { "The siren" } else { hand.place.land.at(spot).label }
+  kennel = hand.valley.kennels.first_where(kennel => kennel.spot == spot)
+  ground = if spot == hand.valley.siren { "The siren" } else { hand.valley.land.at(spot).label }
   state = if hand.tool == :siren {
     ", moving the siren"
   } else if maker.is_marked(spot) {

@@ -78,7 +78,7 @@ test "Escape, Cancel and changing valleys each end it, and drop the marks and th
   match each(0..3) {
     0 => tab.press("escape")
     1 => tab.click("Cancel")
-    else => for place in ["Your Own Valley", "A Friend's Valley"] { tab.click(place) }
+    else => for title in ["Your Own Valley", "A Friend's Valley"] { tab.click(title) }
   }
 
   expect not has_mark(tab, 1, 4) and tray_of(tab).size == 19

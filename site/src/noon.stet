@@ -12,7 +12,7 @@ pub var latest: Chorus? = none
 pub var beat: Beat = 0
 
 // The chorus on show. It's out of sight while a finger drags a piece, in case that's canceled.
-pub live performance: Chorus? = if @latest?.valley == hand.place { @latest } else { none }
+pub live performance: Chorus? = if @latest?.valley == hand.valley { @latest } else { none }
 
 live muting = storage.slot("muted", false)
 
@@ -21,9 +21,9 @@ pub live last_beat = if @latest is some(sung) { outcome.last_beat(sung) } else {
 pub live is_playing = @performance is not none and carry_on.running
 pub live is_over = @performance is not none and @beat == @last_beat
 
-pub fn play(place: Valley) {
+pub fn play(valley: Valley) {
   Speaker.hush()
-  @latest = Chorus(place)
+  @latest = Chorus(valley)
   @beat = 0
   carry_on()
 }

@@ -109,9 +109,9 @@ pub fn tag_figure(chorus: Chorus, kennel: Kennel, beat: Beat, is_over: Bool) -> 
 }
 
 // The player is never told that a dog who's keeping quiet hears enough to join.
-pub proof fn quiet_dogs_hear_too_little(place: Valley, kennel: Kennel, beat: Beat, is_over: Bool) {
-  require place.kennels.has(kennel)
-  claim if Chorus(place) returns chorus {
+pub proof fn quiet_dogs_hear_too_little(valley: Valley, kennel: Kennel, beat: Beat, is_over: Bool) {
+  require valley.kennels.has(kennel)
+  claim if Chorus(valley) returns chorus {
     if tag_figure(chorus, kennel, beat, is_over) is some(figure) { figure < kennel.husky.threshold }
   }
 }

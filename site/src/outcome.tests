@@ -20,11 +20,11 @@ test "a silent dog's best moment is reported" {
 
 test "that counts a sound which arrives after the last howl has ended" {
   willow = Kennel { husky: :willow, spot: at(8, 4) }
-  var place = snowfield([(:pip, at(1, 4)), (willow.husky, willow.spot)])
-  for column in 2..8 { place.land.set(at(column, 4), :ice) }
+  var valley = snowfield([(:pip, at(1, 4)), (willow.husky, willow.spot)])
+  for column in 2..8 { valley.land.set(at(column, 4), :ice) }
 
   // Pip's 4 gets there on beats 8 to 10.
-  expect (last_beat(Chorus(place)), most_heard(Chorus(place), willow)) == (11, 4)
+  expect (last_beat(Chorus(valley)), most_heard(Chorus(valley), willow)) == (11, 4)
 }
 
 test "the siren is named among the voices that a dog heard" {

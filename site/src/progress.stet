@@ -18,8 +18,8 @@ pub data Progress {
 pub Progress is Json
 
 // The level as the player left it.
-pub fn Progress.plan_of(self, place: Level) -> Plan {
-  place.plan(@plans.get(place.id) else place.first_placements(), siren: @sirens.get(place.id))
+pub fn Progress.plan_of(self, level: Level) -> Plan {
+  level.plan(@plans.get(level.id) else level.first_placements(), siren: @sirens.get(level.id))
 }
 
 // The levels that have a plan or a receipt. Another tab's save can take a new puzzle's plan away,

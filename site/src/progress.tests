@@ -10,13 +10,13 @@ import ./speaker { DeafSpeaker, Speaker }
 
 with test_tabs, Speaker = DeafSpeaker {}
 
-type Place = puzzle | own | pips_link | ottos_link
+type Destination = puzzle | own | pips_link | ottos_link
 
 // The dog lives on the last spot, so these codes differ only in their last letter.
 fn with_distant(dog: Str) -> Text { "x{"s".repeat(103)}{dog}" }
 
-fn go_to(tab: BrowserTab, place: Place) {
-  match place {
+fn go_to(tab: BrowserTab, destination: Destination) {
+  match destination {
     :puzzle => tab.click("Deep Woods")
     :own => tab.click("Your Own Valley")
     :pips_link => tab.visit(row_link(with_distant("P")))
@@ -27,15 +27,15 @@ fn go_to(tab: BrowserTab, place: Place) {
 // The seeds are fixed because each run takes seconds.
 test "wherever the player has built, a new tab can find it as they left it" {
   set_time_limit(120s)
-  var rng = random.new(each(0..4)), left = Map<Place, Text>()
+  var rng = random.new(each(0..4)), left = Map<Destination, Text>()
   tab = open_tab("/")
   for _ in 0..8 {
-    place = Place.all[rng.below(Place.all.size)]
-    go_to(tab, place)
-    if left.get(place) is some(valley) { expect shared(tab) == valley }
+    destination = Destination.all[rng.below(Destination.all.size)]
+    go_to(tab, destination)
+    if left.get(destination) is some(valley) { expect shared(tab) == valley }
     tab.press_in("Nova", "enter")
     tap_above_siren(tab, 1 + rng.below(2), "enter")
-    left[place] = shared(tab)
+    left[destination] = shared(tab)
   }
 
   later = open_tab("/")
@@ -45,7 +45,7 @@ test "wherever the player has built, a new tab can find it as they left it" {
     found.push(shared(later))
   }
 
-  expect left.keys().filter(place => not found.has(left[place])) == []
+  expect left.keys().filter(destination => not found.has(left[destination])) == []
 }
 
 test "whatever is done to a friend's valley, both theirs and the player's can be had back" {
@@ -123,8 +123,8 @@ test "a save from before sirens could move opens as it did" {
   tab.visit("/")
   expect tab.texts(css("h2")) == ["Your Own Valley"] and not tab.is_visible(fresh_start)
   expect tab.is_visible("Ghost, won") and tab.count(css("nav button")) == 10
-  for (place, siren) in [("Your Own Valley", (0, 5)), ("A Friend's Valley", (0, 4))] {
-    tab.click(place)
+  for (title, siren) in [("Your Own Valley", (0, 5)), ("A Friend's Valley", (0, 4))] {
+    tab.click(title)
     play_through(tab)
     expect siren_of(tab) == siren and tab.count(css(".home")) == 1
     expect tab.is_visible("Nova's howl on beat 2")

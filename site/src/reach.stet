@@ -8,23 +8,23 @@ import ./picture { moved_to }
 import ./valley { Kennel, Valley }
 
 // Tints each spot that a sound gets to, and writes how loud it is there.
-pub view Reach(place: Valley, from: Spot, loudness: Loudness, color: Literal) {
+pub view Reach(valley: Valley, from: Spot, loudness: Loudness, color: Literal) {
   <g class="reach" fill={color}>
     for spot in all_spots key spot.index() {
-      left = place.land.carry(loudness, from, spot)
-      if left == 0 or place.land.at(spot) == :ridge { continue }
+      left = valley.land.carry(loudness, from, spot)
+      if left == 0 or valley.land.at(spot) == :ridge { continue }
       <g transform={moved_to(spot)} data-spot="{spot.column}-{spot.row}">
         <path d={picture.hexagon} transform="scale(0.95)" opacity={0.06 + F64(left) * 0.05}/>
-        if place.land.at(spot) != :woods { <text y="5">"{left}"</text> }
+        if valley.land.at(spot) != :woods { <text y="5">"{left}"</text> }
       </g>
     }
   </g>
 }
 
 // An arrow is solid if that one sound would set its listener off.
-pub view Links(place: Valley, kennel: Kennel) {
+pub view Links(valley: Valley, kennel: Kennel) {
   <g class="links">
-    for i, link in earshot.heard_by(place, kennel) + earshot.reached_by(place, kennel) key i {
+    for i, link in earshot.heard_by(valley, kennel) + earshot.reached_by(valley, kennel) key i {
       <Arrow
         from={link.from}
         to={link.listener.spot}

@@ -14,14 +14,14 @@ pub data Ring { source: Source, steps: Int, loudness: Int, spots: List<Spot> }
 pub fn Ring.is_crest(self, beat: Beat) -> Bool { (beat - @source.start - @steps) % 2 == 0 }
 
 pub fn rings(chorus: Chorus, beat: Beat) -> List<Ring> {
-  place = chorus.valley
-  open = all_spots.filter(spot => place.land.at(spot) != :ridge)
-  siren = Source { spot: place.siren, note: none, start: 0 }
-  var found = gather(siren, open, spot => place.siren_sound(spot, beat))
+  valley = chorus.valley
+  open = all_spots.filter(spot => valley.land.at(spot) != :ridge)
+  siren = Source { spot: valley.siren, note: none, start: 0 }
+  var found = gather(siren, open, spot => valley.siren_sound(spot, beat))
   for howl in chorus.howls {
     if howl.start > beat { break }
     dog = Source { spot: howl.kennel.spot, note: howl.kennel.husky.note, start: howl.start }
-    found += gather(dog, open, spot => place.howl_sound(howl, spot, beat))
+    found += gather(dog, open, spot => valley.howl_sound(howl, spot, beat))
   }
 
   found

@@ -14,4 +14,4 @@ input { width: 100%; min-width: 0; min-height: 0; height: 1.4rem; margin: 0 }
 .track > * { position: absolute; background: currentColor }
 i { top: calc(50% - 1px); height: 2px; opacity: 0.45 }
 button { top: 0; height: 100%; min-width: 4px; min-height: 0; padding: 0; border-radius: 1rem; color: inherit }
-.on-trail { box-shadow: 0 0 0 1.5px white }
+.on-trace { box-shadow: 0 0 0 1.5px white }

@@ -51,7 +51,7 @@ view Lane(chorus: Chorus, husky: Husky) {
         ></i>
         <button
           class="plain"
-          class.on-trail={spotlight.trail.has(Size(i))}
+          class.on-trace={spotlight.trace.has(Size(i))}
           aria-label="{husky.label}'s howl on beat {howl.start}"
           style.left="{percent(howl.start)}%"
           style.width="{percent(howl.end()) - percent(howl.start)}%"

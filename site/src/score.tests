@@ -37,7 +37,7 @@ test "a dog who's clicked is traced back to the siren" {
   mouse(tab).click(middle(10, 2))
   expect tab.texts(css(".trace li")) == ["Siren", "Juniper 2", "Nova 5", "Freya 8", "Aspen 11"]
   expect tab.texts(css(".trace p")) == ["Joined on beat 11, hearing 3 from Freya."]
-  expect tab.count(css(".trace-arrows .arrow")) == 4 and tab.count(css(".on-trail")) == 4
+  expect tab.count(css(".trace-arrows .arrow")) == 4 and tab.count(css(".on-trace")) == 4
   expect tab.attribute(css(".trace-arrows .arrow:last-of-type"), "transform")
       ?.starts_with("translate(112 438)")
     == true

@@ -21,17 +21,17 @@ test "a stroke that ends a chorus on a scrolled phone changes just the spots alo
   scroll(tab, -5000.0)
   scroll(tab, valley_box(tab).y)
 
-  place = valley_box(tab)
-  expect place.y < 1.0
+  box = valley_box(tab)
+  expect box.y < 1.0
   device.press(middle(5, row))
   for column in 6..=9 {
-    expect valley_box(tab) == place
+    expect valley_box(tab) == box
     device.move(middle(column, row))
   }
 
-  expect valley_box(tab) == place
+  expect valley_box(tab) == box
   device.release()
-  expect valley_box(tab) == place
+  expect valley_box(tab) == box
   if tool == "Shovel" {
     expect changes_since(tab, link) == [(6, 9, "s"), (9, 9, "s")]
   } else {
@@ -53,12 +53,12 @@ test "a shaky click that ends a chorus on a scrolled desktop takes just one piec
   tab.click(css("[data-lane=Ghost] button:first-of-type"))
   scroll(tab, 5000.0)
 
-  place = valley_box(tab)
+  box = valley_box(tab)
   ice = middle(6, 7)
   device.press(ice)
   device.move(Point { ..ice, x: ice.x + device.pixel() })
   device.release()
-  expect valley_box(tab) == place
+  expect valley_box(tab) == box
   expect changes_since(tab, link) == [(6, 7, "s")]
 }
 
@@ -85,7 +85,7 @@ test "nothing that a pointer does in the valley, or from the tray, moves the val
     // The page goes as far down as it can with the valley's last rows in sight.
     scroll(tab, -5000.0)
     scroll(tab, valley_box(tab).y + valley_box(tab).height * 0.6)
-    place = valley_box(tab)
+    box = valley_box(tab)
     spots = spots_in_sight(device, size.1)
     if button == "Woods" {
       device.press_in_tray("Bruno")
@@ -94,13 +94,13 @@ test "nothing that a pointer does in the valley, or from the tray, moves the val
     }
 
     for _ in 0..3 {
-      expect valley_box(tab) == place
+      expect valley_box(tab) == box
       device.move(spots[rng.below(spots.size)])
     }
 
-    expect valley_box(tab) == place
+    expect valley_box(tab) == box
     device.release()
-    expect valley_box(tab) == place
+    expect valley_box(tab) == box
   }
 }
 

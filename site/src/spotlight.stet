@@ -13,9 +13,9 @@ pub var picked: Husky? = none
 var picked_start: Int? = none
 
 // The picked dog's howl, and each before it back to the siren. It's empty until the dog has sung.
-pub live trail: List<Size> = trace_picked()
+pub live trace: List<Size> = trace_picked()
 
-pub live is_tracing = @dog == @picked and @proposal is none and not @trail.is_empty()
+pub live is_tracing = @dog == @picked and @proposal is none and not @trace.is_empty()
 
 // The cabin that a click would build.
 pub live proposal: Kennel? = propose()
@@ -25,14 +25,14 @@ pub live proposal: Kennel? = propose()
 pub live dog: Husky? = (@proposal?.husky else under_cursor()) else (@picked else waiting())
 
 pub live kennel: Kennel? =
-  @proposal else hand.place.kennels.first_where(kennel => kennel.husky == @dog)
+  @proposal else hand.valley.kennels.first_where(kennel => kennel.husky == @dog)
 
 fn waiting() -> Husky? {
   if hand.tool is some(:piece(:cabin(husky))) { husky } else { none }
 }
 
 fn under_cursor() -> Husky? {
-  hand.place.kennels.first_where(kennel => kennel.spot == hand.cursor)?.husky
+  hand.valley.kennels.first_where(kennel => kennel.spot == hand.cursor)?.husky
 }
 
 fn propose() -> Kennel? {

@@ -4,39 +4,43 @@ import ./game
 import ./level { Level }
 import ./levels
 
-pub view Trail() {
+pub view LevelRow() {
   <nav aria-label="Valleys">
-    for i, puzzle in levels.puzzles key puzzle.id { <Stop place={puzzle}>"{i + 1}"</Stop> }
-    <Stop place={levels.own_valley}><Icon name={icons.paw_print}/><span>"Your own"</span></Stop>
+    for i, puzzle in levels.puzzles key puzzle.id {
+      <LevelButton level={puzzle}>"{i + 1}"</LevelButton>
+    }
+    <LevelButton level={levels.own_valley}>
+      <Icon name={icons.paw_print}/><span>"Your own"</span>
+    </LevelButton>
     for i, sent in game.friends_valleys key sent.id {
-      <Stop place={sent} suffix={if i == 0 { "" } else { " {i + 1}" }}>
+      <LevelButton level={sent} suffix={if i == 0 { "" } else { " {i + 1}" }}>
         <Icon name={icons.gift}/>
-      </Stop>
+      </LevelButton>
     }
     <div class="friends-puzzles">
       for i, puzzle in game.friends_puzzles key puzzle.id {
         namesakes = game.friends_puzzles[..i].count(earlier => earlier.title == puzzle.title)
-        <Stop place={puzzle} suffix={if namesakes == 0 { "" } else { " {namesakes + 1}" }}>
+        <LevelButton level={puzzle} suffix={if namesakes == 0 { "" } else { " {namesakes + 1}" }}>
           <Icon name={icons.puzzle}/>
           <bdi>{puzzle.title}</bdi>
-        </Stop>
+        </LevelButton>
       }
     </div>
   </nav>
 }
 
 // Friends' valleys all have one title, and their puzzles may, so `suffix` tells them apart.
-view Stop(place: Level, suffix: Str = "", children: view()) {
-  live name = place.title + suffix
-  live is_won = game.won.has(place.id)
+view LevelButton(level: Level, suffix: Str = "", children: view()) {
+  live name = level.title + suffix
+  live is_won = game.won.has(level.id)
 
   <button
     class="plain"
     class.won={@is_won}
     aria-label={if @is_won { "{@name}, won" } else { @name }}
-    aria-current={game.level.id == place.id}
+    aria-current={game.level.id == level.id}
     data-tip={@name}
-    on.click={game.visit(place)}
+    on.click={game.visit(level)}
   >
     children()
     {suffix}
