@@ -13,6 +13,7 @@ import ./keys
 import ./level_row { LevelRow }
 import ./maker
 import ./noon
+import ./save
 import ./score { Score }
 import ./scroll
 import ./share { ShareButton }
@@ -117,7 +118,7 @@ view Story() {
     <div class="row">
       <button id="make-puzzle" on.click={maker.start()}>"Make a puzzle"</button>
       if game.level.kind == :friends_valley {
-        <button disabled={not game.is_changed(game.level)} on.click={game.start_over()}>
+        <button disabled={not save.is_changed(game.level)} on.click={game.start_over()}>
           "Put it back as it was sent"
         </button>
       }

@@ -1,9 +1,7 @@
 // The level that's being played, and how the player is doing in it.
 import router
-import storage
 import extra/undo { History }
 import widgets/dialog
-import widgets/toasts
 import ./friends_puzzle
 import ./friends_valley
 import ./hand
@@ -13,32 +11,20 @@ import ./maker
 import ./noon
 import ./outcome
 import ./plan { Plan }
-import ./progress { Progress }
-import ./receipts
-
-live saved = storage.slot("progress", Progress {}, on.outside_change: follow_other_tab())
-
-// The puzzles that have receipts.
-var opened = receipts.ids()
-live other_receipts = storage.watch(receipts.prefix, on.outside_change: follow_other_tab())
-
-// This outlasts the unreadable save, which is replaced as soon as the player changes valleys.
-var is_fresh_start = @saved.is_unreadable
+import ./save
 
 // The valley or the puzzle in the link that the page was opened by.
 pub var received = friends_valley.read(router.query("valley") else "")
   else friends_puzzle.read(router.query("puzzle") else "")
 
-pub var level = @received else @saved.value.last_played(@opened)
-pub live layout = @saved.value.plan_of(@level)
+pub var level = @received else save.last_level()
+pub live layout = save.plan_of(@level)
 var history = History<Plan>.new()
 
 // The valley as this tab last left it, by which it can tell that another tab has changed it.
 var last_seen = @layout
 
-pub live won = @saved.value.won
 pub live friends_valleys = find_friends_valleys()
-pub live friends_puzzles = @saved.value.friends_puzzles(@opened)
 pub live next_level = levels.after(@level.id)
 pub live can_undo = @history.can_undo()
 pub live can_redo = @history.can_redo()
@@ -64,42 +50,24 @@ tested claim @is_won == (@dog_count > 0 and @joined == @dog_count)
 tested claim if @is_won and not @level.kind.is_open { @layout.homeless().is_empty() }
 
 task record_win {
-  run while @is_won and not @level.kind.is_open and not @won.has(@level.id)
+  run while @is_won and not @level.kind.is_open and not save.won.has(@level.id)
 
-  id = @level.id
-  @saved.change(it => it.award(id))
+  save.award(@level.id)
 }
 
 task keep_received_puzzle {
-  puzzle = @received else return
-  if puzzle.kind != :friends_puzzle { return }
-  if not @friends_puzzles.has(puzzle) {
-    receipts.add(puzzle.id)
-    @opened = receipts.ids()
-  }
-
-  @saved.change(it => it.welcome(puzzle.id))
-}
-
-task report_unreadable_save {
-  run while @is_fresh_start
-
-  // Unlike a plain toast, one with a button goes when its task stops.
-  notice = "Your saved game couldn't be read, so this is a fresh start."
-  _ = await toasts.show_with_button(notice, "OK", kind: :warning, duration: 0s)
+  if @received is some(puzzle) and puzzle.kind == :friends_puzzle { save.add_puzzle(puzzle.id) }
 }
 
 // The friends' valleys that the player has changed, the link's, and the one that's on show.
 fn find_friends_valleys() -> List<Level> {
-  var known = @saved.value.plans.keys().filter_map(id => friends_valley.from_id(id))
+  var known = copy save.friends_valleys
   if @received is some(sent) and sent.kind == :friends_valley and not known.has(sent) {
     known.push(sent)
   }
 
-  known.filter(sent => is_changed(sent) or sent == @received or sent == @level)
+  known.filter(sent => save.is_changed(sent) or sent == @received or sent == @level)
 }
-
-pub fn is_changed(wanted: Level) -> Bool { @saved.value.plan_of(wanted) != wanted.first_plan() }
 
 // Whether the address holds a link, even one that has been cut off partway through "puzzle".
 pub fn has_link() -> Bool {
@@ -113,7 +81,7 @@ pub fn visit(wanted: Level) {
   if wanted.id == @level.id { return }
   maker.stop()
   @level = wanted
-  if wanted.kind != :friends_valley { @saved.change(it => it.last_level = copy wanted.id) }
+  if wanted.kind != :friends_valley { save.set_last_level(wanted.id) }
 
   // Otherwise a reload would go back to the link's valley.
   if has_link() { router.replace("?") }
@@ -122,9 +90,8 @@ pub fn visit(wanted: Level) {
 
 // Undo would otherwise erase what another tab has built, and a move or a reload would bring back a
 // puzzle that it has forgotten.
-fn follow_other_tab() {
-  @opened = receipts.ids()
-  if @level.kind == :friends_puzzle and not @friends_puzzles.has(@level) {
+pub fn follow_other_tab() {
+  if @level.kind == :friends_puzzle and not save.friends_puzzles.has(@level) {
     return visit(levels.own_valley)
   }
 
@@ -147,7 +114,7 @@ pub fn sound_or_skip() {
 // Replaces the player's pieces and siren, as a step that can be undone.
 pub fn build(built: Plan) {
   has_placed = built.placed.any(placement => not @layout.placed.has(placement))
-  if has_placed or built.site.fixed.siren != @layout.site.fixed.siren { @is_fresh_start = false }
+  if has_placed or built.site.fixed.siren != @layout.site.fixed.siren { save.end_fresh_start() }
   @history.record(@layout)
   keep(built)
 }
@@ -181,11 +148,7 @@ pub action forget_puzzle() {
   detail = "It will leave the row, with your pieces and any prize. Its link will still work."
   if await agrees("Forget this puzzle?", detail, "Forget it") {
     visit(levels.own_valley)
-
-    // The receipt goes first, or a tab that has just won the puzzle would award its prize again.
-    receipts.remove(id)
-    @opened = receipts.ids()
-    @saved.change(it => it.forget(id))
+    save.forget_puzzle(id)
   }
 }
 
@@ -206,7 +169,6 @@ pub fn redo() {
 fn keep(built: Plan) {
   hand.abandon()
   noon.clear()
-  id = @level.id
-  @saved.change(it => it.keep(id, built))
+  save.keep(@level.id, built)
   @last_seen = built
 }

@@ -3,6 +3,7 @@ import icons { Icon }
 import ./game
 import ./level { Level }
 import ./levels
+import ./save
 
 pub view LevelRow() {
   <nav aria-label="Valleys">
@@ -18,8 +19,8 @@ pub view LevelRow() {
       </LevelButton>
     }
     <div class="friends-puzzles">
-      for i, puzzle in game.friends_puzzles key puzzle.id {
-        namesakes = game.friends_puzzles[..i].count(earlier => earlier.title == puzzle.title)
+      for i, puzzle in save.friends_puzzles key puzzle.id {
+        namesakes = save.friends_puzzles[..i].count(earlier => earlier.title == puzzle.title)
         <LevelButton level={puzzle} suffix={if namesakes == 0 { "" } else { " {namesakes + 1}" }}>
           <Icon name={icons.puzzle}/>
           <bdi>{puzzle.title}</bdi>
@@ -32,7 +33,7 @@ pub view LevelRow() {
 // Friends' valleys all have one title, and their puzzles may, so `suffix` tells them apart.
 view LevelButton(level: Level, suffix: Str = "", children: view()) {
   live name = level.title + suffix
-  live is_won = game.won.has(level.id)
+  live is_won = save.won.has(level.id)
 
   <button
     class="plain"

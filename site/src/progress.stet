@@ -1,12 +1,10 @@
-// What's kept in the browser between visits.
+// The player's pieces, sirens and prizes, in the form that save.stet stores them.
 import json { Json }
-import ./friends_puzzle
 import ./grid { Spot }
 import ./level { Level }
-import ./levels
 import ./plan { Placement, Plan }
 
-// Levels are named by their ids. A friend's puzzle is given a plan as soon as it's opened.
+// Levels are named by their ids.
 pub data Progress {
   last_level: Text = "",
   plans: Map<Text, List<Placement>> = Map(),
@@ -22,24 +20,7 @@ pub fn Progress.plan_of(self, level: Level) -> Plan {
   level.plan(@plans.get(level.id) else level.first_placements(), siren: @sirens.get(level.id))
 }
 
-// The levels that have a plan or a receipt. Another tab's save can take a new puzzle's plan away,
-// and an older save's puzzles have no receipts.
-pub fn Progress.known_ids(self, receipts: [Text]) -> List<Text> {
-  claim every id: Text { result.has(id) == (receipts.has(id) or @plans.has(id)) }
-
-  @plans.keys().filter(id => not receipts.has(id)) + receipts
-}
-
-// The friends' puzzles, in the order that they were opened.
-pub fn Progress.friends_puzzles(self, receipts: [Text]) -> List<Level> {
-  @known_ids(receipts).filter_map(id => friends_puzzle.from_id(id))
-}
-
-pub fn Progress.last_played(self, receipts: [Text]) -> Level {
-  @friends_puzzles(receipts).first_where(puzzle => puzzle.id == @last_level)
-    else levels.find(@last_level)
-}
-
+// Gives a level an empty plan, unless it has one.
 pub fn Progress.welcome(edit self, id: Str) {
   claim @plans.has(id) and @won == old @won
   claim if old @plans.has(id) { identical(self, old self) }
