@@ -13,6 +13,7 @@ import ./keys
 import ./level_row { LevelRow }
 import ./maker
 import ./noon
+import ./questions
 import ./save
 import ./score { Score }
 import ./scroll
@@ -118,13 +119,13 @@ view Story() {
     <div class="row">
       <button id="make-puzzle" on.click={maker.start()}>"Make a puzzle"</button>
       if game.level.kind == :friends_valley {
-        <button disabled={not save.is_changed(game.level)} on.click={game.start_over()}>
+        <button disabled={not save.is_changed(game.level)} on.click={questions.put_back()}>
           "Put it back as it was sent"
         </button>
       }
     </div>
   }
   if game.level.kind == :friends_puzzle {
-    <button on.click={game.forget_puzzle()}>"Forget this puzzle"</button>
+    <button on.click={questions.forget_puzzle()}>"Forget this puzzle"</button>
   }
 }

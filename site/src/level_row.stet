@@ -1,9 +1,22 @@
 // The row of buttons that leads from one valley to the next.
 import icons { Icon }
+import ./address
 import ./game
 import ./level { Level }
 import ./levels
 import ./save
+
+live friends_valleys = find_friends_valleys()
+
+// The friends' valleys that the player has changed, the link's, and the one that's on show.
+fn find_friends_valleys() -> List<Level> {
+  var known = copy save.friends_valleys
+  if address.linked_level is some(sent) and sent.kind == :friends_valley and not known.has(sent) {
+    known.push(sent)
+  }
+
+  known.filter(sent => save.is_changed(sent) or sent == address.linked_level or sent == game.level)
+}
 
 pub view LevelRow() {
   <nav aria-label="Valleys">
@@ -13,7 +26,7 @@ pub view LevelRow() {
     <LevelButton level={levels.own_valley}>
       <Icon name={icons.paw_print}/><span>"Your own"</span>
     </LevelButton>
-    for i, sent in game.friends_valleys key sent.id {
+    for i, sent in @friends_valleys key sent.id {
       <LevelButton level={sent} suffix={if i == 0 { "" } else { " {i + 1}" }}>
         <Icon name={icons.gift}/>
       </LevelButton>

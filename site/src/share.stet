@@ -6,12 +6,6 @@ import widgets/toasts
 import ./game
 import ./letters
 
-task report_damaged_link {
-  if game.has_link() and game.received is none {
-    toasts.show("That link is damaged, so its valley couldn't be opened.", kind: :error)
-  }
-}
-
 pub view ShareButton() {
   var link: Text? = none
 

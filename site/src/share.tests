@@ -1,9 +1,9 @@
-import test_tabs { css, open_tab }
+import test_tabs { css, open_blank_tab, open_tab }
 import ./device { middle, mouse }
 import ./friends_valley { row_code }
 import ./helpers {
-  address_in, clear_all, damaged_link, home_of, open_row, play_through, put_back, puzzles_in_row,
-  row_link, shared, tally,
+  address_in, clear_all, damaged_link, fresh_start, home_of, open_row, play_through, put_back,
+  puzzles_in_row, row_link, shared, tally,
 }
 import ./speaker { DeafSpeaker, Speaker }
 
@@ -40,6 +40,13 @@ test "a damaged link says so, and opens the first valley" {
   tab = open_tab("/?valley=sssx")
   expect tab.is_visible(damaged_link)
   expect tab.texts(css("h2")) == ["First Light"]
+}
+
+test "a save that can't be read is reported before a damaged link" {
+  tab = open_blank_tab()
+  tab.store(:local, "progress", "oops")
+  tab.visit("/?valley=sssx")
+  expect tab.screen().cut_text(fresh_start).1?.contains(damaged_link) == true
 }
 
 test "what's built in a friend's valley can be found again without its link" {

@@ -7,6 +7,7 @@ import ./handover { Nudge }
 import ./land { Terrain, grounds }
 import ./maker
 import ./plan { Piece }
+import ./questions
 import ./scenery { Sample }
 
 pub view Tray() {
@@ -49,7 +50,7 @@ pub view Tray() {
         aria-label="Clear all"
         data-tip="Clear all your pieces"
         disabled={game.layout.placed.is_empty()}
-        on.click={game.clear_all()}
+        on.click={questions.clear_all()}
       >
         <Icon name={icons.trash_2}/>
       </button>
