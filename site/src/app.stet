@@ -35,7 +35,7 @@ claim never uses Speaker.play except [noon.voice]
 // doesn't, and nor does one whose first finger had begun to drag.
 fn notice_pinch(event: BasicEvent) {
   if browser.event_of(event.handle)?.as<TouchEvent>() is some(touch) and touch.touches.size > 1 {
-    hand.forget_press()
+    hand.cancel_press()
     slider.take_back()
   }
 }

@@ -24,10 +24,10 @@ pub view Board() {
     tabindex="0"
     aria-label="The valley"
     style.--beat="{song.beat_time.ms()}ms"
-    on.pointerdown={hand.press(event)}
+    on.pointerdown={hand.press_in_valley(event)}
     on.pointermove={hand.move(event)}
     on.pointerup={hand.release(event)}
-    on.pointercancel={hand.cancel(event)}
+    on.pointercancel={hand.notice_cancel(event)}
     on.pointerleave={hand.leave()}
     on.blur={hand.leave()}
     on.keydown={keys.press_on_board(event)}

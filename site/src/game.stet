@@ -98,7 +98,7 @@ pub fn redo() {
 }
 
 fn keep(built: Plan) {
-  hand.abandon()
+  hand.abandon_gesture()
   noon.clear()
   save.keep(@level.id, built)
   @last_seen = built

@@ -1,4 +1,4 @@
-// One press, drag and release on the valley. It works on a draft, so it can be abandoned.
+// What one press, drag and release does to the valley. It works on a draft, so it can be abandoned.
 import ./grid { Spot, between }
 import ./land { Terrain }
 import ./plan { Piece, Plan }

@@ -1,5 +1,8 @@
-// What the player is holding, and what their pointer is doing to the valley.
-import ./aim { Handle }
+// The tool that the player is holding, and what their pointer or their keys do with it.
+//
+// A press ends in one of two ways: `release` builds its gesture, and `cancel_press` doesn't.
+// `abandon_gesture` doesn't end it, but leaves it nothing to build.
+import ./aim
 import ./game
 import ./gesture { Gesture, Tool }
 import ./grid { Spot, spot_at }
@@ -7,23 +10,12 @@ import ./maker
 import ./noon
 import ./picture
 import ./plan { Piece }
+import ./pointer { Pointer, Press, Stage }
 import ./scroll
 import ./spotlight
 
-// A handle counts as its piece's spot while the pointer hovers, and in a press that began on it and
-// hasn't left.
-type Pointer = hovering | holding(Handle) | dragging
-
-var pointer = Pointer.hovering
 var chosen: Tool? = none
-var gesture: Gesture? = none
-
-// Only the pointer that began a gesture can go on with it.
-var pointer_id: Int? = none
-var is_finger_down = false
-
-// A drag from the tray ends with a click on the button where it began, which has to be ignored.
-var has_dragged = false
+var pointer = Pointer.up
 
 // The spot that the pointer is aimed at, or the one that the arrow keys have moved to.
 pub var cursor: Spot? = none
@@ -42,12 +34,18 @@ pub live tool: Tool? = if maker.is_on {
 }
 
 // A finger that's still on its first spot may be starting a pinch, so it doesn't hide a chorus.
-live may_be_pinch = @is_finger_down and not @has_dragged and noon.latest is not none
+live may_be_pinch =
+  @pointer.is_tentative() and not @pointer.has_dragged() and noon.latest is not none
 
 // The plan as it would be if the pointer were let go now.
-pub live draft = if @may_be_pinch { game.layout } else { @gesture?.draft else game.layout }
+pub live draft = if @may_be_pinch {
+  game.layout
+} else {
+  @pointer.gesture()?.draft else game.layout
+}
+
 pub live valley = @draft.valley()
-pub live is_busy = @gesture is not none
+pub live is_busy = @pointer.gesture() is not none
 
 // The ground that's in hand can always be laid.
 tested claim if @tool is some(:piece(:ground(terrain))) { game.layout.left(:ground(terrain)) > 0 }
@@ -64,56 +62,66 @@ pub fn choose(wanted: Tool) {
 
 pub fn click_in_tray(event: PointerEvent, piece: Piece) {
   is_by_keyboard = event.click_count == 0
-  if is_by_keyboard or not @has_dragged { choose(:piece(piece)) }
+  if is_by_keyboard or not @pointer.has_dragged() { choose(:piece(piece)) }
 }
 
-pub fn abandon() { @gesture = none }
+pub fn abandon_gesture() {
+  if edit @pointer is :down(press) { press.gesture = none }
+}
 
+// Empties the hand, of the tool that's chosen and of anything that's being dragged.
 pub fn let_go() {
   @chosen = none
   spotlight.pick(none)
-  abandon()
+  abandon_gesture()
 }
 
 fn spot_under(event: PointerEvent) -> Spot? { picture.spot_near(aim.point_of(event)) }
 
-fn follow(event: PointerEvent) {
-  scroll.hold()
-  @pointer = :dragging
-  @pointer_id = event.id
-  @is_finger_down = event.touch
-  @has_dragged = false
+// A second pointer can take over from a press, unless that has a gesture.
+fn can_press(event: PointerEvent) -> Bool { event.button == 0 and not @is_busy }
+
+fn begin_press(event: PointerEvent, stage: Stage, gesture: Gesture?) {
+  @pointer = :down(Press { pointer_id: event.id, stage, is_tentative: event.touch, gesture })
 }
 
-pub fn press(event: PointerEvent) {
-  if event.button != 0 or @gesture is not none { return }
-  follow(event)
+pub fn press_in_valley(event: PointerEvent) {
+  if not can_press(event) { return }
+  scroll.hold()
   handle = aim.handle_under(event, @valley)
-  if handle is some(held) { @pointer = :holding(held) }
   @cursor = handle?.spot else spot_under(event)
-  @gesture = Gesture.press(game.layout, @tool, @cursor else return)
-  end_stale_chorus()
-  if not @is_finger_down { spotlight.pick_under_cursor() }
+  stage: Stage = if handle is some(held) { :on_handle(held) } else { :on_first_spot }
+  gesture = if @cursor is some(spot) { Gesture.press(game.layout, @tool, spot) } else { none }
+  begin_press(event, stage, gesture)
+  if not @pointer.is_tentative() { confirm_press() }
 }
 
 pub fn press_in_tray(event: PointerEvent, piece: Piece) {
-  if event.button != 0 or @gesture is not none { return }
-  follow(event)
+  if not can_press(event) { return }
+  scroll.hold()
   @cursor = none
-  @gesture = Gesture.from_tray(game.layout, piece)
+  begin_press(event, :on_first_spot, Gesture.from_tray(game.layout, piece))
+}
+
+// The part of a press that can't be taken back. A mouse does it as it goes down, and a finger as
+// it's lifted.
+fn confirm_press() {
+  if edit @pointer is :down(press) { press.is_tentative = false }
+  end_stale_chorus()
+  if @cursor is not none { spotlight.pick_under_cursor() }
 }
 
 pub fn move(event: PointerEvent) {
-  if @gesture is not none and event.id != @pointer_id { return }
-  if edit @pointer is :holding(handle) {
-    edge = handle.follow(aim.point_of(event)) else return
-    @pointer = :dragging
+  // Only the pointer that began a gesture can go on with it.
+  if @is_busy and not @pointer.is_pressed_by(event.id) { return }
+  if @pointer.is_on_handle() {
+    edge = @pointer.leave_handle(aim.point_of(event)) else return
 
     // The pointer never crossed the spots between the piece and its handle's edge.
     move_cursor(picture.spot_near(edge), is_jump: true)
   }
 
-  hovered = if @pointer is :hovering { aim.handle_under(event, @valley) } else { none }
+  hovered = if @pointer is :down(_) { none } else { aim.handle_under(event, @valley) }
   move_cursor(hovered?.spot else spot_under(event))
 }
 
@@ -121,43 +129,34 @@ fn move_cursor(target: Spot?, is_jump: Bool = false) {
   if target == @cursor { return }
   scroll.hold()
   @cursor = target
-  @has_dragged = true
-  if edit @gesture is some(active) {
-    if is_jump { active.jump_to(target) } else { active.move_to(target) }
-  }
-
+  if edit @pointer is :down(press) { press.drag_to(target, is_jump: is_jump) }
   end_stale_chorus()
 }
 
 pub fn release(event: PointerEvent) {
-  if event.id != @pointer_id { return }
-  @pointer = :hovering
+  if not @pointer.is_pressed_by(event.id) { return }
+  if @pointer.is_tentative() {
+    confirm_press()
 
-  // A touch can't be canceled now, so it does what a mouse would have done as it was pressed.
-  if @is_finger_down {
-    @is_finger_down = false
-    end_stale_chorus()
-    if @cursor is not none { spotlight.pick_under_cursor() }
+    // A finger doesn't hover.
     @cursor = none
   }
 
-  finish(@gesture.take() else return)
+  finish(@pointer.end_press() else return)
 }
 
-pub fn cancel(event: PointerEvent) {
-  if event.id == @pointer_id { forget_press() }
-}
-
-pub fn forget_press() {
-  @pointer = :hovering
-  @pointer_id = none
-  @is_finger_down = false
-  @gesture = none
+pub fn cancel_press() {
+  _ = @pointer.end_press()
   @cursor = none
 }
 
+// The browser has taken this pointer away, which may not be the one that's pressing.
+pub fn notice_cancel(event: PointerEvent) {
+  if @pointer.is_pressed_by(event.id) { cancel_press() }
+}
+
 pub fn leave() {
-  if @gesture is none { @cursor = none }
+  if not @is_busy { @cursor = none }
 }
 
 // The first press of an arrow key only brings the cursor out, at the siren.
@@ -198,5 +197,6 @@ fn finish(done: Gesture) {
 
 // A chorus belongs to the valley that it was sung in. A finger ends it only when it's lifted.
 fn end_stale_chorus() {
-  if not @is_finger_down and noon.latest is some(sung) and sung.valley != @valley { noon.clear() }
+  if @pointer.is_tentative() { return }
+  if noon.latest is some(sung) and sung.valley != @valley { noon.clear() }
 }

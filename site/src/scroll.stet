@@ -26,7 +26,7 @@ task follow_window {
 }
 
 // Another valley, or another width, is laid out afresh.
-task let_go {
+task start_afresh {
   restart on game.level.id, viewport.width
 
   @least_height = 0.0

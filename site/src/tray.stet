@@ -71,7 +71,7 @@ view PieceButton(piece: Piece) {
     on.pointerdown={hand.press_in_tray(event, piece)}
     on.pointermove={hand.move(event)}
     on.pointerup={hand.release(event)}
-    on.pointercancel={hand.cancel(event)}
+    on.pointercancel={hand.notice_cancel(event)}
   >
     <PieceFace piece={piece} count={if game.level.kind.is_open { none } else { @left }}/>
   </button>
