@@ -1,8 +1,7 @@
 // How pieces and valleys are spelled, in links and in the maps of levels.stet.
 import ./grid { Spot, all_spots }
 import ./huskies { Husky }
-import ./land { grounds }
-import ./level { ValleyMap }
+import ./land { Land, grounds }
 import ./plan { Piece, Placement }
 import ./valley { Valley }
 
@@ -70,25 +69,33 @@ fn letter_at(valley: Valley, spot: Spot) -> u8 {
   letter_for(:cabin(kennel.husky))
 }
 
-// This returns none unless there's a known letter for each spot, and just one siren.
-pub fn read_valley(code: [u8]) -> ValleyMap? {
-  if code.size != all_spots.size { return none }
-  var sirens = List<Spot>(), placements = List<Placement>()
-  for i, letter in code {
-    if letter == siren_letter {
-      sirens.push(all_spots[i])
-    } else if letter != letter_for(:ground(:snow)) {
-      placements.push(Placement { piece: try piece_for(letter), spot: all_spots[i] })
-    }
-  }
+// The siren and the pieces that a level starts with. They're kept as letters because those are
+// quick to compare, and the row may have hundreds of levels.
+pub type ValleyMap { code: Text }
 
-  [siren] = sirens else return none
-  ValleyMap { siren, placements }
+// This returns none unless there's a known letter for each spot, and just one siren.
+pub fn read_valley(code: Str) -> ValleyMap? {
+  snow_letter = letter_for(:ground(:snow))
+  others = code.bytes.filter(letter => letter != snow_letter and piece_for(letter) is none)
+  if code.size != all_spots.size or others != [siren_letter] { return none }
+  ValleyMap { code }
 }
 
 // A drawing has a symbol for each spot, and any spaces between them.
 pub fn read_drawing(drawing: Str) -> ValleyMap {
   symbols = drawing.bytes.filter(symbol => not symbol.is_space())
-  read_valley(symbols.map(letter_drawn_as))
+  read_valley(symbols.map(letter_drawn_as).utf8_lossy())
     else panic("a map needs a known symbol for each spot, and one siren")
 }
+
+pub fn ValleyMap.placements(self) -> List<Placement> {
+  all_spots.filter_map(spot => Placement { piece: try piece_for(@code[spot.index()]), spot })
+}
+
+// The valley with nothing but snow and the siren.
+pub fn ValleyMap.bare(self) -> Valley {
+  siren = all_spots[@code.bytes.find(siren_letter) else panic("every map has a siren")]
+  Valley { land: Land(), siren, kennels: [] }
+}
+
+pub fn ValleyMap.built(self) -> Valley { plan.build(@bare(), @placements()) }

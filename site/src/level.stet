@@ -2,10 +2,11 @@
 import ./chorus { Chorus }
 import ./grid { Spot, columns, rows }
 import ./huskies { Husky }
-import ./land { Land, Terrain }
+import ./land { Terrain }
+import ./letters { ValleyMap }
 import ./outcome
 import ./plan { Placement, Plan, Site }
-import ./valley { Beat, Valley }
+import ./valley { Beat }
 
 // A supply that can't run out.
 pub const plenty = columns * rows
@@ -20,13 +21,6 @@ pub table Kind   | is_open: Bool {
   friends_valley | true
   friends_puzzle | false
 }
-
-// The siren and the pieces that a level starts with, on a valley of snow.
-pub data ValleyMap { siren: Spot, placements: List<Placement> }
-
-fn ValleyMap.bare(self) -> Valley { Valley { land: Land(), siren: @siren, kennels: [] } }
-
-pub fn ValleyMap.built(self) -> Valley { plan.build(@bare(), @placements) }
 
 pub data Level {
   // Saved plans are kept under this name.
@@ -62,7 +56,7 @@ pub fn Level.first_plan(self) -> Plan { @plan(@first_placements()) }
 
 // What the player starts with.
 pub fn Level.first_placements(self) -> List<Placement> {
-  if @kind.is_open { @map.placements } else { [] }
+  if @kind.is_open { @map.placements() } else { [] }
 }
 
 // The dogs who have to be housed, and to sing. In an open valley, the player chooses who lives
