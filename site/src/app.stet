@@ -1,3 +1,4 @@
+// The whole page, and how its parts are laid out.
 import browser
 import icons { Icon }
 import widgets/dialog

@@ -1,3 +1,4 @@
+// An arrow from one spot to another.
 import math
 import ./grid { Spot }
 import ./picture { center }
